@@ -1,0 +1,113 @@
+// Splits text into letters, and evens out the ways in which one letter can be written.
+import unicode
+
+// A character, with the marks that follow it. Every position in the rules counts these, so nothing
+// can come between a letter and its vowel.
+pub data Letter { base: Char, marks: List<Char> = [] }
+
+// The letters from `start` up to, but not including, `end`.
+pub data Span { start: Size, end: Size } where start <= end
+
+pub fn Span.has(self, position: Int) -> Bool { @start <= position < @end }
+
+pub const tatweel = '\u{640}'
+
+// These are the short vowels, the doubling sign and the other small signs above or below a letter.
+pub fn is_vowel_mark(c: Char) -> Bool {
+  c is '\u{64b}'..='\u{65f}' | '\u{670}' | '\u{610}'..='\u{61a}' | '\u{300}'..='\u{36f}'
+}
+
+// Translated messages are full of these, which steer the direction and the joining of text.
+pub fn is_invisible(c: Char) -> Bool {
+  c is '\u{200c}'..='\u{200f}' | '\u{202a}'..='\u{202e}' | '\u{2066}'..='\u{2069}' | '\u{61c}'
+    or c is '\u{ad}' | '\u{feff}'
+}
+
+pub fn is_mark(c: Char) -> Bool { is_vowel_mark(c) or c == tatweel or is_invisible(c) }
+
+pub fn is_arabic(c: Char) -> Bool {
+  c is '\u{621}'..='\u{63f}' | '\u{641}'..='\u{64a}' | '\u{671}'..='\u{6d3}'
+}
+
+pub fn split(chars: [Char]) -> List<Letter> {
+  claim typed(result) == chars
+
+  // A mark stands alone only at the very start, where there's no letter to carry it.
+  claim every i in 1..result.size { not is_mark(result[i].base) }
+  claim every letter in result { letter.marks.all(is_mark) }
+
+  var letters = List<Letter>(), start = 0
+  while start < chars.size {
+    invariant 0 <= start <= chars.size and typed(letters) == chars[..start]
+    invariant letters.is_empty() or start == chars.size or not is_mark(chars[start])
+
+    var end = start + 1
+    while end < chars.size and is_mark(chars[end]) { end += 1 }
+    letters.push(Letter { base: chars[start], marks: chars[start + 1..end] })
+    start = end
+  }
+
+  letters
+}
+
+pub fn letters_of(text: Str) -> List<Letter> { split(text.char_list()) }
+
+// The characters exactly as they were written.
+pub spec fn typed(letters: [Letter]) -> [Char] {
+  letters.flat_map(letter => [letter.base] + letter.marks)
+}
+
+pub fn typed_text(letters: [Letter]) -> Text {
+  var text = ""
+  for letter in letters {
+    text.push_char(letter.base)
+    for mark in letter.marks { text.push_char(mark) }
+  }
+
+  text
+}
+
+pub fn text_of(chars: [Char]) -> Text {
+  var text = ""
+  for c in chars { text.push_char(c) }
+  text
+}
+
+// Persian keyboards and Quranic fonts have their own codes for letters that Arabic already has.
+table standard(c: Char) -> Char {
+  '\u{6a9}' => 'ك'
+  '\u{6cc}' => 'ي'
+  '\u{671}' => 'ا'
+  else      => c
+}
+
+// The letters without their marks. Particles are recognized in this spelling, which still tells the
+// أل of ألوان from the article ال.
+pub fn bare(letters: [Letter]) -> List<Char> { letters.map(letter => standard(letter.base)) }
+
+// Gives one letter for each group that writers mix up. In Egypt, مسؤول is often مسئول, and a final
+// ي often has no dots.
+pub table even(c: Char) -> Char {
+  'أ' or 'إ' or 'آ' => 'ا'
+  'ؤ' or 'ئ'        => 'ء'
+  'ى'               => 'ي'
+  'ة'               => 'ه'
+  else              => unicode.lower_char(c)
+}
+
+// Two spellings count as the same word if they have the same key.
+pub fn key_of(spelling: [Char]) -> Text { text_of(spelling.map(even)) }
+
+pub fn key_of_text(text: Str) -> Text { key_of(bare(letters_of(text))) }
+
+// Text that's copied from a PDF often has a separate code for each shape of a letter, or has a
+// hamza apart from its seat. This returns text that looks the same, in ordinary letters.
+pub fn unshaped(text: Str) -> Text {
+  var plain = ""
+  for c in text.chars {
+    is_shape = c is '\u{fb50}'..='\u{fdff}' | '\u{fe70}'..='\u{fefc}'
+    if is_shape { plain.add(unicode.nfkc("{c}").trim_start()) } else { plain.push_char(c) }
+  }
+
+  unicode.nfc(plain)
+}

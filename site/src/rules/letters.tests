@@ -1,0 +1,38 @@
+test "a letter keeps its marks" {
+  expect letters_of("مُلَفٌّ a").map(letter => letter.marks.size) == [1, 1, 2, 0, 0]
+  expect letters_of("\u{200f}لا").map(letter => letter.base) == ['\u{200f}', 'ل', 'ا']
+  expect letters_of("").is_empty()
+}
+
+test "any text is put back together exactly" (text: Text) {
+  expect typed_text(letters_of(text)) == text
+}
+
+test "spellings that writers mix up have one key" {
+  (one, other) = each(
+    ("مِلَفّ", "ملف"),
+    ("مـــلف", "ملف"),
+    ("مل\u{200d}ف\u{200f}", "ملف"),
+    ("إعداد", "اعداد"),
+    ("آمن", "أمن"),
+    ("مسؤول", "مسئول"),
+    ("نسخة", "نسخه"),
+    ("رقمي", "رقمى"),
+    ("\u{6a9}ل\u{6cc}", "كلي"),
+    ("API", "api"),
+  )
+
+  expect key_of_text(one) == key_of_text(other)
+}
+
+test "different words keep different keys" {
+  (one, other) = each(("حذف", "حدف"), ("نسخة", "نسخت"), ("سؤال", "سوال"), ("ملف", "ملفا"))
+  expect key_of_text(one) != key_of_text(other)
+}
+
+test "shapes from a PDF become ordinary letters, and the rest is left alone" {
+  expect unshaped("\u{fee3}\u{fee0}\u{fed2}") == "ملف"
+  expect unshaped("\u{fefb}") == "لا"
+  expect unshaped("مسو\u{654}ول") == "مسؤول"
+  expect unshaped("x² … ملف") == "x² … ملف"
+}
