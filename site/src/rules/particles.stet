@@ -1,0 +1,67 @@
+// The small words that Arabic attaches to a stem, and how spelling changes where they meet it.
+
+// The places in a word, in the order that they're written.
+pub table Role | label: Str {
+  conjunction  | "conjunction"
+  preposition  | "preposition"
+  future       | "future"
+  article      | "article"
+  stem         | "stem"
+  ending       | "ending"
+  pronoun      | "pronoun"
+}
+
+pub table Particle | text: Str | role: Role   | meaning: Str {
+  wa               | "و"       | :conjunction | "and"
+  fa               | "ف"       | :conjunction | "so"
+  bi               | "ب"       | :preposition | "with"
+  li               | "ل"       | :preposition | "for"
+  ka               | "ك"       | :preposition | "as"
+  sa               | "س"       | :future      | "will"
+  al               | "ال"      | :article     | "the"
+  aat              | "ات"      | :ending      | "plural"
+  uun              | "ون"      | :ending      | "plural"
+  iin              | "ين"      | :ending      | "plural or two"
+  aan              | "ان"      | :ending      | "two"
+  an               | "ا"       | :ending      | "object case"
+  my               | "ي"       | :pronoun     | "my"
+  me               | "ني"      | :pronoun     | "me"
+  our              | "نا"      | :pronoun     | "our"
+  your             | "ك"       | :pronoun     | "your"
+  your_two         | "كما"     | :pronoun     | "your (two)"
+  your_plural      | "كم"      | :pronoun     | "your (plural)"
+  your_feminine    | "كن"      | :pronoun     | "your (feminine)"
+  his              | "ه"       | :pronoun     | "its, his"
+  her              | "ها"      | :pronoun     | "its, her, their"
+  their_two        | "هما"     | :pronoun     | "their (two)"
+  their            | "هم"      | :pronoun     | "their"
+  their_feminine   | "هن"      | :pronoun     | "their (feminine)"
+}
+
+// A change to the end of a piece. It's `written` in the word, and `restored` when it stands alone.
+pub table Seam   | written: Str | restored: Str | reason: Str {
+  unchanged      | ""           | ""            | ""
+  short_article  | "ل"          | "ال"          | "The article loses its ا after ل."
+  silent_article | ""           | "ال"          | "The article isn't written between ل and another ل."
+  opened_ta      | "ت"          | "ة"           | "A final ة opens into ت when something follows it."
+  dropped_ta     | ""           | "ة"           | "A final ة gives way to the plural ending."
+  tall_alef      | "ا"          | "ى"           | "A final ى is written ا before a pronoun."
+  hamza_on_waw   | "اؤ"         | "اء"          | "A final ء takes a seat before a pronoun."
+  hamza_on_ya    | "ائ"         | "اء"          | "A final ء takes a seat before a pronoun."
+  alef_to_waw    | "ؤ"          | "أ"           | "A final أ changes its seat before a suffix."
+  alef_to_ya     | "ئ"          | "أ"           | "A final أ changes its seat before a suffix."
+  dropped_nun    | ""           | "ن"           | "The ending loses its ن when an owner follows."
+  dotless_ya     | "ى"          | "ي"           | "A final ي is often written without its dots."
+}
+
+// The ways in which a particle can be written.
+pub table Particle.seams(self) -> List<Seam> {
+  :al                  => [:unchanged, :short_article, :silent_article]
+  :uun or :iin or :aan => [:unchanged, :dropped_nun]
+  :my or :me           => [:unchanged, :dotless_ya]
+  else                 => [:unchanged]
+}
+
+pub const stem_seams: List<Seam> = [
+  :opened_ta, :dropped_ta, :tall_alef, :hamza_on_waw, :hamza_on_ya, :alef_to_waw, :alef_to_ya,
+]

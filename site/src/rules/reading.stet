@@ -1,0 +1,105 @@
+// A reading is one way to cut a word into pieces. However it's cut, the pieces join back into it.
+import ./letters { Letter, bare, key_of, text_of }
+import ./particles { Particle, Role, Seam }
+
+// `letters` is the piece as it was typed, and `spelling` is how it's written on its own. The stem
+// has no `particle`.
+pub type Piece {
+  pub readonly letters: List<Letter>,
+  pub readonly spelling: List<Char>,
+  pub readonly seam: Seam,
+  pub readonly particle: Particle?,
+}
+  // The two spellings differ only in their marks, in look-alike letters and by the named seam.
+  claim differs_only_by(@seam, bare(@letters), @spelling)
+  claim if @particle is some(particle) { @spelling == particle.text.char_list() }
+
+spec fn differs_only_by(seam: Seam, written: [Char], spelling: [Char]) -> Bool {
+  kept = written.size - seam.written.char_list().size
+  kept >= 0
+    and written[kept..] == seam.written.char_list()
+    and spelling == written[..kept] + seam.restored.char_list()
+}
+
+fn plain_stem(letters: [Letter]) -> Piece {
+  Piece { letters, spelling: bare(letters), seam: :unchanged, particle: none }
+}
+
+// Returns the spelling with the seam undone, or none if the letters don't end in that seam.
+fn restore(letters: [Letter], seam: Seam) -> List<Char>? {
+  claim if result is some(spelling) { differs_only_by(seam, bare(letters), spelling) }
+
+  written = bare(letters)
+  kept = try written.strip_suffix(seam.written.char_list())
+  kept.list() + seam.restored.char_list()
+}
+
+fn read_particle(letters: [Letter], particle: Particle, seam: Seam) -> Piece? {
+  spelling = try restore(letters, seam)
+  if spelling != particle.text.char_list() { return none }
+  Piece { letters, spelling, seam, particle }
+}
+
+fn written_size(particle: Particle, seam: Seam) -> Int {
+  particle.text.char_count() - seam.restored.char_count() + seam.written.char_count()
+}
+
+pub fn Piece.role(self) -> Role { @particle?.role else :stem }
+
+pub fn Piece.text(self) -> Text { text_of(@spelling) }
+
+pub type Reading {
+  pub readonly word: List<Letter>,
+  pub readonly prefixes: List<Piece> = [],
+  pub readonly stem: Piece,
+  pub readonly suffixes: List<Piece> = [],
+}
+  claim joined(@prefixes) + @stem.letters + joined(@suffixes) == @word
+
+pub spec fn joined(pieces: [Piece]) -> [Letter] { pieces.flat_map(piece => piece.letters) }
+
+// The reading that leaves the word in one piece.
+pub fn Reading.whole(word: [Letter]) -> Reading { Reading { word, stem: plain_stem(word) } }
+
+pub fn Reading.pieces(self) -> List<Piece> {
+  claim joined(result) == @word
+
+  var pieces = @prefixes
+  pieces.push(@stem)
+  pieces.extend(@suffixes)
+  pieces
+}
+
+pub fn Reading.peeled_count(self) -> Int { @prefixes.size + @suffixes.size }
+
+// What the glossary is searched for.
+pub fn Reading.key(self) -> Text { key_of(@stem.spelling) }
+
+// Where the stem starts, counted from the start of the word.
+pub fn Reading.stem_start(self) -> Size { @prefixes.flat_map(piece => piece.letters).size }
+
+// Takes a particle off the start of the stem, if it's there.
+pub fn Reading.peel_start(self, particle: Particle, seam: Seam) -> Reading? {
+  claim if result is some(peeled) { peeled.word == @word }
+
+  size = written_size(particle, seam)
+  piece = try read_particle(try @stem.letters.slice(0, size), particle, seam)
+  Reading { ..self, prefixes: @prefixes + [piece], stem: plain_stem(@stem.letters[size..]) }
+}
+
+// Takes a particle off the end of the stem, if it's there.
+pub fn Reading.peel_end(self, particle: Particle, seam: Seam) -> Reading? {
+  claim if result is some(peeled) { peeled.word == @word }
+
+  cut = @stem.letters.size - written_size(particle, seam)
+  piece = try read_particle(try @stem.letters.slice(cut, @stem.letters.size), particle, seam)
+  Reading { ..self, stem: plain_stem(@stem.letters[..cut]), suffixes: [piece] + @suffixes }
+}
+
+// Undoes a change to the end of the stem, if it ends that way.
+pub fn Reading.mend_stem(self, seam: Seam) -> Reading? {
+  claim if result is some(mended) { mended.word == @word }
+
+  spelling = try restore(@stem.letters, seam)
+  Reading { ..self, stem: Piece { letters: @stem.letters, spelling, seam, particle: none } }
+}
