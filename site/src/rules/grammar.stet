@@ -1,0 +1,136 @@
+// Finds every way of peeling a word that Arabic allows.
+import ./letters { Letter, tatweel }
+import ./particles { Particle, Role, stem_seams }
+import ./reading { Piece, Reading, joined }
+
+const shortest_stem = 2
+
+// The whole word comes first, and then the readings that peel something off.
+pub fn readings(word: [Letter]) -> List<Reading> {
+  claim result.size > 0 and result[0].peeled_count() == 0
+  claim every reading in result {
+    joined(reading.prefixes) + reading.stem.letters + joined(reading.suffixes) == word
+  }
+
+  // Peeling never whittles a word down to a letter, which would match far too much.
+  claim every reading in result {
+    reading.peeled_count() == 0 or reading.stem.letters.size >= 2
+  }
+
+  // A noun can be "the file" or "their file", and never both.
+  claim every reading in result { not (has(reading, :article) and has(reading, :pronoun)) }
+
+  var cuts = [Reading.whole(word)].list()
+  for role in [Role.conjunction, :preposition, :future, :article, :pronoun, :ending] {
+    invariant every cut in cuts { cut.word == word }
+
+    cuts.append(cuts.flat_map(cut => peel(cut, role)))
+  }
+
+  cuts.append(cuts.flat_map(cut => stem_seams.filter_map(seam => cut.mend_stem(seam))))
+  prove every cut in cuts { cut.word == word }
+  [Reading.whole(word)] + cuts.filter(is_valid_peeling)
+}
+
+fn peel(cut: Reading, role: Role) -> List<Reading> {
+  claim every reading in result { reading.word == cut.word }
+
+  var peeled = List<Reading>()
+  for particle in Particle.all {
+    if particle.role != role { continue }
+    for seam in particle.seams() {
+      next = if role is :pronoun | :ending {
+        cut.peel_end(particle, seam)
+      } else {
+        cut.peel_start(particle, seam)
+      }
+
+      if next is some(reading) { peeled.push(reading) }
+    }
+  }
+
+  peeled
+}
+
+fn is_valid_peeling(reading: Reading) -> Bool {
+  reading.peeled_count() > 0
+    and reading.stem.letters.size >= shortest_stem
+    and not (has(reading, :article) and has(reading, :pronoun))
+    and article_fits(reading)
+    and verb_fits(reading)
+    and ending_fits(reading)
+    and stem_fits(reading)
+}
+
+fn piece_for(reading: Reading, role: Role) -> read Piece? {
+  side = if role is :pronoun | :ending { reading.suffixes } else { reading.prefixes }
+  side.first_where(piece => piece.role() == role)
+}
+
+fn has(reading: Reading, role: Role) -> Bool { piece_for(reading, role) is not none }
+
+fn particle_for(reading: Reading, role: Role) -> Particle? { piece_for(reading, role)?.particle }
+
+// The article is shortened after ل, and nowhere else.
+fn article_fits(reading: Reading) -> Bool {
+  article = piece_for(reading, :article) else return true
+  if particle_for(reading, :preposition) != some(:li) { return article.seam == :unchanged }
+
+  match article.seam {
+    :short_article => true
+    :silent_article => reading.stem.spelling.starts_with(['ل'])
+    // A template such as "لـ%s" puts a whole word after the ل.
+    else => reading.prefixes.any(piece => piece.letters.any(letter => letter.marks.has(tatweel)))
+  }
+}
+
+// A present-tense verb starts with a letter that says who does it.
+fn could_be_present_verb(stem: Piece) -> Bool {
+  stem.spelling.size >= 3 and stem.spelling[0] is 'ي' | 'ت' | 'ن' | 'أ' | 'ا'
+}
+
+// Only a verb takes "will" or "me", and a verb takes nothing that belongs to a noun.
+fn verb_fits(reading: Reading) -> Bool {
+  is_future = has(reading, :future)
+  if not is_future and particle_for(reading, :pronoun) != some(:me) { return true }
+
+  (not is_future or could_be_present_verb(reading.stem))
+    and not has(reading, :preposition)
+    and not has(reading, :article)
+    and particle_for(reading, :ending) is not some(:aat | :an)
+    and particle_for(reading, :pronoun) != some(:my)
+    and reading.stem.seam != :opened_ta
+}
+
+fn ending_fits(reading: Reading) -> Bool {
+  ending = piece_for(reading, :ending) else return true
+
+  // After a preposition, a noun takes ين in place of these.
+  if has(reading, :preposition) and ending.particle is some(:uun | :aan | :an) { return false }
+
+  match ending.particle {
+    some(:aat) => true
+    some(:an) => not has(reading, :article) and not has(reading, :pronoun)
+    _ if ending.seam == :dropped_nun => not has(reading, :article)
+    // A noun drops its ن before a pronoun, but a verb keeps it.
+    else => not has(reading, :pronoun) or could_be_present_verb(reading.stem)
+  }
+}
+
+// Each change to the end of a stem is caused by the suffix that follows it.
+fn stem_fits(reading: Reading) -> Bool {
+  next = reading.suffixes.first() else return reading.stem.seam == :unchanged
+  is_pronoun = next.role() == :pronoun
+  spelling = reading.stem.spelling
+
+  match reading.stem.seam {
+    :opened_ta => is_pronoun or next.particle is some(:aan | :iin)
+    :dropped_ta => next.particle == some(:aat)
+    :tall_alef | :hamza_on_waw | :hamza_on_ya => is_pronoun
+    :alef_to_waw | :alef_to_ya => not spelling.ends_with(['ا', 'أ'])
+    else => {
+      is_reseated = spelling.ends_with(['ا', 'ؤ']) or spelling.ends_with(['ا', 'ئ'])
+      not spelling.ends_with(['ة']) and not (is_pronoun and is_reseated)
+    }
+  }
+}

@@ -1,0 +1,98 @@
+import ./letters { letters_of, typed_text }
+
+fn cuts_of(word: Str) -> List<Text> {
+  readings(letters_of(word)).map(reading => reading.pieces().map(piece => piece.text()).join("+"))
+}
+
+test "every reading of a word is found, and the whole word comes first" {
+  expect cuts_of("والملف") == ["والملف", "و+الملف", "و+ال+ملف"]
+  expect cuts_of("للغة") == ["للغة", "ل+لغة", "ل+ال+غة", "ل+ال+لغة"]
+  expect cuts_of("خطأ") == ["خطأ"]
+  expect cuts_of("server") == ["server"]
+  expect cuts_of("") == [""]
+}
+
+test "a reading that Arabic allows is offered" {
+  (word, cut) = each(
+    ("وبملفاتهم", "و+ب+ملف+ات+هم"),
+    ("فبالخادم", "ف+ب+ال+خادم"),
+    ("كالعادة", "ك+ال+عادة"),
+    ("وللمستخدمين", "و+ل+ال+مستخدم+ين"),
+    ("لالتزام", "ل+التزام"),
+    ("لـالملف", "ل+ال+ملف"),
+    ("نسختك", "نسخة+ك"),
+    ("نسختين", "نسخة+ين"),
+    ("صلاحياتكم", "صلاحية+ات+كم"),
+    ("محتواها", "محتوى+ها"),
+    ("إنشاؤه", "إنشاء+ه"),
+    ("لإلغائها", "ل+إلغاء+ها"),
+    ("خطئه", "خطأ+ه"),
+    ("مستخدموه", "مستخدم+ون+ه"),
+    ("مستخدمي", "مستخدم+ين"),
+    ("ملفًا", "ملف+ا"),
+    ("حسابى", "حساب+ي"),
+    ("وسيحذفها", "و+س+يحذف+ها"),
+    ("يحفظونه", "يحفظ+ون+ه"),
+    ("تذكرني", "تذكر+ني"),
+    ("وَبِالْمِلَفِّ", "و+ب+ال+ملف"),
+    ("بالـAPI", "ب+ال+API"),
+    ("الـcommitات", "ال+commit+ات"),
+  )
+
+  expect cuts_of(word).has(cut)
+}
+
+test "a reading that Arabic doesn't allow isn't offered" {
+  (word, cut) = each(
+    ("الملفهم", "ال+ملف+هم"),
+    ("بوملف", "ب+و+ملف"),
+    ("البملف", "ال+ب+ملف"),
+    ("ألوان", "ال+وان"),
+    ("لملف", "ال+ملف"),
+    ("لالملف", "ل+ال+ملف"),
+    ("لملف", "ل+ال+ملف"),
+    ("سملف", "س+ملف"),
+    ("بسيحذف", "ب+س+يحذف"),
+    ("بالمستخدمون", "ب+ال+مستخدم+ون"),
+    ("المستخدمي", "ال+مستخدم+ين"),
+    ("مستخدمونه", "مستخدم+ون+ه"),
+    ("الملفا", "ال+ملف+ا"),
+    ("نسخة", "نسخ+ه"),
+    ("ونسخت", "و+نسخة"),
+    ("نسخةك", "نسخة+ك"),
+    ("نسخك", "نسخة+ك"),
+    ("إنشاؤه", "إنشاؤ+ه"),
+    ("وبه", "و+ب+ه"),
+  )
+
+  expect not cuts_of(word).has(cut)
+}
+
+// Words made of these are dense with things that look like particles.
+table Scrap | text: Str {
+  wa        | "و"
+  bi        | "بِ"
+  li        | "ل"
+  sa        | "س"
+  al        | "ال"
+  ta        | "ت"
+  aat       | "ات"
+  ya        | "ى"
+  nun       | "ن"
+  ha        | "ه"
+  hum       | "هُم"
+  hamza     | "ائ"
+  stem      | "ملف"
+  latin     | "Go"
+  stretch   | "ـ"
+  mark      | "\u{200f}"
+}
+
+test "the pieces are the word as typed, and no reading comes twice" (scraps: List<Scrap>) {
+  word = scraps.map(scrap => "{scrap.text}").join("")
+  found = readings(letters_of(word))
+  for i, reading in found {
+    expect reading.pieces().map(piece => typed_text(piece.letters)).join("") == word
+    expect found.find(reading) == i
+  }
+}
