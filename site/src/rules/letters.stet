@@ -74,7 +74,7 @@ pub fn text_of(chars: [Char]) -> Text {
 }
 
 // Persian keyboards and Quranic fonts have their own codes for letters that Arabic already has.
-table standard(c: Char) -> Char {
+pub table standard(c: Char) -> Char {
   '\u{6a9}' => 'ك'
   '\u{6cc}' => 'ي'
   '\u{671}' => 'ا'
