@@ -1,0 +1,74 @@
+// Finds the words in a text that may mix Arabic with Latin letters.
+import unicode
+import ./grammar { readings }
+import ./letters { Letter, Span, is_arabic, letters_of, typed_text }
+import ./reading { Reading }
+
+pub data Word { span: Span, readings: List<Reading> }
+
+pub data Passage { letters: List<Letter>, words: List<Word> }
+
+pub fn Passage.of(text: Str) -> Passage {
+  letters = letters_of(text)
+  words = word_spans(letters)
+    .map(span => Word { span, readings: readings(letters[span.start..span.end]) })
+
+  Passage { letters, words }
+}
+
+pub fn Passage.text_at(self, span: Span) -> Text { typed_text(@letters[span.start..span.end]) }
+
+// A term of several words can run over a space or a hyphen, but not over the end of a clause.
+pub fn Passage.runs_on_after(self, word: Int) -> Bool {
+  gap = @letters[@words[word].span.end..@words[word + 1].span.start]
+  gap.all(letter => letter.base.is_space() or letter.base is '\u{a0}' | '-' | '_')
+}
+
+type Script = arabic | other
+
+// Spaces and punctuation have none.
+fn script_of(letter: Letter) -> Script? {
+  if is_arabic(letter.base) { return :arabic }
+  if unicode.is_letter(letter.base) or unicode.is_digit(letter.base) { :other } else { none }
+}
+
+fn script_runs(letters: [Letter]) -> List<Span> {
+  var runs = List<Span>(), start = 0
+  for run in letters.chunks_by(script_of) {
+    if script_of(run[0]) is not none { runs.push(Span { start, end: start + run.size }) }
+    start += run.size
+  }
+
+  runs
+}
+
+// A change of script ends a word, except where Arabic particles hang on a foreign one, as in
+// بالـAPI.
+pub fn word_spans(letters: [Letter]) -> List<Span> {
+  var spans = List<Span>()
+  for run in script_runs(letters) {
+    if edit spans.last() is some(last)
+        and last.end == run.start
+        and is_borrowed_word(letters[last.start..run.end]) {
+      last.end = run.end
+    } else {
+      spans.push(run)
+    }
+  }
+
+  spans
+}
+
+fn is_borrowed_word(letters: [Letter]) -> Bool {
+  readings(letters).any(reading => not reading.stem.spelling.any(is_arabic))
+}
+
+// A browser goes by the first letter alone, which turns an Arabic message round if it starts with a
+// file's name. So a text also reads from the right if a third of its words are Arabic.
+pub fn direction_of(text: Str) -> Literal {
+  letters = letters_of(text)
+  is_arabic_run = script_runs(letters).map(run => is_arabic(letters[run.start].base))
+  starts_in_arabic = is_arabic_run.first() else return "ltr"
+  is_mostly_arabic = is_arabic_run.count(it => it) * 3 >= is_arabic_run.size
+  if starts_in_arabic or is_mostly_arabic { "rtl" } else { "ltr" }
+}

@@ -1,0 +1,35 @@
+fn words_of(text: Str) -> List<Text> {
+  passage = Passage.of(text)
+  passage.words.map(word => passage.text_at(word.span))
+}
+
+test "spaces and the punctuation of both scripts part words" {
+  expect words_of("خطأ: تعذّر فتح «config.json»، لماذا؟")
+    == ["خطأ", "تعذّر", "فتح", "config", "json", "لماذا"]
+  expect words_of(" \u{200f}… ـ ").is_empty()
+  expect words_of("").is_empty()
+}
+
+test "particles stay on a foreign word, and a whole Arabic word doesn't" {
+  expect words_of("بالـAPI الcommitات") == ["بالـAPI", "الcommitات"]
+  expect words_of("ملفJSON APIالخادم خطأ404") == ["ملف", "JSON", "API", "الخادم", "خطأ", "404"]
+}
+
+test "a term can't run over punctuation" {
+  passage = Passage.of("كلمة المرور، sign-in")
+  expect [0, 1, 2].map(word => passage.runs_on_after(word)) == [true, false, true]
+}
+
+test "a text reads in the direction of its language" {
+  expect direction_of("config.json غير موجود") == "rtl"
+  expect direction_of("افتح a/b/c/d/e.txt") == "rtl"
+  expect direction_of("The usual word for this is ملف") == "ltr"
+  expect direction_of("") == "ltr"
+}
+
+test "words come in order, and never overlap" (text: Text, other: Text) {
+  spans = word_spans(letters_of("{text}وال{other}ات"))
+  for i in 1..spans.size {
+    expect spans[i - 1].start < spans[i - 1].end <= spans[i].start
+  }
+}
