@@ -1,0 +1,43 @@
+test "a regular word's likeliest root and pattern are the ones in a dictionary" {
+  (word, root, pattern) = each(
+    ("مكتوب", "كتب", "مفعول"),
+    ("مكتبة", "كتب", "مفعل"),
+    ("استخدام", "خدم", "استفعال"),
+    ("خوادم", "خدم", "فواعل"),
+    ("يحذف", "حذف", "يفعل"),
+    ("قراءة", "قرء", "فعال"),
+    ("صلاحية", "صلح", "فعال"),
+  )
+
+  best = analyses(word.char_list())[0]
+  expect (best.root, best.pattern) == (root, pattern)
+}
+
+test "the root's own letters are found, and not others that look the same" {
+  (word, root, positions) = each(
+    ("مستخدم", "خدم", [3, 4, 5].list()),
+    ("تتبع", "تبع", [1, 2, 3].list()),
+    ("ممنوع", "منع", [1, 2, 4].list()),
+    ("مترجم", "ترجم", [1, 2, 3, 4].list()),
+    ("اتصال", "وصل", [2, 4].list()),
+    ("ملف", "لفف", [1, 2].list()),
+    ("إلغاء", "لغو", [1, 2, 4].list()),
+  )
+
+  expect analysis_for(word.char_list(), root)?.positions.map(at => Int(at)) == some(positions)
+}
+
+test "having a root's letters in order isn't enough" {
+  expect analysis_for("كتائب".char_list(), "كتب") is not none
+  expect analysis_for("كستناب".char_list(), "كتب") is none
+  expect analyses("file".char_list()).is_empty()
+  expect analyses([]).is_empty()
+}
+
+test "a root is three or four Arabic letters, however it's typed" {
+  expect parse_root("ك ت ب".char_list()) == "كتب"
+  expect parse_root("ق-ر-أ".char_list()) == "قرء"
+  expect parse_root("برمج".char_list()) == "برمج"
+  expect parse_root(each("", "كت", "استخدم", "ktb", "لغة").char_list()) is none
+  expect spaced("كتب") == "ك ت ب"
+}
