@@ -1,7 +1,7 @@
 // Finds the words in a text that may mix Arabic with Latin letters.
 import unicode
 import ./grammar { readings }
-import ./letters { Letter, Span, is_arabic, letters_of, typed_text }
+import ./letters { Letter, Span, is_arabic, is_mark, letters_of, typed_text }
 import ./reading { Reading }
 
 pub data Word { span: Span, readings: List<Reading> }
@@ -26,8 +26,9 @@ pub fn Passage.runs_on_after(self, word: Int) -> Bool {
 
 type Script = arabic | other
 
-// Spaces and punctuation have none.
+// Spaces and punctuation have none, and nor does a mark with no letter to carry it.
 fn script_of(letter: Letter) -> Script? {
+  if is_mark(letter.base) { return none }
   if is_arabic(letter.base) { return :arabic }
   if unicode.is_letter(letter.base) or unicode.is_digit(letter.base) { :other } else { none }
 }

@@ -1,0 +1,114 @@
+// An entry of the glossary, and the draft of one that someone types or imports.
+import csv
+import json { Json }
+import unicode
+import ./letters { bare, key_of_text, letters_of, unshaped }
+import ./passage { word_spans }
+import ./roots { parse_root, spaced }
+
+pub data Entry {
+  term: Text,  // The agreed term.
+  english: Text,
+  subject: Text,
+  // A borrowed word has none, and a term of several words may have several.
+  roots: List<Text> = [],
+  forms: List<Text> = [],  // Forms that peeling can't reach, such as a broken plural.
+  avoid: List<Text> = [],  // Words that people use, but that the team has decided against.
+  note: Text = "",
+  example: Text = "",
+}
+
+pub Entry is Json
+
+// One term can have two meanings, and one meaning two terms. Only a repeat of both is a duplicate.
+pub fn Entry.is_twin_of(self, other: Entry) -> Bool {
+  @english.lower_ascii() == other.english.lower_ascii()
+    and key_of_text(@term) == key_of_text(other.term)
+}
+
+pub data Draft {
+  term: Text = "",
+  english: Text = "",
+  subject: Text = "",
+  roots: Text = "",
+  forms: Text = "",
+  avoid: Text = "",
+  note: Text = "",
+  example: Text = "",
+}
+
+pub Draft is csv.Csv
+
+pub type Problem = no_term | no_english | bad_root(Text) | avoids_itself(Text) | duplicate
+
+pub fn Problem.sentence(self) -> Text {
+  match self {
+    :no_term => "The term needs at least one word."
+    :no_english => "Give the term's English name."
+    :bad_root(root) =>
+      "“{root}” isn't a root. A root is three or four Arabic letters, and commas go between roots."
+    :avoids_itself(word) => "“{word}” is this entry's own term or form, so it can't be avoided."
+    :duplicate => "The glossary already has this term with this English name."
+  }
+}
+
+pub fn Entry.draft(self) -> Draft {
+  Draft {
+    term: @term,
+    english: @english,
+    subject: @subject,
+    roots: @roots.map(root => spaced(root)).join("، "),
+    forms: @forms.join("، "),
+    avoid: @avoid.join("، "),
+    note: @note,
+    example: @example,
+  }
+}
+
+pub fn Draft.entry(self) -> Entry fails Problem {
+  (term, english, subject) = (tidy(@term), tidy(@english), tidy(@subject))
+  if not has_a_word(term) { fail Problem.no_term }
+  if not has_a_word(english) { fail Problem.no_english }
+
+  (forms, avoid) = (items_of(@forms), items_of(@avoid))
+  agreed = (forms + [term]).map(form => key_of_text(form))
+  if avoid.first_where(word => agreed.has(key_of_text(word))) is some(word) {
+    fail Problem.avoids_itself(word)
+  }
+
+  Entry {
+    term,
+    english,
+    subject: if subject.is_empty() { "General" } else { subject },
+    roots: roots_of(@roots),
+    forms,
+    avoid,
+    note: tidy(@note),
+    example: tidy(@example),
+  }
+}
+
+fn roots_of(text: Str) -> List<Text> {
+  var roots = List<Text>()
+  for item in items_of(text) {
+    roots.push_unique(parse_root(bare(letters_of(item))) else fail Problem.bad_root(item))
+  }
+
+  roots
+}
+
+// Splits a list at the commas or semicolons of either script.
+pub fn items_of(text: Str) -> List<Text> {
+  var items = List<Text>()
+  for part in unicode.split_where(text, c => c is ',' | '،' | ';' | '؛') {
+    if has_a_word(tidy(part)) { items.push_unique(tidy(part)) }
+  }
+
+  items
+}
+
+fn tidy(text: Str) -> Text {
+  unicode.words(unshaped(text)).map(word => "{word}").join(" ")
+}
+
+fn has_a_word(text: Str) -> Bool { not word_spans(letters_of(text)).is_empty() }

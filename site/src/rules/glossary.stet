@@ -1,0 +1,69 @@
+// The entries, and the changes that can be made to them.
+import json { Json }
+import ./entry { Entry, Problem }
+
+// No entry is in it twice, so an entry needs no id. It's known by its term and its English name.
+pub type Glossary { pub readonly entries: List<Entry> = [] }
+  claim every later in 0..@entries.size {
+    every earlier in 0..later { not @entries[earlier].is_twin_of(@entries[later]) }
+  }
+
+pub Glossary is Json
+
+// It's saved as a plain list. Reading that drops any twins, which is kinder than refusing it all.
+pub Glossary is StandIn {
+  fn stand_in(self) -> List<Entry> { copy @entries }
+
+  fn from_stand_in(take entries: List<Entry>) -> Glossary? { Glossary.of(entries) }
+}
+
+pub fn Glossary.of(entries: [Entry]) -> Glossary {
+  var glossary = Glossary {}
+  for entry in entries { glossary.put(entry) }
+  glossary
+}
+
+pub fn Glossary.twin_of(self, entry: Entry) -> read Entry? {
+  @entries.first_where(other => other.is_twin_of(entry))
+}
+
+pub fn Glossary.remove(edit self, entry: Entry) {
+  claim @entries == (old @entries).filter(other => not other.is_twin_of(entry))
+
+  @entries.retain(other => not other.is_twin_of(entry))
+}
+
+// Adds an entry, in place of its twin if it has one.
+pub fn Glossary.put(edit self, entry: Entry) {
+  claim @entries == (old @entries).filter(other => not other.is_twin_of(entry)) + [entry]
+
+  @remove(entry)
+  @entries.push(entry)
+}
+
+// Saves a new entry, or an edit of `original`. That may have gone since the form was opened.
+pub fn Glossary.save(edit self, entry: Entry, original: Entry?) fails Problem {
+  claim fails
+    == (old @entries).any(other => other.is_twin_of(entry) and not is_edited(other, original))
+  claim if fails { identical(self, old self) } else { @entries.has(entry) }
+
+  // Saving one entry never costs another.
+  claim every other in old @entries { is_edited(other, original) or @entries.has(other) }
+
+  if @entries.any(other => other.is_twin_of(entry) and not is_edited(other, original)) {
+    fail Problem.duplicate
+  }
+
+  if original is some(replaced) { @remove(replaced) }
+  @put(entry)
+}
+
+fn is_edited(entry: Entry, original: Entry?) -> Bool {
+  original is some(edited) and entry.is_twin_of(edited)
+}
+
+pub fn Glossary.subjects(self) -> List<Text> {
+  var subjects = @entries.map(entry => entry.subject).sorted()
+  subjects.dedup()
+  subjects
+}
