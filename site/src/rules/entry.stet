@@ -1,5 +1,4 @@
 // An entry of the glossary, and the draft of one that someone types or imports.
-import csv
 import json { Json }
 import unicode
 import ./letters { bare, key_of_text, letters_of, unshaped }
@@ -36,8 +35,6 @@ pub data Draft {
   note: Text = "",
   example: Text = "",
 }
-
-pub Draft is csv.Csv
 
 pub type Problem = no_term | no_english | bad_root(Text) | avoids_itself(Text) | duplicate
 

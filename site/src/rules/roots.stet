@@ -101,13 +101,14 @@ fn vanished_letters(root: [Char]) -> List<Char> {
 
 // The root letters that a written letter may stand for, each with its strain.
 table root_letters(written: Char) -> List<(Char, Int)> {
-  'ا'                      => [('و', 1), ('ي', 1), ('ء', 1)]
-  'و'                      => [('و', 0), ('ي', 1)]
-  'ي' or 'ى'               => [('ي', 0), ('و', 1)]
-  'ء' or 'ئ'               => [('ء', 0), ('و', 1), ('ي', 1)]
-  'أ' or 'إ' or 'آ' or 'ؤ' => [('ء', 0)]
-  'ة'                      => []
-  else                     => [(written, 0)]
+  'ا'               => [('و', 1), ('ي', 1), ('ء', 1)]
+  'و'               => [('و', 0), ('ي', 1)]
+  'ي' or 'ى'        => [('ي', 0), ('و', 1)]
+  'ء' or 'ئ'        => [('ء', 0), ('و', 1), ('ي', 1)]
+  'ؤ'               => [('ء', 0), ('و', 1)]
+  'أ' or 'إ' or 'آ' => [('ء', 0)]
+  'ة'               => []
+  else              => [(written, 0)]
 }
 
 // Reads a root as someone would type it, with or without spaces between its letters.

@@ -1,0 +1,59 @@
+import ./letters { bare }
+import ./passage { Passage }
+import ./roots { analysis_for }
+
+test "the starter glossary survives a trip through a file" {
+  expect starter.entries.size == starter_sheet.lines().size - 1
+  expect read(write(starter.entries)) == starter.entries
+}
+
+test "any entry survives a trip through a file" (draft: Draft) {
+  entry = Draft {
+    ..draft,
+    term: "{draft.term} ملف",
+    english: "{draft.english}x",
+    roots: "",
+  }.entry() catch _ {
+    return
+  }
+
+  expect read(write([entry])) == [entry]
+}
+
+test "a spreadsheet can't run a cell as a formula" {
+  entry = Entry { term: "ملف", english: "=cmd()", subject: "Files" }
+  expect not write([entry]).contains(",=cmd")
+  expect read(write([entry])) == [entry]
+}
+
+test "columns can be missing, extra or in any order" {
+  expect read("English;Owner; Term\r\nfile;Mona;ملف\r\n;;\r\n")
+    == [Entry { term: "ملف", english: "file", subject: "General" }]
+}
+
+test "a sheet that can't be read says why" {
+  expect read("term,english\nملف,file\n\nخادم,\n") fails Unreadable {
+    reason: "Row 4: Give the term's English name.",
+  }
+
+  expect read(each("", "ملف,file")) fails Unreadable {
+    reason: "Its first row has to name the columns “term” and “english”.",
+  }
+
+  expect read("term,english\n\"ملف,file") fails Unreadable { .. }
+}
+
+test "the patterns explain every root in the starter glossary" {
+  var unexplained = List<Text>()
+  for entry in starter.entries {
+    passage = Passage.of(entry.term)
+    words = passage.words.map(word => bare(passage.letters[word.span.start..word.span.end]))
+    for root in entry.roots {
+      if not words.any(word => analysis_for(word, root) is not none) {
+        unexplained.push(entry.term)
+      }
+    }
+  }
+
+  expect unexplained == []
+}
