@@ -1,0 +1,93 @@
+// Finds the places where a text uses one of the glossary's names, in whole.
+import ./index { Index, Name, NameWord }
+import ./passage { Passage }
+import ./reading { Reading }
+
+// The name is written from `first_word` on, and each of its words is read as in `readings`.
+pub data Occurrence { name: Name, first_word: Size, readings: List<Reading> }
+  where readings.size == name.words.size
+
+pub fn Occurrence.size(self) -> Size { @readings.size }
+
+// Whether the name is written as it stands in the glossary, with nothing to peel off.
+pub fn Occurrence.is_exact(self) -> Bool {
+  for i, reading in @readings {
+    if reading.peeled_count() > 0 or reading.key() != @name.words[i].keys[0] { return false }
+  }
+
+  true
+}
+
+// "And" or "with" can come before a term, but not in the middle of it.
+fn fits(reading: Reading, word: NameWord, is_first: Bool) -> Bool {
+  word.keys.has(reading.key())
+    and (is_first or reading.prefixes.all(piece => piece.role() == :article))
+}
+
+// Tries the name with its word number `position` at the passage's word `at`, which is read as
+// `given`.
+pub fn occurrence_around(
+  passage: Passage,
+  at: Int,
+  given: Reading,
+  name: Name,
+  position: Int,
+) -> Occurrence? {
+  first_word = at - position
+  if first_word < 0 or first_word + name.words.size > passage.words.size { return none }
+
+  var readings = List<Reading>()
+  for i, word in name.words {
+    if i > 0 and not passage.runs_on_after(first_word + i - 1) { return none }
+    candidates = if i == position { [given].list() } else { passage.words[first_word + i].readings }
+    fitting = candidates.filter(reading => fits(reading, word, i == 0))
+    readings.push(try fitting.min_by(reading => reading.peeled_count()))
+  }
+
+  Occurrence { name, first_word, readings }
+}
+
+pub fn occurrences_from(index: Index, passage: Passage, at: Int) -> List<Occurrence> {
+  var found = List<Occurrence>()
+  for reading in passage.words[at].readings {
+    for place in index.places_of(reading.key()) {
+      if place.word == 0
+          and occurrence_around(passage, at, reading, index.names[place.name], 0)
+            is some(occurrence) {
+        found.push(occurrence)
+      }
+    }
+  }
+
+  found
+}
+
+// A stretch of a message that uses a term. It has several `entries` if the term has several
+// meanings.
+pub data Mention { occurrence: Occurrence, entries: List<Size> }
+
+// Goes through the passage from its start, and takes the longest and closest name at each word.
+pub fn mentions(index: Index, passage: Passage) -> List<Mention> {
+  var found = List<Mention>(), at = 0
+  while at < passage.words.size {
+    candidates = occurrences_from(index, passage, at)
+    best = candidates.min_by(closeness) else {
+      at += 1
+      continue
+    }
+
+    var entries = List<Size>()
+    for candidate in candidates {
+      if closeness(candidate) == closeness(best) { entries.push_unique(candidate.name.entry) }
+    }
+
+    found.push(Mention { occurrence: best, entries })
+    at += best.size()
+  }
+
+  found
+}
+
+fn closeness(occurrence: Occurrence) -> (Int, Bool, Int) {
+  (-occurrence.size(), not occurrence.is_exact(), occurrence.readings.sum(it => it.peeled_count()))
+}

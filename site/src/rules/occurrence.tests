@@ -1,0 +1,32 @@
+import ./entry { Entry }
+import ./sheet { starter }
+
+fn mentioned(entries: [Entry], text: Str) -> List<Text> {
+  mentions(Index.of(entries), Passage.of(text)).map(mention => {
+    mention.entries.map(entry => entries[entry].english).join(" / ")
+  })
+}
+
+test "a message's terms are found in order, and the longest wins" {
+  expect mentioned(starter.entries, "تعذّر الاتصال بقاعدة البيانات على السيرفر، راجع الـlog")
+    == ["could not", "connection", "database", "server", "record, log"]
+  expect mentioned(starter.entries, "نظام التشغيل") == ["operating system"]
+  expect mentioned(starter.entries, "صلاحياتك") == ["permission / validity"]
+  expect mentioned(starter.entries, "صباح الخير").is_empty()
+}
+
+test "a term isn't found across punctuation, or with a particle in its middle" {
+  expect mentioned(starter.entries, "النظام. التشغيل") == ["system", "running"]
+  expect mentioned(starter.entries, "النظام والتشغيل") == ["system", "running"]
+}
+
+test "a term that was entered with the article is found without it" {
+  entries = [Entry { term: "كلمة المرور", english: "password", subject: "Security" }]
+  expect mentioned(entries, each("كلمة المرور", "بكلمة مرورك", "كلمات المرور")) == ["password"]
+}
+
+test "every example in the starter glossary uses its own term" {
+  for entry in starter.entries {
+    expect (entry.example, mentioned([entry], entry.example).is_empty()) == (entry.example, false)
+  }
+}
