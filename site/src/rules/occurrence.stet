@@ -1,5 +1,6 @@
 // Finds the places where a text uses one of the glossary's names, in whole.
 import ./index { Index, Name, NameWord }
+import ./letters { Span }
 import ./passage { Passage }
 import ./reading { Reading }
 
@@ -8,6 +9,11 @@ pub data Occurrence { name: Name, first_word: Size, readings: List<Reading> }
   where readings.size == name.words.size
 
 pub fn Occurrence.size(self) -> Size { @readings.size }
+
+pub fn Occurrence.span_in(self, passage: Passage) -> Span {
+  last_word = @first_word + @size() - 1
+  Span { start: passage.words[@first_word].span.start, end: passage.words[last_word].span.end }
+}
 
 // Whether the name is written as it stands in the glossary, with nothing to peel off.
 pub fn Occurrence.is_exact(self) -> Bool {

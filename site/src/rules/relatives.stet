@@ -1,0 +1,87 @@
+// Finds the entries that share a root with the searched word.
+import ./index { Index, words_of }
+import ./letters { key_of_text }
+import ./matches { Match }
+import ./reading { Reading }
+import ./roots { Analysis, analyses, parse_root }
+
+// A root that one of the word's readings has. It's from the glossary, unless it was `guessed_from`
+// a pattern.
+pub data Kinship { root: Text, reading: Size, guessed_from: Text? = none }
+
+pub fn kinships(index: Index, readings: [Reading], spelled: [Match]) -> List<Kinship> {
+  var found = List<Kinship>()
+  for direct in spelled {
+    for root in roots_behind(direct, readings[direct.reading]) {
+      found.push_unique(Kinship { root, reading: direct.reading })
+    }
+  }
+
+  if spelled.is_empty() { return guesses(index, readings) }
+
+  // Someone who types a bare root wants its family, whatever else those letters spell.
+  if parse_root(readings[0].stem.spelling) is some(root) and index.families.has(root) {
+    found.push_unique(Kinship { root, reading: 0 })
+  }
+
+  found
+}
+
+// A term of several words has several roots, and only the searched word's own root counts.
+fn roots_behind(direct: Match, reading: Reading) -> List<Text> {
+  if direct.basis is :whole(_) and words_of(direct.entry.term).size == 1 {
+    return direct.entry.roots
+  }
+
+  possible = analyses(reading.stem.spelling)
+  direct.entry.roots.filter(root => possible.any(analysis => analysis.root == root))
+}
+
+// These join a sentence together. Any root that they seem to have is a coincidence.
+const function_words: List<Text> = [
+  "إلى", "على", "هذا", "هذه", "ذلك", "تلك", "الذي", "التي", "غير", "ليس", "لكن", "لأن", "إذا",
+  "عند", "بعد", "قبل", "حتى", "دون", "بين", "هناك", "فقط", "حول", "عبر", "لدى",
+].map(word => key_of_text(word))
+
+// Gives the glossary's roots that fit the word with the least strain, each by the reading that
+// leaves the shortest stem.
+fn guesses(index: Index, readings: [Reading]) -> List<Kinship> {
+  var candidates = List<(Analysis, Size)>()
+  for number, reading in readings {
+    if reading.stem.spelling.size < 3 or is_function_word(index, reading) { continue }
+    for analysis in analyses(reading.stem.spelling) {
+      if analysis.strain <= 1 and index.families.has(analysis.root) {
+        candidates.push((analysis, number))
+      }
+    }
+  }
+
+  least = candidates.map(((analysis, _)) => analysis.strain).min() else return []
+  candidates.sort_by(((_, number)) => readings[number].stem.spelling.size)
+
+  var found = List<Kinship>()
+  for (analysis, number) in candidates {
+    if analysis.strain == least and not found.any(other => other.root == analysis.root) {
+      found.push(Kinship { root: analysis.root, reading: number, guessed_from: analysis.pattern })
+    }
+  }
+
+  found
+}
+
+// A few of those words, such as غير, are also spelled just like a root.
+fn is_function_word(index: Index, reading: Reading) -> Bool {
+  function_words.has(reading.key()) and not index.families.has(reading.stem.text())
+}
+
+pub fn relatives(index: Index, kinships: [Kinship]) -> List<Match> {
+  kinships.flat_map(kinship => {
+    family = index.families.get(kinship.root) else panic("each root came from the glossary")
+    family.map(position => Match {
+      entry: index.entries[position],
+      position,
+      reading: kinship.reading,
+      basis: :shared_root(kinship.root),
+    })
+  })
+}

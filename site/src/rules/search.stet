@@ -1,0 +1,36 @@
+// Looks up one word of a passage.
+import ./index { Index }
+import ./letters { Span }
+import ./matches { Match, spelled_matches }
+import ./passage { Passage }
+import ./reading { Reading }
+import ./relatives { Kinship, kinships, relatives }
+
+// `span` covers the word, or the whole of the term that it's part of. An entry has one of the
+// `matches` for each way in which it was reached.
+pub data Search {
+  span: Span,
+  readings: List<Reading>,
+  kinships: List<Kinship>,
+  matches: List<Match>,
+}
+
+pub fn search(index: Index, passage: Passage, at: Int) -> Search {
+  readings = passage.words[at].readings
+  spelled = spelled_matches(index, passage, at)
+  found = kinships(index, readings, spelled)
+  Search {
+    span: searched_span(passage, at, spelled),
+    readings,
+    kinships: found,
+    matches: spelled + relatives(index, found),
+  }
+}
+
+fn searched_span(passage: Passage, at: Int, spelled: [Match]) -> Span {
+  for found in spelled {
+    if found.basis is :whole(occurrence) { return occurrence.span_in(passage) }
+  }
+
+  passage.words[at].span
+}
