@@ -1,7 +1,7 @@
 // Finds every way in which one word of a passage leads to an entry.
 import ./entry { Entry }
 import ./index { Index, Name }
-import ./occurrence { Occurrence, occurrence_around }
+import ./occurrence { Occurrence, is_written_as_it_stands, occurrence_around }
 import ./passage { Passage }
 
 // The closest come first.
@@ -14,14 +14,26 @@ pub type Basis =
 
 // `position` is the entry's place in the glossary, and `reading` is a place among the word's
 // readings.
-pub data Match { entry: Entry, position: Size, reading: Size, basis: Basis }
+pub type Match {
+  pub readonly entry: Entry,
+  pub readonly position: Size,
+  pub readonly reading: Size,
+  pub readonly basis: Basis,
+  pub readonly tier: Tier,
+}
+  // A match can't claim to be closer, or further, than it is.
+  claim (@tier == :exact) == (@basis is :whole(occurrence) and is_written_as_it_stands(occurrence))
+  claim (@tier is :exact | :peeled) == (@basis is :whole(_))
+  claim (@tier == :relative) == (@basis is :shared_root(_))
 
-pub fn Match.tier(self) -> Tier {
-  match @basis {
+pub fn Match.new(entry: Entry, position: Size, reading: Size, basis: Basis) -> Match {
+  tier: Tier = match basis {
     :whole(occurrence) => if occurrence.is_exact() { :exact } else { :peeled }
     :shared_word(_, _) => :partial
     :shared_root(_) => :relative
   }
+
+  Match { entry, position, reading, basis, tier }
 }
 
 // Finds the entries that have the word in one of their names. If the word is part of a term of
@@ -36,20 +48,18 @@ pub fn spelled_matches(index: Index, passage: Passage, at: Int) -> List<Match> {
         none => :shared_word(name, place.word)
       }
 
-      found.push(Match {
-        entry: index.entries[name.entry],
-        position: name.entry,
-        reading: number,
-        basis,
-      })
+      found.push(Match(index.entries[name.entry], name.entry, number, basis))
     }
   }
 
   longest = found.map(words_matched).max() else 0
-  for edit shorter in found {
-    if shorter.basis is :whole(occurrence) and occurrence.size() < longest {
-      shorter.basis = :shared_word(copy occurrence.name, at - occurrence.first_word)
-    }
+  found.map(one => demoted_if_shorter(one, longest, at))
+}
+
+fn demoted_if_shorter(found: Match, longest: Int, at: Int) -> Match {
+  if found.basis is :whole(occurrence) and occurrence.size() < longest {
+    basis = Basis.shared_word(occurrence.name, at - occurrence.first_word)
+    return Match(found.entry, found.position, found.reading, basis)
   }
 
   found

@@ -1,6 +1,6 @@
 // Finds the places where a text uses one of the glossary's names, in whole.
 import ./index { Index, Name, NameWord }
-import ./letters { Span }
+import ./letters { Span, is_arabic }
 import ./passage { Passage }
 import ./reading { Reading }
 
@@ -15,13 +15,42 @@ pub fn Occurrence.span_in(self, passage: Passage) -> Span {
   Span { start: passage.words[@first_word].span.start, end: passage.words[last_word].span.end }
 }
 
-// Whether the name is written as it stands in the glossary, with nothing to peel off.
+// Nothing was peeled off any word, and each is the glossary's word once its letters are evened out.
+pub spec fn is_written_as_it_stands(occurrence: Occurrence) -> Bool {
+  every i in 0..occurrence.readings.size {
+    reading = occurrence.readings[i]
+    reading.prefixes.is_empty()
+      and reading.suffixes.is_empty()
+      and reading.key() == occurrence.name.words[i].keys[0]
+  }
+}
+
 pub fn Occurrence.is_exact(self) -> Bool {
+  claim result == is_written_as_it_stands(self)
+
   for i, reading in @readings {
     if reading.peeled_count() > 0 or reading.key() != @name.words[i].keys[0] { return false }
   }
 
   true
+}
+
+// A letter that was evened out to make a match, as it was typed and as the glossary has it.
+pub data Respelling { typed: Char, agreed: Char }
+
+// Latin letters that differ only in their case aren't worth a mention.
+pub fn Occurrence.respellings(self) -> List<Respelling> {
+  var found = List<Respelling>()
+  for i, reading in @readings {
+    // The name's word may have an article that the stem lacks, so they're lined up at their ends.
+    spelling = @name.words[i].spelling.last_items(reading.stem.spelling.size)
+    for at, agreed in spelling {
+      typed = reading.stem.spelling[at]
+      if typed != agreed and is_arabic(typed) { found.push_unique(Respelling { typed, agreed }) }
+    }
+  }
+
+  found
 }
 
 // "And" or "with" can come before a term, but not in the middle of it.
@@ -42,10 +71,11 @@ pub fn occurrence_around(
   first_word = at - position
   if first_word < 0 or first_word + name.words.size > passage.words.size { return none }
 
+  only_given: List<Reading> = [given]
   var readings = List<Reading>()
   for i, word in name.words {
     if i > 0 and not passage.runs_on_after(first_word + i - 1) { return none }
-    candidates = if i == position { [given].list() } else { passage.words[first_word + i].readings }
+    candidates = if i == position { only_given } else { passage.words[first_word + i].readings }
     fitting = candidates.filter(reading => fits(reading, word, i == 0))
     readings.push(try fitting.min_by(reading => reading.peeled_count()))
   }

@@ -77,11 +77,8 @@ fn is_function_word(index: Index, reading: Reading) -> Bool {
 pub fn relatives(index: Index, kinships: [Kinship]) -> List<Match> {
   kinships.flat_map(kinship => {
     family = index.families.get(kinship.root) else panic("each root came from the glossary")
-    family.map(position => Match {
-      entry: index.entries[position],
-      position,
-      reading: kinship.reading,
-      basis: :shared_root(kinship.root),
+    family.map(position => {
+      Match(index.entries[position], position, kinship.reading, :shared_root(kinship.root))
     })
   })
 }

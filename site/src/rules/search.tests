@@ -9,8 +9,8 @@ fn look_up(text: Str, at: Int = 0) -> Search { search(starter_index, Passage.of(
 fn Search.reached(self, tier: Tier) -> List<Text> {
   var names = List<Text>()
   for found in @matches {
-    is_closest = not @matches.any(it => it.entry == found.entry and Int(it.tier()) < Int(tier))
-    if found.tier() == tier and is_closest { names.push_unique(found.entry.english) }
+    is_closest = not @matches.any(it => it.entry == found.entry and Int(it.tier) < Int(tier))
+    if found.tier == tier and is_closest { names.push_unique(found.entry.english) }
   }
 
   names.sorted()
@@ -68,7 +68,7 @@ test "a word that isn't in the glossary finds its relatives by its pattern" {
 
   found = look_up(word)
   expect found.kinships.map(it => (it.root, it.guessed_from)) == [(root, some(pattern))]
-  expect found.matches.all(it => it.tier() == :relative)
+  expect found.matches.all(it => it.tier == :relative)
 }
 
 test "a small or unknown word finds nothing" {
