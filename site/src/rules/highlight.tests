@@ -1,0 +1,60 @@
+import ./sheet { starter }
+
+// Puts a stem in [ ], a particle in ( ) and a root's letters in < >.
+fn drawn(text: Str, marks: [Mark]) -> Text {
+  runs_of(text, marks)
+    .map(run => match run.tone {
+      some(:stem) => "[{run.text}]"
+      some(:particle) => "({run.text})"
+      some(:root) => "<{run.text}>"
+      none => run.text
+    })
+    .join("")
+}
+
+fn drawn_message(text: Str) -> Text {
+  passage = Passage.of(text)
+  drawn(text, mention_marks(passage, mentions(Index.of(starter.entries), passage)))
+}
+
+test "a stem and its particles are marked apart" {
+  expect drawn_message("وبملفاتهم") == "(وب)[ملف](اتهم)"
+  expect drawn_message("للغة") == "(ل)[لغة]"
+  expect drawn_message("بكلمة مرورك") == "(ب)[كلمة] [مرور](ك)"
+}
+
+test "marks, emoji and Latin letters before a word don't shift its highlight" {
+  before = each("", "İß.txt ", "👩‍💻 ", "\u{200f}\u{2066}x\u{2069} ", "مُـــهِمٌّ: ", "e\u{301} 404 ")
+  expect drawn_message("{before}بالخادم v2") == "{before}(بال)[خادم] v2"
+}
+
+test "a vowel mark stays with its own letter" { expect drawn_message("وَالْمِلَفُّ") == "(وَالْ)[مِلَفُّ]" }
+
+test "a Latin stem is marked inside an Arabic word" {
+  expect drawn_message("افحص الـServer والـcommitات") == "افحص (الـ)[Server] (والـ)[commit](ات)"
+}
+
+test "an example marks its own term, and no other" {
+  entry = Entry { term: "ملف", english: "file", subject: "Files", example: "ملفك a.txt على الخادم" }
+  expect drawn(entry.example, example_marks(entry)) == "[ملف](ك) a.txt على الخادم"
+}
+
+test "a relative marks just the letters of the root" {
+  (term, root, expected) = each(
+    ("استخدام", "خدم", "است<خد>ا<م>"),
+    ("مُسْتَخْدِم", "خدم", "مُسْتَ<خْدِم>"),
+    ("اسم المستخدم", "خدم", "اسم المست<خدم>"),
+    ("SDK مكتبة", "كتب", "SDK م<كتب>ة"),
+    ("برنامج", "برمج", "برنامج"),
+  )
+
+  expect drawn(term, root_marks(term, root)) == expected
+}
+
+test "highlighting never changes a text" (before: Text, after: Text) {
+  text = "{before} والملفات {after}"
+  passage = Passage.of(text)
+  marks = mention_marks(passage, mentions(Index.of(starter.entries[..1]), passage))
+  expect runs_of(text, marks).map(run => run.text).join("") == text
+  expect runs_of(text, marks).any(run => run.text == "ملف" and run.tone == some(:stem))
+}
