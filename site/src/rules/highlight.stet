@@ -3,6 +3,7 @@
 import ./entry { Entry }
 import ./index { Index, words_of }
 import ./letters { Letter, Span, letters_of, typed_text }
+import ./matches { Match }
 import ./occurrence { Mention, Occurrence, mentions }
 import ./passage { Passage }
 import ./roots { analysis_for }
@@ -78,6 +79,19 @@ pub fn mention_marks(passage: Passage, found: [Mention]) -> List<Mark> {
 pub fn example_marks(entry: Entry) -> List<Mark> {
   passage = Passage.of(entry.example)
   mention_marks(passage, mentions(Index.of([entry]), passage))
+}
+
+// Marks the part of an entry's term that led to it. That's nothing if another of its names did.
+pub fn term_marks(found: Match) -> List<Mark> {
+  match found.basis {
+    :whole(occurrence) if occurrence.name.kind == :term =>
+      occurrence.name.words.map(word => Mark { span: word.span, tone: :stem })
+    :shared_word(name, word) if name.kind == :term => [
+      Mark { span: name.words[word].span, tone: :stem },
+    ]
+    :shared_root(root) => root_marks(found.entry.term, root)
+    else => []
+  }
 }
 
 // Marks a root's own letters in a term. If no pattern explains where they are, none is marked.

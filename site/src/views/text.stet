@@ -1,0 +1,24 @@
+// Draws text that may be Arabic, Latin or both.
+import ../rules/highlight { Mark, Run, runs_of }
+import ../rules/passage { direction_of }
+
+// The text is set apart from what's around it, so neither can change the other's order.
+pub view Phrase(text: Str, marks: [Mark] = []) {
+  direction = direction_of(text)
+
+  <bdi dir={direction} class.arabic={direction == "rtl"} lang={if direction == "rtl" { "ar" }}>
+    <Runs runs={runs_of(text, marks)}/>
+  </bdi>
+}
+
+// These are plain inline elements, so letters join across them, and the browser orders them as it
+// would the bare text.
+pub view Runs(runs: [Run]) {
+  for i, run in runs key i {
+    if run.tone is some(tone) {
+      <mark class="tone-{tone.name}">{run.text}</mark>
+    } else {
+      {run.text}
+    }
+  }
+}
