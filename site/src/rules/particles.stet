@@ -41,15 +41,15 @@ pub table Particle | text: Str | role: Role   | meaning: Str {
 // A change to the end of a piece. It's `written` in the word, and `restored` when it stands alone.
 pub table Seam   | written: Str | restored: Str | reason: Str {
   unchanged      | ""           | ""            | ""
-  short_article  | "ل"          | "ال"          | "The article loses its ا after ل."
+  short_article  | "ل"          | "ال"          | "The article loses its alef after ل."
   silent_article | ""           | "ال"          | "The article isn't written between ل and another ل."
   opened_ta      | "ت"          | "ة"           | "A final ة opens into ت when something follows it."
   dropped_ta     | ""           | "ة"           | "A final ة gives way to the plural ending."
-  tall_alef      | "ا"          | "ى"           | "A final ى is written ا before a pronoun."
-  hamza_on_waw   | "اؤ"         | "اء"          | "A final ء takes a seat before a pronoun."
-  hamza_on_ya    | "ائ"         | "اء"          | "A final ء takes a seat before a pronoun."
-  alef_to_waw    | "ؤ"          | "أ"           | "A final أ changes its seat before a suffix."
-  alef_to_ya     | "ئ"          | "أ"           | "A final أ changes its seat before a suffix."
+  tall_alef      | "ا"          | "ى"           | "A final ى is written as an alef before a pronoun."
+  hamza_on_waw   | "اؤ"         | "اء"          | "A final hamza takes a seat before a pronoun."
+  hamza_on_ya    | "ائ"         | "اء"          | "A final hamza takes a seat before a pronoun."
+  alef_to_waw    | "ؤ"          | "أ"           | "A final hamza changes its seat before a suffix."
+  alef_to_ya     | "ئ"          | "أ"           | "A final hamza changes its seat before a suffix."
   dropped_nun    | ""           | "ن"           | "The ending loses its ن when an owner follows."
   dotless_ya     | "ى"          | "ي"           | "A final ي is often written without its dots."
 }

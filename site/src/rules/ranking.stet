@@ -65,7 +65,9 @@ fn closest_first(matches: [Match]) -> List<Match> {
 }
 
 // Within a tier, a match is closer if it needs less peeling, and then if it needs less respelling.
+// A shared word is closest in the term itself.
 fn distance(found: Match) -> (Int, Int) {
+  if found.basis is :shared_word(name, _) { return (0, Int(name.kind)) }
   :whole(occurrence) = found.basis else return (0, 0)
   respellings = occurrence.respellings().size
     + occurrence.readings.sum(reading => reading.pieces().count(piece => piece.seam != :unchanged))

@@ -27,6 +27,18 @@ pub fn search(index: Index, passage: Passage, at: Int) -> Search {
   }
 }
 
+// What the stem means under one reading, if it's a term by itself.
+pub fn Search.meaning_of(self, reading: Size) -> Text? {
+  var meanings = List<Text>()
+  for found in @matches {
+    if found.reading == reading and found.basis is :whole(occurrence) and occurrence.size() == 1 {
+      meanings.push_unique(found.entry.english)
+    }
+  }
+
+  if meanings.is_empty() { none } else { meanings.join(", ") }
+}
+
 fn searched_span(passage: Passage, at: Int, spelled: [Match]) -> Span {
   for found in spelled {
     if found.basis is :whole(occurrence) { return occurrence.span_in(passage) }

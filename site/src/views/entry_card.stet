@@ -40,7 +40,7 @@ pub view EntryCard(found: Match) {
           title="Copy the term"
           on.click={copy_term(entry)}
         >
-          <Icon name={icons.clipboard_copy}/>
+          <Icon name={icons.files}/>
         </button>
       </span>
     </footer>

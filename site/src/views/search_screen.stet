@@ -10,7 +10,10 @@ pub view SearchScreen(query: Str, on.search: Text) {
   <div class="screen">
     <SearchBox query={query} on.search={on.search(value)}/>
     if not @passage.words.is_empty() {
-      <Results found={search(store.lookup, @passage, 0)}/>
+      found = search(store.lookup, @passage, 0)
+
+      // The key drops the filters of one search when the next begins.
+      <Results key={query} found={found} searched={@passage.text_at(found.span)}/>
     }
   </div>
 }

@@ -1,0 +1,59 @@
+// The readings of the searched word. Those that find something are also the facet that picks one.
+import ../rules/ranking { Choice }
+import ../rules/roots { spaced }
+import ../rules/search { Search }
+import ./reading_view { ReadingView }
+import ./text { Phrase }
+
+pub view Readings(found: Search, choices: List<Choice<Size>>, edit chosen: Size?) {
+  live fruitless = List
+    .filled_by(found.readings.size, number => number)
+    .filter(number => not choices.any(it => it.value == number))
+
+  <section class="readings" aria-label="Readings">
+    <div class="offered">
+      for choice in choices key choice.value {
+        is_chosen = @chosen == choice.value
+        <button
+          class="plain sheet choice"
+          aria-pressed={is_chosen}
+          disabled={choice.count == 0 and not is_chosen}
+          on.click={@chosen = if is_chosen { none } else { choice.value }}
+        >
+          <ReadingView
+            reading={found.readings[choice.value]}
+            meaning={found.meaning_of(choice.value) else "stem"}
+          />
+          <Guesses found={found} reading={choice.value}/>
+          <span class="count">{choice.count.with_noun("entry", "entries")}</span>
+        </button>
+      }
+    </div>
+    if not @fruitless.is_empty() {
+      <details open={choices.is_empty()}>
+        <summary>{summary(@fruitless.size, choices.is_empty())}</summary>
+        <ul class="fruitless">
+          for number in @fruitless {
+            <li><ReadingView reading={found.readings[number]} meaning="stem"/></li>
+          }
+        </ul>
+      </details>
+    }
+  </section>
+}
+
+fn summary(count: Int, is_all: Bool) -> Text {
+  if is_all { return "Tried {count.with_noun("reading", "readings")}" }
+  count.with_noun("other reading finds nothing", "other readings find nothing")
+}
+
+view Guesses(found: Search, reading: Size) {
+  for kinship in found.kinships if kinship.reading == reading key kinship.root {
+    if kinship.guessed_from is some(pattern) {
+      <span class="guess">
+        "Not in the glossary. The pattern " <Phrase text={pattern}/> " suggests the root "
+        <Phrase text={spaced(kinship.root)}/> "."
+      </span>
+    }
+  }
+}

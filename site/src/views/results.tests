@@ -1,0 +1,94 @@
+import test_tabs { BrowserTab, css }
+import ../helpers { results, search_for }
+
+with test_tabs
+
+fn facet(tab: BrowserTab, title: Str) -> List<Text> {
+  tab.texts(css("[aria-label={title}] button"))
+}
+
+test "a reading shows its pieces and what each means" {
+  tab = search_for("وبملفاتهم")
+  expect tab.texts(css(".offered .piece")) == ["و", "ب", "ملف", "ات", "هم"]
+  expect tab.texts(css(".offered .meaning")) == ["and", "with", "file", "plural", "their"]
+  expect tab.count(css(".offered .difference")) == 0
+}
+
+test "a piece that's spelled differently says how and why" {
+  tab = search_for("لِنسختك")
+  expect tab.texts(css(".offered .piece")) == ["ل", "نسخة", "ك"]
+  expect tab.texts(css(".offered .difference")) == [
+    "لِ → ل Vowel marks are ignored.",
+    "نسخت → نسخة A final ة opens into ت when something follows it.",
+  ]
+}
+
+test "every reading on the page joins back into the word, given its differences" {
+  word = each("وللغاتِهم", "للغة", "بالـAPI", "إنشاؤه", "مستخدموها", "فمحتواهُ", "حسابى")
+  tab = search_for(word)
+  tab.click(css("summary"))
+  for list in [".offered > button", ".fruitless > li"] {
+    for n in 1..=tab.count(css(list)) {
+      reading = "{list}:nth-child({n})"
+      var changes = tab.texts(css("{reading} .change")).map(change => change.split_text(" → "))
+      var joined = ""
+      for piece in tab.texts(css("{reading} .piece")) {
+        is_changed = changes.first() is some(change) and change[1] == piece
+        joined.add(if is_changed { changes.remove(0)[0] } else { piece })
+      }
+
+      expect joined.replace("unwritten", "") == word
+    }
+  }
+}
+
+test "choosing a reading ranks by that reading, and choosing it again lets go" {
+  tab = search_for("نسخه")
+  expect tab.texts(css(".offered .count")) == ["3 entries", "3 entries"]
+  tab.click(css(".offered > button:nth-child(2)"))
+  expect tab.texts(css(".tiers h3")) == ["After peeling", "Sharing a word"]
+  tab.click(css(".offered > button:nth-child(2)"))
+  expect tab.texts(css(".tiers h3")) == ["Exact matches", "After peeling", "Sharing a word"]
+}
+
+test "subject and root narrow together, and their counts say what's left" {
+  tab = search_for("الخادم")
+  expect facet(tab, "Subject") == ["Network 2", "Security 2", "System 1"]
+  expect facet(tab, "Root") == ["خ د م 5", "س م و 1"]
+  expect tab.texts(css(".results [role=status]")) == ["5 entries"]
+
+  tab.click("Security 2")
+  expect results(tab) == ["user", "username"]
+  expect facet(tab, "Root") == ["خ د م 2", "س م و 1"]
+
+  tab.click("س م و 1")
+  expect results(tab) == ["username"]
+  expect facet(tab, "Subject") == ["Network 0", "Security 1", "System 0"]
+  expect tab.is_disabled("Network 0")
+  expect tab.texts(css(".results [role=status]")) == ["1 of 5 entries"]
+  expect tab.texts(css(".offered .count")) == ["1 entry"]
+
+  tab.click("Clear filters")
+  expect results(tab).size == 5
+}
+
+test "a new search doesn't inherit the last one's filters" {
+  tab = search_for("الخادم")
+  tab.click("Security 2")
+  tab.type("Word or message", "ملف")
+  expect results(tab) == ["file"]
+}
+
+test "a guessed root is called a guess" {
+  tab = search_for("المحذوفة")
+  expect tab.texts(css(".guess"))
+    == ["Not in the glossary. The pattern مفعول suggests the root ح ذ ف."]
+  expect results(tab) == ["deletion"]
+}
+
+test "a word that finds nothing shows what was tried" {
+  tab = search_for("والبرتقال")
+  expect tab.is_visible("Nothing in the glossary matches this word.")
+  expect tab.is_visible("Tried 3 readings")
+  expect tab.texts(css(".fruitless .stem .piece")) == ["والبرتقال", "البرتقال", "برتقال"]
+}
