@@ -58,6 +58,12 @@ pub fn runs_of(text: Str, marks: [Mark]) -> List<Run> {
   runs(letters, Span { start: 0, end: letters.size }, marks)
 }
 
+// Whether a font would draw the end of one run and the start of the next as the single shape لا.
+pub fn would_fuse(run: Run, next: Run) -> Bool {
+  letters_of(run.text).last()?.base == some('ل')
+    and letters_of(next.text).first()?.base is some('ا' | 'أ' | 'إ' | 'آ' | '\u{671}')
+}
+
 // Marks the stem of each word, and then the rest of it as particles.
 pub fn occurrence_marks(passage: Passage, occurrence: Occurrence) -> List<Mark> {
   var marks = List<Mark>()

@@ -16,7 +16,22 @@ pub fn Passage.of(text: Str) -> Passage {
   Passage { letters, words }
 }
 
+// The text up to the end of its word number `count`, or all of it if it has no more words.
+pub fn first_words(text: Str, count: Int) -> Text {
+  require count > 0
+
+  letters = letters_of(text)
+  spans = word_spans(letters)
+  if spans.size <= count { text } else { typed_text(letters[..spans[count - 1].end]) }
+}
+
 pub fn Passage.text_at(self, span: Span) -> Text { typed_text(@letters[span.start..span.end]) }
+
+// The spaces and punctuation before a word. After the last word's comes whatever ends the text.
+pub fn Passage.gap_before(self, word: Int) -> Text {
+  start = @words.get(word - 1)?.span.end else 0
+  @text_at(Span { start, end: @words.get(word)?.span.start else @letters.size })
+}
 
 // A term of several words can run over a space or a hyphen, but not over the end of a clause.
 pub fn Passage.runs_on_after(self, word: Int) -> Bool {

@@ -20,6 +20,11 @@ test "a term can't run over punctuation" {
   expect [0, 1, 2].map(word => passage.runs_on_after(word)) == [true, false, true]
 }
 
+test "a long text is cut between words" {
+  expect first_words("ملفٌ، وخادم.", 1) == "ملفٌ"
+  expect first_words("ملفٌ، وخادم.", 2) == "ملفٌ، وخادم."
+}
+
 test "a text reads in the direction of its language" {
   expect direction_of("config.json غير موجود") == "rtl"
   expect direction_of("افتح a/b/c/d/e.txt") == "rtl"

@@ -6,7 +6,7 @@
   gap: 0.75rem;
   padding: 0.5rem 0.75rem 0.5rem 1.1rem;
   color: var(--muted-foreground);
-  box-shadow: 0 2px 14px light-dark(#4a3b1412, #0000);
+  box-shadow: 0 2px 14px #0000000d;
 }
 
 .box:focus-within { border-color: var(--primary); outline: 2px solid var(--stem-wash); }
@@ -28,3 +28,5 @@ textarea {
 }
 
 textarea::placeholder { font-family: var(--font-sans); font-size: clamp(0.9rem, 3.4vw, 1.15rem); }
+
+.notice { margin: 0; color: var(--muted-foreground); }

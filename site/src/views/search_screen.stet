@@ -1,21 +1,55 @@
 import icons { Icon }
-import ../rules/passage { Passage, direction_of }
+import ../rules/letters { unshaped }
+import ../rules/occurrence { mentions }
+import ../rules/passage { Passage, direction_of, first_words }
 import ../rules/search { search }
 import ../store
+import ./message { Message }
 import ./results { Results }
 
+// A message is read again at every key press, so a pasted log mustn't be read in full.
+const most_words = 200
+
 pub view SearchScreen(query: Str, on.search: Text) {
-  live passage = Passage.of(query)
+  live plain = unshaped(query)
+  live text = first_words(@plain, most_words)
+  live passage = Passage.of(@text)
 
   <div class="screen">
     <SearchBox query={query} on.search={on.search(value)}/>
+    if @plain != query {
+      <p class="notice">
+        "Some letters came in special codes, as from a PDF, and are read as ordinary ones."
+      </p>
+    }
+    if @text != @plain {
+      <p class="notice">"Only the first {most_words} words are read."</p>
+    }
     if not @passage.words.is_empty() {
-      found = search(store.lookup, @passage, 0)
-
-      // The key drops the filters of one search when the next begins.
-      <Results key={query} found={found} searched={@passage.text_at(found.span)}/>
+      // The key drops the chosen word and the filters of one search when the next begins.
+      <Findings key={query} passage={@passage} direction={direction_of(@text)}/>
+    } else if not query.is_blank() {
+      <p class="notice">"There's no word here to look up."</p>
     }
   </div>
+}
+
+view Findings(passage: Passage, direction: Literal) {
+  var picked: Size? = none
+  live mentioned = mentions(store.lookup, passage)
+  live word = @picked else @mentioned.first()?.occurrence.first_word else 0
+  live found = search(store.lookup, passage, @word)
+
+  if passage.words.size > 1 {
+    <Message
+      passage={passage}
+      direction={direction}
+      mentioned={@mentioned}
+      word={@word}
+      on.pick={@picked = value}
+    />
+  }
+  <Results key={@word} found={@found} searched={passage.text_at(@found.span)}/>
 }
 
 view SearchBox(query: Str, on.search: Text) {

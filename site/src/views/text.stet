@@ -1,5 +1,5 @@
 // Draws text that may be Arabic, Latin or both.
-import ../rules/highlight { Mark, Run, runs_of }
+import ../rules/highlight { Mark, Run, runs_of, would_fuse }
 import ../rules/passage { direction_of }
 
 // The text is set apart from what's around it, so neither can change the other's order.
@@ -15,10 +15,11 @@ pub view Phrase(text: Str, marks: [Mark] = []) {
 // would the bare text.
 pub view Runs(runs: [Run]) {
   for i, run in runs key i {
+    is_after_lam = i > 0 and would_fuse(runs[i - 1], run)
     if run.tone is some(tone) {
-      <mark class="tone-{tone.name}">{run.text}</mark>
+      <mark class="tone-{tone.name}" class.after-lam={is_after_lam}>{run.text}</mark>
     } else {
-      {run.text}
+      <span class.after-lam={is_after_lam}>{run.text}</span>
     }
   }
 }

@@ -1,0 +1,85 @@
+import test_tabs { BrowserTab, css }
+import ../helpers { results, search_for }
+
+with test_tabs
+
+const message = "تعذّر الاتصال بقاعدة البيانات على السيرفر db-1 (connection refused)."
+
+fn left_edge(tab: BrowserTab, word: Str) -> F64 { tab.bounding_box(css(".word", text: word)).x }
+
+test "a message is shown unchanged, with its terms listed in order" {
+  tab = search_for(message)
+  expect tab.texts(css(".message .text")) == [message]
+  expect tab.texts(css(".gloss")) == ["could not", "connection", "database", "server", "connection"]
+  expect tab.texts(css(".agreed")) == ["تعذّر", "اتصال", "قاعدة بيانات", "خادم", "اتصال"]
+  expect tab.texts(css(".instead")) == ["not سيرفر"]
+  expect tab.texts(css(".text mark.tone-particle")) == ["ال", "ب", "ال", "ال"]
+  expect tab.texts(css(".text mark.tone-stem"))
+    == ["تعذّر", "اتصال", "قاعدة", "بيانات", "سيرفر", "connection"]
+}
+
+test "Arabic words run from the right, and the Latin ones among them from the left" {
+  tab = search_for("main.c تعذّر فتح الملف file not found هنا")
+  edges = ["هنا", "file", "not", "found", "الملف", "فتح", "تعذّر", "main", "c"].map(
+    word => left_edge(tab, word)
+  )
+  for i in 1..edges.size { expect edges[i - 1] < edges[i] }
+}
+
+test "a particle's highlight is on the right of its Latin stem's" {
+  tab = search_for("اتصل بالـserver الآن")
+  particle = tab.bounding_box(css(".text mark.tone-particle"))
+  stem = tab.bounding_box(css(".text mark.tone-stem"))
+  expect (particle.x - stem.x - stem.width).abs() < 1.0
+}
+
+test "the lam of a particle isn't fused with the alef of a stem" {
+  tab = search_for("الاتصال بالملف للإصدار")
+  expect tab.texts(css(".text .after-lam")) == ["اتصال", "إصدار"]
+}
+
+test "the first term is looked up until another word is picked" {
+  tab = search_for("لا يمكن حذف الملفات من المجلد")
+  expect results(tab) == ["deletion"]
+  tab.click(css(".word", text: "الملفات"))
+  expect results(tab) == ["file"]
+  tab.press_in(css(".word", text: "يمكن"), "enter")
+  expect tab.is_visible("Nothing in the glossary matches this word.")
+  tab.click(css(".terms li:nth-child(3) button"))
+  expect results(tab) == ["folder, directory"]
+  expect tab.texts(css(".word[aria-pressed=true]")) == ["المجلد"]
+}
+
+test "a word of a longer term looks up the whole term" {
+  tab = search_for(message)
+  tab.click(css(".word", text: "البيانات"))
+  expect tab.texts(css(".results h2")) == ["بقاعدة البيانات"]
+  expect results(tab) == ["database", "data"]
+}
+
+test "the picked word and its filters don't outlive the message" {
+  tab = search_for("ملف على الخادم")
+  tab.click(css(".word", text: "الخادم"))
+  tab.click("Security 2")
+  tab.click(css(".word", text: "ملف"))
+  expect results(tab) == ["file"]
+  tab.click(css(".word", text: "الخادم"))
+  tab.type("Word or message", "قرص")
+  expect results(tab) == ["disk"] and tab.count(css(".message")) == 0
+}
+
+test "the page says when it reads something other than what was pasted" {
+  tab = search_for("\u{fee3}\u{fee0}\u{fed2}")
+  expect results(tab) == ["file"]
+  expect tab.has_text(css(".notice"), "as from a PDF")
+
+  tab.click("Clear")
+  tab.paste("Word or message", "ملف ".repeat(200))
+  expect tab.count(css(".notice")) == 0
+  tab.paste("Word or message", "ملف")
+  expect tab.texts(css(".notice")) == ["Only the first 200 words are read."]
+  expect tab.count(css(".word")) == 200
+
+  tab.type("Word or message", "؟!")
+  expect tab.texts(css(".notice")) == ["There's no word here to look up."]
+}
