@@ -2,12 +2,24 @@
 import widgets/toasts
 import ./views/search_screen { SearchScreen }
 
+// Hosts refuse a long address, so a longer search than this, in bytes, isn't kept in it.
+const longest_in_address = 2000
+
 view Page(edit q: Text = "") at "/" {
+  var long_query = ""
+  live query = if @q.is_empty() { @long_query } else { @q }
+
+  fn search_for(text: Str) {
+    (@q, @long_query) = if text.size <= longest_in_address { (text, "") } else { ("", text) }
+  }
+
   <header class="masthead">
-    <a class="brand" href="/"><img src="/icon.svg" alt=""/><h1>"Arabic Glossary Search"</h1></a>
+    <a class="brand" href="/" on.click={@long_query = ""}>
+      <img src="/icon.svg" alt=""/><h1>"Arabic Glossary Search"</h1>
+    </a>
   </header>
   <main>
-    <SearchScreen query={@q} on.search={@q = value}/>
+    <SearchScreen query={@query} on.search={search_for(value)}/>
   </main>
   <toasts.ToastList/>
 }

@@ -40,3 +40,11 @@ test "a search is kept in the address, and can be cleared" {
   tab.click("Clear")
   expect results(tab).is_empty() and tab.is_focused("Word or message")
 }
+
+test "a search that's too long for the address still works" {
+  tab = open_tab("/")
+  tab.paste("Word or message", "القرص{"!".repeat(3000)}")
+  expect results(tab) == ["disk"] and tab.address() == "/"
+  tab.click("Arabic Glossary Search")
+  expect tab.value("Word or message") == ""
+}

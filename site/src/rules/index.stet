@@ -43,6 +43,16 @@ fn Index.add(edit self, name: Name) {
 
 pub fn Index.places_of(self, key: Str) -> List<Place> { @places.get(key) else [] }
 
+// The roots that the most entries share, with those entries. One entry alone isn't a family.
+pub fn Index.largest_families(self, most: Size) -> List<(Text, List<Entry>)> {
+  var largest =
+    @families.map((root, members) => (root, members.map(position => @entries[position])))
+  largest.retain(((_, members)) => members.size > 1)
+  largest.sort_by(((_, members)) => -members.size)
+  largest.truncate(most)
+  largest
+}
+
 fn names_of(entry: Entry, position: Size) -> List<Name> {
   [name_of(position, :term, entry.term)]
     + entry.forms.map(form => name_of(position, :form, form))

@@ -11,6 +11,11 @@ pub view Readings(found: Search, choices: List<Choice<Size>>, edit chosen: Size?
     .filter(number => not choices.any(it => it.value == number))
 
   <section class="readings" aria-label="Readings">
+    if not choices.is_empty() {
+      <h3 class="caption">
+        if choices.size == 1 { "Reading" } else { "Readings · pick one to narrow" }
+      </h3>
+    }
     <div class="offered">
       for choice in choices key choice.value {
         is_chosen = @chosen == choice.value

@@ -6,6 +6,7 @@ import ../rules/search { search }
 import ../store
 import ./message { Message }
 import ./results { Results }
+import ./welcome { Welcome }
 
 // A message is read again at every key press, so a pasted log mustn't be read in full.
 const most_words = 200
@@ -28,7 +29,9 @@ pub view SearchScreen(query: Str, on.search: Text) {
     if not @passage.words.is_empty() {
       // The key drops the chosen word and the filters of one search when the next begins.
       <Findings key={query} passage={@passage} direction={direction_of(@text)}/>
-    } else if not query.is_blank() {
+    } else if query.is_blank() {
+      <Welcome/>
+    } else {
       <p class="notice">"There's no word here to look up."</p>
     }
   </div>
