@@ -48,3 +48,9 @@ test "a search that's too long for the address still works" {
   tab.click("Arabic Glossary Search")
   expect tab.value("Word or message") == ""
 }
+
+test "a root finds its family when it's typed as the page shows it" {
+  tab = search_for("ن ف ذ")
+  expect results(tab) == ["port", "execution", "window"]
+  expect tab.count(css(".guess")) == 0
+}

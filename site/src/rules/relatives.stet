@@ -17,14 +17,12 @@ pub fn kinships(index: Index, readings: [Reading], spelled: [Match]) -> List<Kin
     }
   }
 
-  if spelled.is_empty() { return guesses(index, readings) }
-
   // Someone who types a bare root wants its family, whatever else those letters spell.
   if parse_root(readings[0].stem.spelling) is some(root) and index.families.has(root) {
     found.push_unique(Kinship { root, reading: 0 })
   }
 
-  found
+  if spelled.is_empty() and found.is_empty() { guesses(index, readings) } else { found }
 }
 
 // A term of several words has several roots, and only the searched word's own root counts.
@@ -48,7 +46,7 @@ const function_words: List<Text> = [
 fn guesses(index: Index, readings: [Reading]) -> List<Kinship> {
   var candidates = List<(Analysis, Size)>()
   for number, reading in readings {
-    if reading.stem.spelling.size < 3 or is_function_word(index, reading) { continue }
+    if reading.stem.spelling.size < 3 or function_words.has(reading.key()) { continue }
     for analysis in analyses(reading.stem.spelling) {
       if analysis.strain <= 1 and index.families.has(analysis.root) {
         candidates.push((analysis, number))
@@ -67,11 +65,6 @@ fn guesses(index: Index, readings: [Reading]) -> List<Kinship> {
   }
 
   found
-}
-
-// A few of those words, such as غير, are also spelled just like a root.
-fn is_function_word(index: Index, reading: Reading) -> Bool {
-  function_words.has(reading.key()) and not index.families.has(reading.stem.text())
 }
 
 pub fn relatives(index: Index, kinships: [Kinship]) -> List<Match> {

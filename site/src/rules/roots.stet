@@ -129,3 +129,10 @@ table as_root_letter(c: Char) -> Char {
 
 // A root is shown with its letters apart, since it isn't a word.
 pub fn spaced(root: Str) -> Text { root.char_list().map(c => "{c}").join(" ") }
+
+// Closes up a text that's only a root with its letters apart. Any other text is left as it is.
+pub fn unspaced(text: Str) -> Text {
+  parts = text.words().list()
+  is_root = parts.all(part => part.char_count() == 1) and parse_root(text.char_list()) is not none
+  if is_root { text.replace(" ", "") } else { text }
+}

@@ -41,3 +41,8 @@ test "a root is three or four Arabic letters, however it's typed" {
   expect parse_root(each("", "كت", "استخدم", "ktb", "لغة").char_list()) is none
   expect spaced("كتب") == "ك ت ب"
 }
+
+test "only single letters are closed up into a root" {
+  expect unspaced("ك ت ب") == "كتب"
+  expect unspaced("لا بد") == "لا بد" and unspaced("a b c") == "a b c"
+}

@@ -2,6 +2,7 @@ import icons { Icon }
 import ../rules/letters { unshaped }
 import ../rules/occurrence { mentions }
 import ../rules/passage { Passage, direction_of, first_words }
+import ../rules/roots { unspaced }
 import ../rules/search { search }
 import ../store
 import ./message { Message }
@@ -14,7 +15,7 @@ const most_words = 200
 pub view SearchScreen(query: Str, on.search: Text) {
   live plain = unshaped(query)
   live text = first_words(@plain, most_words)
-  live passage = Passage.of(@text)
+  live passage = Passage.of(unspaced(@text))
 
   <div class="screen">
     <SearchBox query={query} on.search={on.search(value)}/>
