@@ -1,5 +1,8 @@
 // A glossary that finds the agreed term behind an Arabic word, whatever is attached to it.
+import widgets/dialog
 import widgets/toasts
+import ./store
+import ./views/editor { Editor }
 import ./views/search_screen { SearchScreen }
 
 // Hosts refuse a long address, so a longer search than this, in bytes, isn't kept in it.
@@ -19,7 +22,14 @@ view Page(edit q: Text = "") at "/" {
     </a>
   </header>
   <main>
+    if store.is_unreadable {
+      <p class="alert warning" role="alert">
+        "Your saved glossary couldn't be read, so this is the starter one."
+      </p>
+    }
     <SearchScreen query={@query} on.search={search_for(value)}/>
   </main>
+  <Editor/>
+  <dialog.ConfirmDialog/>
   <toasts.ToastList/>
 }

@@ -75,3 +75,20 @@ pub fn relatives(index: Index, kinships: [Kinship]) -> List<Match> {
     })
   })
 }
+
+// Offers up to two roots for each word of a new term. Those that the glossary already has come
+// first.
+pub fn suggested_roots(index: Index, term: Str) -> List<Text> {
+  var suggested = List<Text>()
+  for word in words_of(term) {
+    stem = word.spelling.strip_prefix(['ا', 'ل']) else word.spelling
+    likeliest = (analyses(stem) + analyses(word.spelling)).sorted_by(
+      analysis => (not index.families.has(analysis.root), analysis.strain)
+    )
+    var roots = List<Text>()
+    for analysis in likeliest { roots.push_unique(analysis.root) }
+    for root in roots.first_items(2) { suggested.push_unique(root) }
+  }
+
+  suggested
+}

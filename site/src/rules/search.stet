@@ -27,6 +27,8 @@ pub fn search(index: Index, passage: Passage, at: Int) -> Search {
   }
 }
 
+pub fn Search.has_own_entry(self) -> Bool { @matches.any(found => found.basis is :whole(_)) }
+
 // What the stem means under one reading, if it's a term by itself.
 pub fn Search.meaning_of(self, reading: Size) -> Text? {
   var meanings = List<Text>()

@@ -7,6 +7,7 @@ import ../rules/passage { direction_of }
 import ../rules/matches { Match }
 import ../rules/occurrence { Occurrence }
 import ../rules/roots { spaced }
+import ./editor { EditButton }
 import ./text { Phrase }
 
 pub view EntryCard(found: Match) {
@@ -42,6 +43,7 @@ pub view EntryCard(found: Match) {
         >
           <Icon name={icons.files}/>
         </button>
+        <EditButton entry={entry}/>
       </span>
     </footer>
   </li>

@@ -1,7 +1,7 @@
 .readings { display: grid; gap: 0.6rem; }
 
-.offered { display: flex; flex-wrap: wrap; gap: 0.75rem; }
-.offered:empty { display: none; }
+.offered, .additions { display: flex; flex-wrap: wrap; gap: 0.75rem; }
+.offered:empty, .additions:empty { display: none; }
 
 .choice {
   display: grid;

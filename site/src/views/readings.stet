@@ -1,7 +1,10 @@
 // The readings of the searched word. Those that find something are also the facet that picks one.
+import icons { Icon }
 import ../rules/ranking { Choice }
+import ../rules/reading { Reading }
 import ../rules/roots { spaced }
 import ../rules/search { Search }
+import ./editor { add_entry }
 import ./reading_view { ReadingView }
 import ./text { Phrase }
 
@@ -34,17 +37,37 @@ pub view Readings(found: Search, choices: List<Choice<Size>>, edit chosen: Size?
         </button>
       }
     </div>
+    if not found.has_own_entry() {
+      <div class="additions">
+        for choice in choices key choice.value {
+          <AddButton reading={found.readings[choice.value]}/>
+        }
+      </div>
+    }
     if not @fruitless.is_empty() {
       <details open={choices.is_empty()}>
         <summary>{summary(@fruitless.size, choices.is_empty())}</summary>
         <ul class="fruitless">
           for number in @fruitless {
-            <li><ReadingView reading={found.readings[number]} meaning="stem"/></li>
+            reading = found.readings[number]
+            <li>
+              <ReadingView reading={reading} meaning="stem"/>
+              <AddButton reading={reading}/>
+            </li>
           }
         </ul>
       </details>
     }
   </section>
+}
+
+view AddButton(reading: Reading) {
+  stem = reading.stem.text()
+
+  <button class="small" aria-label="Add {stem} to the glossary" on.click={add_entry(term: stem)}>
+    <Icon name={icons.plus}/>
+    <span>"Add " <Phrase text={stem}/></span>
+  </button>
 }
 
 fn summary(count: Int, is_all: Bool) -> Text {

@@ -1,0 +1,173 @@
+// The dialog in which an entry is added, changed or deleted.
+import icons { Icon }
+import text_search
+import widgets/combobox
+import widgets/dialog
+import ../rules/entry { Draft, Entry, Problem }
+import ../rules/passage { direction_of }
+import ../rules/relatives { suggested_roots }
+import ../rules/roots { spaced }
+import ../store
+import ./text { Phrase }
+
+// `original` is none for a new entry.
+data Editing { original: Entry?, first_draft: Draft }
+
+var editing: Editing? = none
+
+pub fn add_entry(term: Str = "") {
+  @editing = Editing { original: none, first_draft: Draft { term } }
+}
+
+fn edit_entry(entry: Entry) {
+  @editing = Editing { original: entry, first_draft: entry.draft() }
+}
+
+pub view EditButton(entry: Entry) {
+  <button
+    class="ghost icon small"
+    aria-label="Edit {entry.english}"
+    title="Edit"
+    on.click={edit_entry(entry)}
+  >
+    <Icon name={icons.pencil}/>
+  </button>
+}
+
+pub view Editor() {
+  if @editing is some(opened) {
+    <EntryForm original={opened.original} first_draft={opened.first_draft}/>
+  }
+}
+
+view EntryForm(original: Entry?, first_draft: Draft) {
+  var draft = copy first_draft
+  var problem: Problem? = none
+  live title = if original is none { "Add a term" } else { "Edit the term" }
+
+  fn save() {
+    store.save(@draft.entry(), original) catch refusal {
+      @problem = refusal
+      return
+    }
+
+    @editing = none
+  }
+
+  action cancel() {
+    skip if running
+
+    if @draft == first_draft
+        or await dialog.confirm(
+          "Discard your changes?",
+          accept: "Discard",
+          decline: "Keep editing",
+        ) {
+      @editing = none
+    }
+  }
+
+  <dialog.AlertDialog class="editor" aria-label={@title} on.close={cancel()}>
+    <form on.submit={save()} on.input={@problem = none}>
+      <h2>{@title}</h2>
+      <Fields draft={edit @draft}/>
+      if @problem is some(refusal) {
+        <p class="alert danger" role="alert">{refusal.sentence()}</p>
+      }
+      <footer>
+        if original is some(entry) {
+          <button
+            type="button"
+            class="ghost danger delete"
+            on.click={
+              store.delete(entry)
+              @editing = none
+            }
+          >
+            "Delete"
+          </button>
+        }
+        <button type="button" on.click={cancel()}>"Cancel"</button>
+        <button class="primary">"Save"</button>
+      </footer>
+    </form>
+  </dialog.AlertDialog>
+}
+
+view Fields(edit draft: Draft) {
+  <div class="fields">
+    <Field label="Agreed term" text={edit @draft.term} autofocus/>
+    <label>"English" <input value={edit @draft.english}/></label>
+    <div>
+      <Field label="Roots" text={edit @draft.roots}/>
+      <RootSuggestions term={@draft.term} roots={edit @draft.roots}/>
+    </div>
+    <SubjectField subject={edit @draft.subject}/>
+    <Field
+      label="Other forms"
+      hint="Such as a broken plural. Put commas between them."
+      text={edit @draft.forms}
+    />
+    <Field
+      label="Words to avoid"
+      hint="A search for one points to the agreed term."
+      text={edit @draft.avoid}
+    />
+    <label class="across">"Definition" <input dir="auto" value={edit @draft.note}/></label>
+    <div class="across"><Field label="Example message" text={edit @draft.example}/></div>
+  </div>
+}
+
+// A field that's expected to hold Arabic.
+view Field(label: Str, edit text: Text, hint: Str = "", ...input) {
+  <label>
+    {label}
+    <input
+      class="arabic"
+      dir={if @text.is_blank() { "rtl" } else { direction_of(@text) }}
+      aria-label={label}
+      spellcheck="false"
+      value={edit @text}
+      ...
+    />
+    if not hint.is_empty() { <small>{hint}</small> }
+  </label>
+}
+
+view RootSuggestions(term: Str, edit roots: Text) {
+  live suggestions = suggested_roots(store.lookup, term)
+    .map(root => spaced(root))
+    .filter(root => not @roots.replace(" ", "").contains(root.replace(" ", "")))
+
+  <p class="suggestions">
+    if not @suggestions.is_empty() { <small>"Perhaps"</small> }
+    for root in @suggestions {
+      <button
+        type="button"
+        class="small"
+        aria-label="Add the root {root}"
+        on.click={@roots = if @roots.is_blank() { root } else { "{@roots}، {root}" }}
+      >
+        <Phrase text={root}/>
+      </button>
+    }
+  </p>
+}
+
+view SubjectField(edit subject: Text) {
+  live known = store.glossary.subjects().filter(it => text_search.contains(it, @subject))
+
+  <label>
+    "Subject"
+    <combobox.Combobox
+      text={@subject}
+      options={@known}
+      no_options=""
+      placeholder="General"
+      on.input={@subject = value}
+      on.pick={@subject = value}
+    >
+      view row(option) { {option} }
+    </combobox.Combobox>
+  </label>
+}

@@ -1,0 +1,128 @@
+import test_tabs { BrowserTab, css, open_tab, role }
+import ../helpers { results, search_for }
+
+with test_tabs
+
+fn start_adding_container() -> BrowserTab {
+  tab = search_for("والحاوية")
+  tab.click("Add حاوية to the glossary")
+  tab
+}
+
+fn is_editing(tab: BrowserTab) -> Bool { tab.count(css("dialog.editor")) == 1 }
+
+test "a stem can be added, and is then found in any form, even after a reload" {
+  tab = start_adding_container()
+  expect tab.value("Agreed term") == "حاوية"
+  tab.type("English", "container")
+  tab.click("Add the root ح و ي")
+  expect tab.value("Roots") == "ح و ي" and not tab.is_visible("Add the root ح و ي")
+  tab.type("Subject", "sys")
+  tab.click(role(:option, "System"))
+  tab.click("Save")
+  expect results(tab) == ["container", "content"]
+
+  tab.reload()
+  tab.type("Word or message", "لحاوياتنا")
+  expect results(tab) == ["container", "content"]
+  expect tab.texts(css(".entry .subject")) == ["System", "Data"]
+}
+
+test "a mistake is explained, and what was typed is kept" {
+  tab = start_adding_container()
+  tab.click("Save")
+  expect tab.texts(css("dialog [role=alert]")) == ["Give the term's English name."]
+  tab.type("English", "container")
+  expect tab.count(css("dialog [role=alert]")) == 0
+  tab.type("Roots", "حو")
+  tab.click("Save")
+  expect tab.has_text(css("dialog [role=alert]"), "isn't a root")
+  expect tab.value("English") == "container"
+}
+
+test "an edit can't turn an entry into a copy of another" {
+  tab = search_for("خادم")
+  tab.click("Edit service")
+  tab.type("Agreed term", "خادم")
+  tab.type("English", "Server")
+  tab.click("Save")
+  expect tab.has_text(css("dialog [role=alert]"), "already has this term")
+}
+
+test "changing the agreed term changes the advice" {
+  tab = search_for("السيرفر")
+  tab.click("Edit server")
+  tab.type("Agreed term", "مخدم")
+  tab.type("Words to avoid", "سيرفر, خادم")
+  tab.click("Save")
+  tab.type("Word or message", "بالخادم")
+  expect tab.texts(css(".advice")) == ["Write مخدم in place of خادم."]
+  expect results(tab).count(name => name == "server") == 1
+}
+
+test "a half-filled form isn't thrown away without asking" {
+  tab = start_adding_container()
+  tab.type("English", "container")
+  tab.press("escape")
+  tab.click("Keep editing")
+  expect tab.value("English") == "container"
+  tab.click("Cancel")
+  tab.click("Discard")
+  expect not is_editing(tab)
+
+  tab.click("Add حاوية to the glossary")
+  expect is_editing(tab) and tab.value("English") == ""
+  tab.press("escape")
+  expect not is_editing(tab)
+}
+
+test "a deletion can be undone" {
+  tab = search_for("الأقراص")
+  tab.click("Edit disk")
+  tab.click("Delete")
+  expect results(tab).is_empty()
+  tab.click("Undo")
+  expect results(tab) == ["disk"]
+}
+
+test "Undo doesn't overwrite an entry that was added again" {
+  tab = search_for("قرص")
+  tab.click("Edit disk")
+  tab.click("Delete")
+  tab.click("Add قرص to the glossary")
+  tab.type("English", "disk")
+  tab.type("Definition", "Newer.")
+  tab.click("Save")
+  tab.click("Undo")
+  expect tab.texts(css(".entry .note")) == ["Newer."]
+}
+
+test "two tabs that edit at once keep both changes" {
+  (one, other) = (search_for("ملف"), search_for("قرص"))
+  one.click("Edit file")
+  other.click("Edit disk")
+  one.type("English", "document file")
+  other.type("English", "drive")
+  one.click("Save")
+  other.click("Save")
+  one.type("Word or message", "ملف القرص")
+  expect one.texts(css(".gloss")) == ["document file", "drive"]
+}
+
+test "the page doesn't say Saved when the browser wouldn't save" {
+  is_full = each(false, true)
+  tab = search_for("ملف")
+  tab.set_storage_full(is_full)
+  tab.click("Edit file")
+  tab.type("Definition", "Changed.")
+  tab.click("Save")
+  expect tab.is_visible("Saved “file”.") == not is_full
+  expect tab.screen().contains("couldn't be saved") == is_full
+}
+
+test "a damaged glossary is reported" {
+  tab = open_tab("/")
+  tab.store(:local, "glossary", "[1")
+  tab.reload()
+  expect tab.is_visible("Your saved glossary couldn't be read, so this is the starter one.")
+}
