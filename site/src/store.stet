@@ -2,13 +2,14 @@
 import storage
 import widgets/toasts
 import ./rules/entry { Entry, Problem }
+import ./rules/glossary { Glossary }
 import ./rules/index { Index }
 import ./rules/sheet { starter }
 
-live saved = storage.slot("glossary", starter)
+live saved = storage.slot("glossary", Glossary.of(starter))
 
-pub live glossary = @saved.value
-pub live lookup = Index.of(@glossary.entries)
+pub live current = @saved.value
+pub live lookup = Index.of(@current.entries)
 pub live is_unreadable = @saved.is_unreadable
 
 pub fn save(entry: Entry, original: Entry?) fails Problem {
@@ -20,13 +21,24 @@ pub action delete(entry: Entry) {
   overlap if running
 
   // Another tab may have edited it, and it's that version that Undo should bring back.
-  removed = copy (@glossary.twin_of(entry) else return)
+  removed = copy (@current.twin_of(entry) else return)
   @saved.change(it => it.remove(removed))
   if await toasts.show_with_button("Deleted “{removed.english}”.", "Undo") {
     @saved.change(it => it.save(removed, none)) catch _ {
       toasts.show("“{removed.english}” has been added again since, so it was left as it is.")
     }
   }
+}
+
+pub fn merge(incoming: Glossary) {
+  changes = @current.changes_from(incoming)
+  @saved.change(it => it.merge(incoming.entries))
+  report("Added {changes.added.with_noun("term", "terms")}, and replaced {changes.replaced}.")
+}
+
+pub fn start_over() {
+  @saved.set(Glossary.of(starter))
+  report("This is the starter glossary again.")
 }
 
 // If the browser wouldn't keep a change, the slot says so by itself.

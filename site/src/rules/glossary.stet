@@ -19,8 +19,34 @@ pub Glossary is StandIn {
 
 pub fn Glossary.of(entries: [Entry]) -> Glossary {
   var glossary = Glossary {}
-  for entry in entries { glossary.put(entry) }
+  glossary.merge(entries)
   glossary
+}
+
+// Adds each entry, in place of its twin if it has one.
+pub fn Glossary.merge(edit self, incoming: [Entry]) {
+  // An entry that the newcomers don't mention is kept.
+  claim every kept in old @entries {
+    incoming.any(entry => kept.is_twin_of(entry)) or @entries.has(kept)
+  }
+
+  for at, entry in incoming {
+    invariant every kept in old @entries {
+      incoming[..at].any(it => kept.is_twin_of(it)) or @entries.has(kept)
+    }
+
+    @put(entry)
+  }
+}
+
+// What a merge would do, not counting the entries that are already there just as they are.
+pub data Changes { added: Int, replaced: Int }
+
+pub fn Glossary.changes_from(self, incoming: Glossary) -> Changes {
+  Changes {
+    added: incoming.entries.count(entry => @twin_of(entry) is none),
+    replaced: incoming.entries.count(entry => @twin_of(entry) is some(twin) and twin != entry),
+  }
 }
 
 pub fn Glossary.twin_of(self, entry: Entry) -> read Entry? {

@@ -14,7 +14,7 @@ fn drawn(text: Str, marks: [Mark]) -> Text {
 
 fn drawn_message(text: Str) -> Text {
   passage = Passage.of(text)
-  drawn(text, mention_marks(passage, mentions(Index.of(starter.entries), passage)))
+  drawn(text, mention_marks(passage, mentions(Index.of(starter), passage)))
 }
 
 test "a stem and its particles are marked apart" {
@@ -54,7 +54,7 @@ test "a relative marks just the letters of the root" {
 test "highlighting never changes a text" (before: Text, after: Text) {
   text = "{before} والملفات {after}"
   passage = Passage.of(text)
-  marks = mention_marks(passage, mentions(Index.of(starter.entries[..1]), passage))
+  marks = mention_marks(passage, mentions(Index.of(starter[..1]), passage))
   expect runs_of(text, marks).map(run => run.text).join("") == text
   expect runs_of(text, marks).any(run => run.text == "ملف" and run.tone == some(:stem))
 }

@@ -8,16 +8,16 @@ fn mentioned(entries: [Entry], text: Str) -> List<Text> {
 }
 
 test "a message's terms are found in order, and the longest wins" {
-  expect mentioned(starter.entries, "تعذّر الاتصال بقاعدة البيانات على السيرفر، راجع الـlog")
+  expect mentioned(starter, "تعذّر الاتصال بقاعدة البيانات على السيرفر، راجع الـlog")
     == ["could not", "connection", "database", "server", "record, log"]
-  expect mentioned(starter.entries, "نظام التشغيل") == ["operating system"]
-  expect mentioned(starter.entries, "صلاحياتك") == ["permission / validity"]
-  expect mentioned(starter.entries, "صباح الخير").is_empty()
+  expect mentioned(starter, "نظام التشغيل") == ["operating system"]
+  expect mentioned(starter, "صلاحياتك") == ["permission / validity"]
+  expect mentioned(starter, "صباح الخير").is_empty()
 }
 
 test "a term isn't found across punctuation, or with a particle in its middle" {
-  expect mentioned(starter.entries, "النظام. التشغيل") == ["system", "running"]
-  expect mentioned(starter.entries, "النظام والتشغيل") == ["system", "running"]
+  expect mentioned(starter, "النظام. التشغيل") == ["system", "running"]
+  expect mentioned(starter, "النظام والتشغيل") == ["system", "running"]
 }
 
 test "a term that was entered with the article is found without it" {
@@ -26,7 +26,7 @@ test "a term that was entered with the article is found without it" {
 }
 
 test "every example in the starter glossary uses its own term" {
-  for entry in starter.entries {
+  for entry in starter {
     expect (entry.example, mentioned([entry], entry.example).is_empty()) == (entry.example, false)
   }
 }

@@ -1,7 +1,7 @@
 import ./matches { Tier }
 import ./sheet { starter }
 
-const starter_index = Index.of(starter.entries)
+const starter_index = Index.of(starter)
 
 fn look_up(text: Str, at: Int = 0) -> Search { search(starter_index, Passage.of(text), at) }
 

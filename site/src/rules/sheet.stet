@@ -1,7 +1,6 @@
 // Reads and writes the glossary as CSV, so that a team can share it or edit it in a spreadsheet.
 import csv
 import ./entry { Draft, Entry }
-import ./glossary { Glossary }
 
 pub data Unreadable { reason: Text }
 
@@ -11,8 +10,7 @@ const byte_order_mark = "\u{feff}"
 const starter_sheet: Str = embed "starter.csv"
 
 // What a first visit starts with.
-pub const starter: Glossary =
-  Glossary.of(read(starter_sheet) catch _ { panic("the starter is valid") })
+pub const starter: List<Entry> = read(starter_sheet) catch _ { panic("the starter is valid") }
 
 // One bad row refuses the whole sheet, so that an import is never left half done.
 pub fn read(text: Str) -> List<Entry> fails Unreadable {

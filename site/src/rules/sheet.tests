@@ -1,10 +1,11 @@
+import ./glossary { Glossary }
 import ./letters { bare }
 import ./passage { Passage }
 import ./roots { analysis_for }
 
 test "the starter glossary survives a trip through a file" {
-  expect starter.entries.size == starter_sheet.lines().size - 1
-  expect read(write(starter.entries)) == starter.entries
+  expect Glossary.of(starter).entries.size == starter_sheet.lines().size - 1
+  expect read(write(starter)) == starter
 }
 
 test "any entry survives a trip through a file" (draft: Draft) {
@@ -45,7 +46,7 @@ test "a sheet that can't be read says why" {
 
 test "the patterns explain every root in the starter glossary" {
   var unexplained = List<Text>()
-  for entry in starter.entries {
+  for entry in starter {
     passage = Passage.of(entry.term)
     words = passage.words.map(word => bare(passage.letters[word.span.start..word.span.end]))
     for root in entry.roots {

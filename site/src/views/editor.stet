@@ -155,7 +155,7 @@ view RootSuggestions(term: Str, edit roots: Text) {
 }
 
 view SubjectField(edit subject: Text) {
-  live known = store.glossary.subjects().filter(it => text_search.contains(it, @subject))
+  live known = store.current.subjects().filter(it => text_search.contains(it, @subject))
 
   <label>
     "Subject"

@@ -5,6 +5,7 @@ import extra/data_table { DataTable }
 import ../rules/entry { Entry }
 import ../store
 import ./editor { EditButton, add_entry }
+import ./file_buttons { FileButtons }
 import ./text { Phrase }
 
 // The table sorts and filters by text, so an entry's lists are written out.
@@ -26,7 +27,7 @@ fn rows_of(entries: [Entry]) -> List<Row> {
 }
 
 pub view GlossaryScreen() {
-  live entries = store.glossary.entries
+  live entries = store.current.entries
   live columns = [
     data_table.column("english", "English"),
     data_table.column("term", "Agreed term"),
@@ -45,6 +46,7 @@ pub view GlossaryScreen() {
         <p>"{@entries.size.with_noun("term", "terms")}, kept in this browser."</p>
       </hgroup>
       <div class="row">
+        <FileButtons/>
         <button class="primary" on.click={add_entry()}>
           <Icon name={icons.plus}/> "Add a term"
         </button>
@@ -65,7 +67,7 @@ view Cell(row: Row, field: Str) {
     "roots" => <span class="roots"><Phrase text={row.roots}/></span>
     "avoid" => <span class="muted"><Phrase text={row.avoid}/></span>
     "subject" => <span class="badge">{row.subject}</span>
-    else => if store.glossary.entries.get(row.position) is some(entry) {
+    else => if store.current.entries.get(row.position) is some(entry) {
       <EditButton entry={entry}/>
     }
   }

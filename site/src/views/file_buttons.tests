@@ -1,0 +1,59 @@
+import test_tabs { BrowserTab, css }
+import ../helpers { open_glossary, two_terms }
+
+with test_tabs
+
+fn choose_file(tab: BrowserTab, contents: [u8]) {
+  tab.add_file("terms.csv", "text/csv", contents)
+  tab.type(css("input[type=file]"), "terms.csv")
+}
+
+fn subjects(tab: BrowserTab) -> List<Text> { tab.texts(css("td .badge")) }
+
+test "an exported glossary can be imported into an empty one" {
+  tab = open_glossary(two_terms)
+  tab.click("Export CSV")
+  exported = tab.downloads()[0]
+  expect exported.text().lines()[1..]
+    == ["قاعدة بيانات,database,Data,ق ع د، ب ي ن,,,,", "ملف,file,Files,ل ف ف,,فايل,,"]
+
+  tab.store(:local, "glossary", "[]")
+  choose_file(tab, exported.body)
+  expect tab.is_visible("Added 2 terms, and replaced 0.")
+  choose_file(tab, exported.body)
+  expect tab.is_visible("Added 0 terms, and replaced 0.")
+  expect subjects(tab) == ["Data", "Files"]
+}
+
+test "an import asks before it replaces anything" {
+  tab = open_glossary(two_terms)
+  sheet_text = "term,english,subject\nملف,file,Storage\nقرص,disk,Hardware\nقرص,disk,Disks"
+  choose_file(tab, sheet_text.bytes)
+  expect tab.is_visible("Replace 1 entry?")
+  tab.press("escape")
+  expect subjects(tab) == ["Data", "Files"]
+
+  choose_file(tab, sheet_text.bytes)
+  tab.click("Replace")
+  expect tab.is_visible("Added 1 term, and replaced 1.")
+  expect subjects(tab) == ["Data", "Disks", "Storage"]
+}
+
+test "a file with a mistake changes nothing" {
+  tab = open_glossary(two_terms)
+  choose_file(tab, "term,english\nقرص,disk\nخادم,".bytes)
+  expect tab.is_visible("Nothing was imported. Row 3: Give the term's English name.")
+  choose_file(tab, [0xe3, 0xe1, 0xdd])
+  expect tab.screen().contains("It isn't UTF-8 text.")
+  expect subjects(tab) == ["Data", "Files"]
+}
+
+test "starting over needs a yes" {
+  tab = open_glossary(two_terms)
+  tab.click("Start over")
+  tab.press("escape")
+  expect tab.is_visible("2 terms, kept in this browser.")
+  tab.click("Start over")
+  tab.click("Discard my changes")
+  expect tab.is_visible("127 terms, kept in this browser.")
+}
