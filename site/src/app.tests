@@ -54,3 +54,16 @@ test "a root finds its family when it's typed as the page shows it" {
   expect results(tab) == ["port", "execution", "window"]
   expect tab.count(css(".guess")) == 0
 }
+
+test "no screen is wider than a phone" {
+  address = each("/", "/?tab=glossary", "/?q=وللمستخدمين", "/?q=تعذّر فتح {"x".repeat(80)}")
+  tab = open_tab(address)
+  tab.resize(360, 740)
+  expect not tab.overflows_horizontally(css("html"))
+}
+
+test "nothing that's done at random breaks the page" {
+  set_time_limit(120s)
+  tab = open_tab(each("/", "/?tab=glossary", "/?q=نسختك من الملفات على السيرفر"))
+  tab.run_random_steps(60)
+}

@@ -1,4 +1,6 @@
+import ./highlight { occurrence_marks, runs_of }
 import ./matches { Tier }
+import ./ranking { Filter, rank, reading_choices, root_choices, subject_choices }
 import ./sheet { starter }
 
 const starter_index = Index.of(starter)
@@ -79,5 +81,85 @@ test "each root finds its whole family" {
   for root, family in starter_index.families {
     found = look_up(root).matches.map(it => it.position)
     expect (root, family.filter(position => not found.has(position))) == (root, [])
+  }
+}
+
+// This writes a noun with its particles as a person would. It shares no code with the peeling,
+// which has to undo it. It returns what comes before the stem, the stem as written, and what comes
+// after.
+fn attach(before: Str, noun: Str, after: Str) -> (Text, Text, Text) {
+  front = if before.ends_with("لال") {
+    before.replace("لال", if noun.starts_with("ل") { "ل" } else { "لل" })
+  } else {
+    "{before}"
+  }
+
+  if after.is_empty() { return (front, noun, after) }
+  if noun.strip_suffix("ة") is some(rest) {
+    return (front, if after.starts_with("ات") { "{rest}" } else { "{rest}ت" }, after)
+  }
+
+  if after.starts_with("ات") { return (front, noun, after) }
+  if noun.strip_suffix("ى") is some(rest) { return (front, "{rest}ا", after) }
+  if noun.strip_suffix("اء") is some(rest) { return (front, "{rest}ائ", after) }
+  if noun.strip_suffix("أ") is some(rest) { return (front, "{rest}ئ", after) }
+  (front, noun, after)
+}
+
+test "every one-word term is found, and its stem is highlighted, whatever is attached" {
+  (before, after) = each(
+    ("ال", ""),
+    ("وبال", ""),
+    ("فلال", ""),
+    ("كال", "ات"),
+    ("", "ه"),
+    ("ول", "ها"),
+    ("ب", "كم"),
+    ("ف", "نا"),
+    ("وب", "اتهم"),
+  )
+
+  for entry in starter {
+    if entry.term.contains(" ") { continue }
+    (front, stem, back) = attach(before, entry.term, after)
+    text = "v2 {front}{stem}{back} OK"
+    found = rank(look_up(text, at: 1).matches, Filter {}).first_where(it => it.entry == entry)
+
+    // With ه and ة evened out, تالفه is also the listed feminine تالفة, which is the closer match.
+    if after == "ه" and entry.forms.has("{stem}ة") {
+      expect (text, found?.tier) == (text, some(:exact))
+      continue
+    }
+
+    expect (text, found?.tier) == (text, some(:peeled))
+
+    some(:whole(occurrence)) = found?.basis else panic("a peeled match is a whole one")
+    stems = runs_of(text, occurrence_marks(Passage.of(text), occurrence))
+      .filter(run => run.tone == some(:stem))
+    expect stems.map(run => run.text) == [stem]
+  }
+}
+
+test "every name in the glossary finds its own entry exactly" {
+  for name in starter_index.names {
+    ranked = rank(look_up(name.text).matches, Filter {})
+    tier = ranked.first_where(it => it.position == name.entry)?.tier
+    expect (name.text, tier) == (name.text, some(:exact))
+  }
+}
+
+test "a facet's count is the number of results that choosing it leaves" (term: u8, subject: u8) {
+  matches = look_up("و{starter[Int(term) % starter.size].term}ه").matches
+  chosen = Filter { subject: subject_choices(matches, Filter {}).get(subject % 4)?.value }
+  for choice in reading_choices(matches, chosen) {
+    expect choice.count == rank(matches, Filter { ..chosen, reading: choice.value }).size
+  }
+
+  for choice in root_choices(matches, chosen) {
+    expect choice.count == rank(matches, Filter { ..chosen, root: choice.value }).size
+  }
+
+  for choice in subject_choices(matches, chosen) {
+    expect choice.count == rank(matches, Filter { subject: choice.value }).size
   }
 }
