@@ -18,6 +18,10 @@ test "the tiers come in order, each under its own heading" {
   expect tab.texts(css(".tier-partial .term mark")) == ["نسخة"]
 }
 
+test "a term comes before an entry that only has it as a form" {
+  expect results(search_for("بالنسخ")) == ["copying", "copy", "backup"]
+}
+
 test "a word that the team avoids points to the agreed one" {
   tab = search_for("السيرفر")
   expect tab.texts(css(".advice")) == ["Write خادم in place of سيرفر."]

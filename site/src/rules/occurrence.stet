@@ -10,6 +10,8 @@ pub data Occurrence { name: Name, first_word: Size, readings: List<Reading> }
 
 pub fn Occurrence.size(self) -> Size { @readings.size }
 
+pub fn Occurrence.peeled_count(self) -> Int { @readings.sum(reading => reading.peeled_count()) }
+
 pub fn Occurrence.span_in(self, passage: Passage) -> Span {
   last_word = @first_word + @size() - 1
   Span { start: passage.words[@first_word].span.start, end: passage.words[last_word].span.end }
@@ -125,5 +127,5 @@ pub fn mentions(index: Index, passage: Passage) -> List<Mention> {
 }
 
 fn closeness(occurrence: Occurrence) -> (Int, Bool, Int) {
-  (-occurrence.size(), not occurrence.is_exact(), occurrence.readings.sum(it => it.peeled_count()))
+  (-occurrence.size(), not occurrence.is_exact(), occurrence.peeled_count())
 }

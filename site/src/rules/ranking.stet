@@ -64,14 +64,17 @@ fn closest_first(matches: [Match]) -> List<Match> {
   matches.sorted_by(distance).sorted_by(found => Int(found.tier))
 }
 
-// Within a tier, a match is closer if it needs less peeling, and then if it needs less respelling.
-// A shared word is closest in the term itself.
-fn distance(found: Match) -> (Int, Int) {
-  if found.basis is :shared_word(name, _) { return (0, Int(name.kind)) }
-  :whole(occurrence) = found.basis else return (0, 0)
-  respellings = occurrence.respellings().size
-    + occurrence.readings.sum(reading => reading.pieces().count(piece => piece.seam != :unchanged))
-  (occurrence.readings.sum(reading => reading.peeled_count()), respellings)
+// Within a tier, a match is closer if it needs less peeling, then if it needs less respelling, and
+// then if it's on the term itself and not on another of its names.
+fn distance(found: Match) -> (Int, Int, Int) {
+  match found.basis {
+    :whole(occurrence) => {
+      seams = occurrence.readings.sum(it => it.pieces().count(piece => piece.seam != :unchanged))
+      (occurrence.peeled_count(), seams + occurrence.respellings().size, Int(occurrence.name.kind))
+    }
+    :shared_word(name, _) => (0, 0, Int(name.kind))
+    :shared_root(_) => (0, 0, 0)
+  }
 }
 
 // A value that a facet can take, and how many entries choosing it would leave.
