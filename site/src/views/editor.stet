@@ -3,7 +3,8 @@ import icons { Icon }
 import text_search
 import widgets/combobox
 import widgets/dialog
-import ../rules/entry { Draft, Entry, Problem }
+import ../rules/entry { Draft, Entry, Problem, items_of }
+import ../rules/index { words_of }
 import ../rules/passage { direction_of }
 import ../rules/relatives { suggested_roots }
 import ../rules/roots { spaced }
@@ -135,10 +136,13 @@ view Field(label: Str, edit text: Text, hint: Str = "", ...input) {
 }
 
 view RootSuggestions(term: Str, edit roots: Text) {
+  live given = items_of(@roots)
   live suggestions = suggested_roots(store.lookup, term)
     .map(root => spaced(root))
-    .filter(root => not @roots.replace(" ", "").contains(root.replace(" ", "")))
+    .filter(root => not @given.has(root))
 
+  // A word has just one root.
+  if @given.size >= words_of(term).size { return }
   <p class="suggestions">
     if not @suggestions.is_empty() { <small>"Perhaps"</small> }
     for root in @suggestions {

@@ -16,7 +16,7 @@ test "a stem can be added, and is then found in any form, even after a reload" {
   expect tab.value("Agreed term") == "حاوية"
   tab.type("English", "container")
   tab.click("Add the root ح و ي")
-  expect tab.value("Roots") == "ح و ي" and not tab.is_visible("Add the root ح و ي")
+  expect tab.value("Roots") == "ح و ي" and tab.count(css(".suggestions button")) == 0
   tab.type("Subject", "sys")
   tab.click(role(:option, "System"))
   tab.click("Save")

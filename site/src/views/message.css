@@ -1,4 +1,4 @@
-.message { display: grid; grid-template-columns: minmax(0, 1fr); gap: 0.7rem; padding: 1rem 1.4rem 1.2rem; }
+.message { display: grid; grid-template-columns: minmax(0, 1fr); gap: 0.7rem; padding: 1rem clamp(0.8rem, 3vw, 1.4rem) 1.2rem; }
 
 .text {
   margin: 0;

@@ -22,8 +22,8 @@ textarea {
   background: none;
   box-shadow: none;
   color: var(--foreground);
-  font-size: 1.4rem;
-  line-height: 1.7;
+  font-size: clamp(1.15rem, 4vw, 1.4rem);
+  line-height: 2.3rem;
   resize: none;
 }
 
