@@ -103,11 +103,21 @@ pub fn key_of_text(text: Str) -> Text { key_of(bare(letters_of(text))) }
 // Text that's copied from a PDF often has a separate code for each shape of a letter, or has a
 // hamza apart from its seat. This returns text that looks the same, in ordinary letters.
 pub fn unshaped(text: Str) -> Text {
-  var plain = ""
+  var plain = List<Char>()
   for c in text.chars {
-    is_shape = c is '\u{fb50}'..='\u{fdff}' | '\u{fe70}'..='\u{fefc}'
-    if is_shape { plain.add(unicode.nfkc("{c}").trim_start()) } else { plain.push_char(c) }
+    if c is '\u{fb50}'..='\u{fdff}' | '\u{fe70}'..='\u{fefc}' {
+      plain.append(unicode.nfkc("{c}").trim_start().char_list())
+    } else if edit plain.last() is some(seat) and with_hamza(seat, c) is some(letter) {
+      seat = letter
+    } else {
+      plain.push(c)
+    }
   }
 
-  unicode.nfc(plain)
+  text_of(plain)
+}
+
+// Normalizing the whole text would do this too, but it would also reorder ordinary vowel marks.
+fn with_hamza(seat: Char, mark: Char) -> Char? {
+  if mark is '\u{653}'..='\u{655}' { unicode.compose_chars(seat, mark) } else { none }
 }

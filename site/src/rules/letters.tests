@@ -34,5 +34,6 @@ test "shapes from a PDF become ordinary letters, and the rest is left alone" {
   expect unshaped("\u{fee3}\u{fee0}\u{fed2}") == "ملف"
   expect unshaped("\u{fefb}") == "لا"
   expect unshaped("مسو\u{654}ول") == "مسؤول"
+  expect unshaped("ملف\u{651}\u{64e}") == "ملف\u{651}\u{64e}"
   expect unshaped("x² … ملف") == "x² … ملف"
 }
