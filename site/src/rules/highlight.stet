@@ -2,7 +2,7 @@
 // it's left to the browser to lay them out from the right or the left.
 import ./entry { Entry }
 import ./index { Index, words_of }
-import ./letters { Letter, Span, letters_of, typed_text }
+import ./letters { Letter, Span, letters_of, typed, typed_text }
 import ./matches { Match }
 import ./occurrence { Mention, Occurrence, mentions }
 import ./passage { Passage }
@@ -20,7 +20,7 @@ pub fn runs(letters: [Letter], within: Span, marks: [Mark]) -> List<Run> {
   // Every letter is shown once, in its place.
   claim covers(result, within.start, within.end)
   claim every run in result {
-    run.text == typed_text(letters[run.span.start..run.span.end])
+    run.text.char_list() == typed(letters[run.span.start..run.span.end])
   }
 
   // A letter has the tone of the first mark that it's in, and has none if it's in none.

@@ -58,18 +58,29 @@ pub spec fn typed(letters: [Letter]) -> [Char] {
 }
 
 pub fn typed_text(letters: [Letter]) -> Text {
-  var text = ""
-  for letter in letters {
-    text.push_char(letter.base)
-    for mark in letter.marks { text.push_char(mark) }
+  claim result.char_list() == typed(letters)
+
+  var chars = List<Char>()
+  for at, letter in letters {
+    invariant chars == typed(letters[..at])
+
+    chars.push(letter.base)
+    chars.extend(letter.marks)
   }
 
-  text
+  text_of(chars)
 }
 
 pub fn text_of(chars: [Char]) -> Text {
+  claim result.char_list() == chars
+
   var text = ""
-  for c in chars { text.push_char(c) }
+  for at, c in chars {
+    invariant text.char_list() == chars[..at]
+
+    text.push_char(c)
+  }
+
   text
 }
 
