@@ -1,3 +1,4 @@
+import ./entry { Entry }
 import ./highlight { occurrence_marks, runs_of }
 import ./matches { Tier }
 import ./ranking { Filter, rank, reading_choices, root_choices, subject_choices }
@@ -73,8 +74,19 @@ test "a word that isn't in the glossary finds its relatives by its pattern" {
   expect found.matches.all(it => it.tier == :relative)
 }
 
+test "a root that fits as it is rules out one that only fits with a changed letter" {
+  entries = [
+    Entry { term: "قول", english: "saying", subject: "Words", roots: ["قول"] },
+    Entry { term: "قيلولة", english: "nap", subject: "Words", roots: ["قيل"] },
+  ]
+
+  expect search(Index.of(entries), Passage.of("مقيل"), 0).kinships.map(it => it.root) == ["قيل"]
+  expect search(Index.of(entries), Passage.of("مقال"), 0).kinships.size == 2
+}
+
 test "a small or unknown word finds nothing" {
-  expect look_up(each("في", "على", "هذه", "لم", "برتقال", "banana", "404")).matches.is_empty()
+  expect look_up(each("في", "على", "هذه", "وبين", "لم", "برتقال", "banana", "404")).matches
+    .is_empty()
 }
 
 test "each root finds its whole family" {

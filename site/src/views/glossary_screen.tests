@@ -11,6 +11,7 @@ test "the table lists every entry, in English order" {
   expect listed(tab) == ["database", "file"]
   expect tab.texts(css("td .term")) == ["قاعدة بيانات", "ملف"]
   expect tab.texts(css("td .roots")) == ["ق ع د، ب ي ن", "ل ف ف"]
+  expect tab.texts(css("td .muted")).join("") == "فايل"
 }
 
 test "a row edits its own entry, and a term leads to its search" {

@@ -54,6 +54,7 @@ test "a word of a longer term looks up the whole term" {
   tab = search_for(message)
   tab.click(css(".word", text: "البيانات"))
   expect tab.texts(css(".results h2")) == ["بقاعدة البيانات"]
+  expect tab.texts(css(".terms [aria-pressed=true] .gloss")) == ["database"]
   expect results(tab) == ["database", "data"]
 }
 

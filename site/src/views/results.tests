@@ -14,6 +14,15 @@ test "a reading shows its pieces and what each means" {
   expect tab.count(css(".offered .difference")) == 0
 }
 
+test "the pieces are laid out from the right, as the word is" {
+  edges = search_for("والملف").bounding_boxes(css(".offered .piece")).map(box => box.x)
+  expect edges.size == 3 and edges[0] > edges[1] > edges[2]
+}
+
+test "the readings that find nothing are counted" {
+  expect search_for("والملف").texts(css("summary")) == ["2 other readings find nothing"]
+}
+
 test "a piece that's spelled differently says how and why" {
   tab = search_for("لِنسختك")
   expect tab.texts(css(".offered .piece")) == ["ل", "نسخة", "ك"]
@@ -45,6 +54,7 @@ test "every reading on the page joins back into the word, given its differences"
 test "choosing a reading ranks by that reading, and choosing it again lets go" {
   tab = search_for("نسخه")
   expect tab.texts(css(".offered .count")) == ["3 entries", "3 entries"]
+  expect tab.texts(css(".offered .stem .meaning")) == ["copy", "copy, copying"]
   tab.click(css(".offered > button:nth-child(2)"))
   expect tab.texts(css(".tiers h3")) == ["After peeling", "Sharing a word"]
   tab.click(css(".offered > button:nth-child(2)"))
@@ -84,6 +94,22 @@ test "a guessed root is called a guess" {
   expect tab.texts(css(".guess"))
     == ["Not in the glossary. The pattern مفعول suggests the root ح ذ ف."]
   expect results(tab) == ["deletion"]
+}
+
+test "each guess is shown under the reading that it came from" {
+  tab = search_for("وزنك")
+  tab.store(
+    :local,
+    "glossary",
+    `
+      [
+        {"term":"ميزان","english":"balance","subject":"Tools","roots":["وزن"]},
+        {"term":"مزنك","english":"galvanized","subject":"Metals","roots":["زنك"]}
+      ]
+      `,
+  )
+  expect tab.texts(css(".offered .stem .piece")) == ["زنك", "وزن"]
+  expect tab.texts(css(".guess bdi")) == ["فعل", "ز ن ك", "فعل", "و ز ن"]
 }
 
 test "a word that finds nothing shows what was tried" {
