@@ -38,6 +38,7 @@ pub fn split(chars: [Char]) -> List<Letter> {
 
   var letters = List<Letter>(), start = 0
   while start < chars.size {
+    // The letters so far are exactly the characters that have been read.
     invariant 0 <= start <= chars.size and typed(letters) == chars[..start]
     invariant letters.is_empty() or start == chars.size or not is_mark(chars[start])
 

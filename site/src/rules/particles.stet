@@ -1,15 +1,7 @@
 // The small words that Arabic attaches to a stem, and how spelling changes where they meet it.
 
 // The places in a word, in the order that they're written.
-pub table Role | label: Str {
-  conjunction  | "conjunction"
-  preposition  | "preposition"
-  future       | "future"
-  article      | "article"
-  stem         | "stem"
-  ending       | "ending"
-  pronoun      | "pronoun"
-}
+pub type Role = conjunction | preposition | future | article | stem | ending | pronoun
 
 pub table Particle | text: Str | role: Role   | meaning: Str {
   wa               | "و"       | :conjunction | "and"

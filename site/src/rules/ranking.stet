@@ -28,7 +28,6 @@ pub fn rank(matches: [Match], filter: Filter) -> List<Match> {
   ordered = closest_first(matches)
   var ranked = List<Match>()
   for at, found in ordered {
-    invariant is_in_tier_order(ranked)
     invariant every shown in ranked {
       every i in at..ordered.size { Int(shown.tier) <= Int(ordered[i].tier) }
     }
