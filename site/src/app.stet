@@ -2,6 +2,7 @@
 import widgets/dialog
 import widgets/tabs
 import widgets/toasts
+import widgets/tooltips
 import ./store
 import ./views/editor { Editor }
 import ./views/glossary_screen { GlossaryScreen }
@@ -53,4 +54,5 @@ view Page(edit q: Text = "", edit tab: Tab = :search) at "/" {
   <Editor/>
   <dialog.ConfirmDialog/>
   <toasts.ToastList/>
+  <tooltips.Tooltips/>
 }

@@ -28,7 +28,7 @@ pub view EditButton(entry: Entry) {
   <button
     class="ghost icon small"
     aria-label="Edit {entry.english}"
-    title="Edit"
+    data-tip="Edit"
     on.click={edit_entry(entry)}
   >
     <Icon name={icons.pencil}/>

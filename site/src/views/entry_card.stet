@@ -38,7 +38,7 @@ pub view EntryCard(found: Match) {
         <button
           class="ghost icon small"
           aria-label="Copy {entry.term}"
-          title="Copy the term"
+          data-tip="Copy the term"
           on.click={copy_term(entry)}
         >
           <Icon name={icons.files}/>

@@ -1,4 +1,4 @@
-import test_tabs { css }
+import test_tabs { css, role, wait }
 import ../helpers { search_for }
 
 with test_tabs
@@ -25,4 +25,11 @@ test "an Arabic example that starts in Latin letters still reads from the right"
   expect tab.attribute(css(".example bdi"), "dir") == "rtl"
   expect tab.attribute(css(".note bdi"), "dir") == "ltr"
   expect tab.texts(css(".example mark")) == ["ال", "قرص"]
+}
+
+test "a button that's only an icon says what it does" {
+  tab = search_for("قرص")
+  tab.hover("Copy قرص")
+  wait(1s)
+  expect tab.texts(role(:tooltip)) == ["Copy the term"]
 }
