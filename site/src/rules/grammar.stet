@@ -18,7 +18,10 @@ pub fn readings(word: [Letter]) -> List<Reading> {
   }
 
   // A noun can be "the file" or "their file", and never both.
-  claim every reading in result { not (has(reading, :article) and has(reading, :pronoun)) }
+  claim every reading in result {
+    not (reading.prefixes.any(piece => piece.particle == some(:al))
+      and reading.suffixes.any(piece => piece.particle?.role == some(:pronoun)))
+  }
 
   var cuts = [Reading.whole(word)].list()
   for role in [Role.conjunction, :preposition, :future, :article, :pronoun, :ending] {

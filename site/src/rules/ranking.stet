@@ -15,6 +15,16 @@ pub fn rank(matches: [Match], filter: Filter) -> List<Match> {
   // Exact matches are above peeled ones, and those are above mere relatives.
   claim is_in_tier_order(result)
   claim every later in 0..result.size {
+    every earlier in 0..later {
+      (above, below) = (result[earlier].tier, result[later].tier)
+      (below != :exact or above == :exact)
+        and (below != :peeled or above is :exact | :peeled)
+        and (above != :relative or below == :relative)
+    }
+  }
+
+  // Each entry is listed once, and only if the facets allow it.
+  claim every later in 0..result.size {
     every earlier in 0..later { result[earlier].position != result[later].position }
   }
 
