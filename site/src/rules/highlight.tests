@@ -1,3 +1,5 @@
+import ./ranking { Filter, rank }
+import ./search { search }
 import ./sheet { starter }
 
 // Puts a stem in [ ], a particle in ( ) and a root's letters in < >.
@@ -37,6 +39,29 @@ test "a Latin stem is marked inside an Arabic word" {
 test "an example marks its own term, and no other" {
   entry = Entry { term: "ملف", english: "file", subject: "Files", example: "ملفك a.txt على الخادم" }
   expect drawn(entry.example, example_marks(entry)) == "[ملف](ك) a.txt على الخادم"
+}
+
+// The term of the entry with this English name, as it's drawn when word `at` is looked up.
+fn drawn_term(text: Str, at: Int, english: Str) -> Text? {
+  ranked = rank(search(Index.of(starter), Passage.of(text), at).matches, Filter {})
+  found = try ranked.first_where(it => it.entry.english == english)
+  drawn(found.entry.term, term_marks(found))
+}
+
+test "a term marks the word that it shares, wherever that is" {
+  expect drawn_term("تشغيل", 0, "operating system") == "نظام [تشغيل]"
+  expect drawn_term("بالنظام", 0, "operating system") == "[نظام] تشغيل"
+  expect drawn_term("disk التخزين", 1, "cache") == "ذاكرة [تخزين] مؤقت"
+  expect drawn_term("حدّث نظام التشغيل", 2, "running") == "[تشغيل]"
+}
+
+test "a term is marked in whole if it matched, and not at all if another name did" {
+  expect drawn_term("نظام التشغيل", each(0, 1), "operating system") == "[نظام] [تشغيل]"
+  expect drawn_term(each("أنظمة التشغيل", "operating"), 0, "operating system") == "نظام تشغيل"
+}
+
+test "a word that's a term as it stands isn't drawn as a shorter term with a particle" {
+  expect drawn_message("نسخه تالفه") == "[نسخه] [تالفه]"
 }
 
 test "a relative marks just the letters of the root" {

@@ -15,9 +15,32 @@ test "a message's terms are found in order, and the longest wins" {
   expect mentioned(starter, "صباح الخير").is_empty()
 }
 
+fn named(term: Str, english: Str, roots: [Text] = []) -> Entry {
+  Entry { term, english, subject: "General", roots }
+}
+
+test "a message takes an exact term over a peeled one, and then the one with less peeled" {
+  var entries = [named("صل", "link"), named("وصل", "receipt"), named("وصلة", "joint")].list()
+  if each(false, true) { entries.reverse() }
+  expect mentioned(entries, "وصله") == ["joint"]
+  expect mentioned(entries, "وصلهم") == ["receipt"]
+}
+
 test "a term isn't found across punctuation, or with a particle in its middle" {
   expect mentioned(starter, "النظام. التشغيل") == ["system", "running"]
   expect mentioned(starter, "النظام والتشغيل") == ["system", "running"]
+}
+
+test "a term isn't found across lines, columns or a dash" {
+  gap = each("\n", "\r\n", " \n ", "\r", "\u{2028}", "\t", " - ", "--")
+  expect mentioned(starter, "فشل النظام{gap}تشغيل الخدمة")
+    == ["failure", "system", "running", "service"]
+  expect mentioned(starter, "نظام{gap}تشغيل") == ["system", "running"]
+}
+
+test "a term is found across spaces or a hyphen" {
+  gap = each("  ", "\u{a0}", " \u{200f}", "-", "_")
+  expect mentioned(starter, "نظام{gap}تشغيل") == ["operating system"]
 }
 
 test "a term that was entered with the article is found without it" {

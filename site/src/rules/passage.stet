@@ -1,7 +1,7 @@
 // Finds the words in a text that may mix Arabic with Latin letters.
 import unicode
 import ./grammar { readings }
-import ./letters { Letter, Span, is_arabic, is_mark, letters_of, typed_text }
+import ./letters { Letter, Span, bare, is_arabic, is_mark, letters_of, typed_text }
 import ./reading { Reading }
 
 pub data Word { span: Span, readings: List<Reading> }
@@ -33,11 +33,14 @@ pub fn Passage.gap_before(self, word: Int) -> Text {
   @text_at(Span { start, end: @words.get(word)?.span.start else @letters.size })
 }
 
-// A term of several words can run over a space or a hyphen, but not over the end of a clause.
+// A term of several words can run over spaces or a hyphen. A line break, a tab or a dash between
+// spaces ends it, as punctuation does.
 pub fn Passage.runs_on_after(self, word: Int) -> Bool {
-  gap = @letters[@words[word].span.end..@words[word + 1].span.start]
-  gap.all(letter => letter.base.is_space() or letter.base is '\u{a0}' | '-' | '_')
+  gap = bare(@letters[@words[word].span.end..@words[word + 1].span.start])
+  gap.all(is_word_space) or gap is ['-' | '_']
 }
+
+fn is_word_space(c: Char) -> Bool { c is ' ' | '\u{a0}' }
 
 type Script = arabic | other
 
