@@ -1,9 +1,10 @@
 // Cuts a text into runs to be colored. The runs stay in the order that the text is stored in, and
 // it's left to the browser to lay them out from the right or the left.
 import ./entry { Entry }
-import ./index { Index, words_of }
+import ./index { Index }
 import ./letters { Letter, Span, letters_of, typed, typed_text }
 import ./matches { Match }
+import ./name { words_of }
 import ./occurrence { Mention, Occurrence, mentions }
 import ./passage { Passage }
 import ./roots { analysis_for }

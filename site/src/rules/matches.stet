@@ -1,6 +1,7 @@
 // Finds every way in which one word of a passage leads to an entry.
 import ./entry { Entry }
-import ./index { Index, Name }
+import ./index { Index }
+import ./name { Name }
 import ./occurrence { Occurrence, is_written_as_it_stands, occurrence_around }
 import ./passage { Passage }
 

@@ -1,6 +1,7 @@
 // Finds the places where a text uses one of the glossary's names, in whole.
-import ./index { Index, Name, NameWord }
-import ./letters { Span, is_arabic }
+import ./index { Index }
+import ./letters { Span, is_arabic, text_of }
+import ./name { Name, NameWord }
 import ./passage { Passage }
 import ./reading { Reading }
 
@@ -23,7 +24,7 @@ pub spec fn is_written_as_it_stands(occurrence: Occurrence) -> Bool {
     reading = occurrence.readings[i]
     reading.prefixes.is_empty()
       and reading.suffixes.is_empty()
-      and reading.key() == occurrence.name.words[i].keys[0]
+      and reading.key() == occurrence.name.words[i].key
   }
 }
 
@@ -31,7 +32,7 @@ pub fn Occurrence.is_exact(self) -> Bool {
   claim result == is_written_as_it_stands(self)
 
   for i, reading in @readings {
-    if reading.peeled_count() > 0 or reading.key() != @name.words[i].keys[0] { return false }
+    if reading.peeled_count() > 0 or reading.key() != @name.words[i].key { return false }
   }
 
   true
@@ -55,10 +56,22 @@ pub fn Occurrence.respellings(self) -> List<Respelling> {
   found
 }
 
+// The name's words that were matched without their article, which the text doesn't have.
+pub fn Occurrence.missing_articles(self) -> List<Text> {
+  var found = List<Text>()
+  for i, reading in @readings {
+    word = @name.words[i]
+    if reading.key() != word.key and not reading.has_article() {
+      found.push(text_of(word.spelling))
+    }
+  }
+
+  found
+}
+
 // "And" or "with" can come before a term, but not in the middle of it.
 fn fits(reading: Reading, word: NameWord, is_first: Bool) -> Bool {
-  word.keys.has(reading.key())
-    and (is_first or reading.prefixes.all(piece => piece.role() == :article))
+  word.accepts(reading) and (is_first or reading.prefixes.all(piece => piece.role() == :article))
 }
 
 // Tries the name with its word number `position` at the passage's word `at`, which is read as

@@ -23,7 +23,7 @@ test "a message takes an exact term over a peeled one, and then the one with les
   var entries = [named("صل", "link"), named("وصل", "receipt"), named("وصلة", "joint")].list()
   if each(false, true) { entries.reverse() }
   expect mentioned(entries, "وصله") == ["joint"]
-  expect mentioned(entries, "وصلهم") == ["receipt"]
+  expect mentioned(entries, each("وصلهم", "وصلها")) == ["receipt"]
 }
 
 test "a term isn't found across punctuation, or with a particle in its middle" {

@@ -72,6 +72,8 @@ pub fn Reading.pieces(self) -> List<Piece> {
 
 pub fn Reading.peeled_count(self) -> Int { @prefixes.size + @suffixes.size }
 
+pub fn Reading.has_article(self) -> Bool { @prefixes.any(piece => piece.role() == :article) }
+
 // What the glossary is searched for.
 pub fn Reading.key(self) -> Text { key_of(@stem.spelling) }
 

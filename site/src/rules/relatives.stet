@@ -1,7 +1,8 @@
 // Finds the entries that share a root with the searched word.
-import ./index { Index, words_of }
+import ./index { Index }
 import ./letters { key_of_text }
 import ./matches { Match }
+import ./name { words_of }
 import ./reading { Reading }
 import ./roots { Analysis, analyses, parse_root }
 

@@ -84,6 +84,27 @@ test "a root that fits as it is rules out one that only fits with a changed lett
   expect search(Index.of(entries), Passage.of("مقال"), 0).kinships.size == 2
 }
 
+test "a term that only starts with the letters of the article isn't found without them" {
+  index = Index.of([
+    Entry { term: "التزام", english: "commitment", subject: "Words", roots: each([], ["لزم"]) },
+    Entry { term: "عدم التزام", english: "breach", subject: "Words" },
+  ])
+
+  expect search(index, Passage.of(each("تزام", "بتزامك")), 0).matches.is_empty()
+  expect search(index, Passage.of("التزام"), 0).reached(:exact) == ["commitment"]
+
+  found = search(index, Passage.of(each("الالتزام", "والتزام", "لالتزامك")), 0)
+  expect found.reached(:peeled) == ["commitment"] and found.reached(:partial) == ["breach"]
+  expect found.matches.all(it => found.readings[it.reading].stem.text() == "التزام")
+}
+
+test "a ه before a suffix isn't taken for a ة" {
+  index = Index.of([Entry { term: "وجهة", english: "destination", subject: "Network" }])
+  expect search(index, Passage.of(each("وجهك", "وجها")), 0).matches.is_empty()
+  expect search(index, Passage.of(each("وجهتك", "الوجهه", "وجهات")), 0).reached(:peeled)
+    == ["destination"]
+}
+
 test "a small or unknown word finds nothing" {
   expect look_up(each("في", "على", "هذه", "وبين", "لم", "برتقال", "banana", "404")).matches
     .is_empty()

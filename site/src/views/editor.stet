@@ -4,7 +4,7 @@ import text_search
 import widgets/combobox
 import widgets/dialog
 import ../rules/entry { Draft, Entry, Problem, items_of }
-import ../rules/index { words_of }
+import ../rules/name { words_of }
 import ../rules/passage { direction_of }
 import ../rules/relatives { suggested_roots }
 import ../rules/roots { spaced }

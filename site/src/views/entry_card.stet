@@ -78,6 +78,9 @@ view WholeReason(entry: Entry, occurrence: Occurrence) {
   if name.kind == :form {
     <p class="reason">"Found by its form " <Phrase text={name.text}/> "."</p>
   }
+  for i, word in occurrence.missing_articles() key i {
+    <p class="reason">"The glossary writes " <Phrase text={word}/> " with the article."</p>
+  }
   for respelling in occurrence.respellings() key "{respelling.typed}{respelling.agreed}" {
     <p class="reason">
       "Your "

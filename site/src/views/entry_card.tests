@@ -17,6 +17,18 @@ test "a shared word is highlighted in the name that has it" {
   expect tab.texts(css(".reason mark")) == ["سر"]
 }
 
+test "a term that's found without its article says so" {
+  tab = search_for("كلمة مرور")
+  tab.store(
+    :local,
+    "glossary",
+    `[{"term":"كلمة المرور","english":"password","subject":"Security"}]`,
+  )
+  expect tab.texts(css(".tier-peeled .reason")) == ["The glossary writes المرور with the article."]
+  tab.type("Word or message", "بكلمة المرور")
+  expect tab.count(css(".tier-peeled .entry")) == 1 and tab.count(css(".reason")) == 0
+}
+
 test "an Arabic example that starts in Latin letters still reads from the right" {
   tab = search_for("قرص")
   tab.click("Edit disk")

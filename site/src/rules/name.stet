@@ -1,0 +1,38 @@
+// A name that an entry goes by, and the readings that can stand for each of its words.
+import ./article { starts_with_article }
+import ./letters { Span, bare, key_of, letters_of }
+import ./passage { word_spans }
+import ./reading { Reading }
+
+// If the word starts with the article, `short_key` is the key of the rest, so that كلمة مرورك finds
+// a term that was entered as كلمة المرور.
+pub data NameWord { span: Span, spelling: List<Char>, key: Text, short_key: Text? }
+
+pub fn NameWord.accepts(self, reading: Reading) -> Bool {
+  key = reading.key()
+
+  // Only a word's last letter can be a ة that's typed as ه, so وجهك isn't from وجهة.
+  is_true_ha = not reading.suffixes.is_empty() and reading.stem.spelling.last() == some('ه')
+  (key == @key or key == @short_key) and not (is_true_ha and @spelling.last() == some('ة'))
+}
+
+pub fn words_of(text: Str, roots: [Text] = []) -> List<NameWord> {
+  letters = letters_of(text)
+  var words = List<NameWord>()
+  for span in word_spans(letters) {
+    spelling = bare(letters[span.start..span.end])
+    has_article = starts_with_article(spelling, roots, words.is_empty())
+    short_key = if has_article { some(key_of(spelling[2..])) } else { none }
+    words.push(NameWord { span, spelling, key: key_of(spelling), short_key })
+  }
+
+  words
+}
+
+pub type NameKind = term | form | english | avoided
+
+pub data Name { entry: Size, kind: NameKind, text: Text, words: List<NameWord> }
+
+pub fn Name.new(entry: Size, kind: NameKind, text: Str, roots: [Text]) -> Name {
+  Name { entry, kind, text, words: words_of(text, roots: roots) }
+}
