@@ -1,6 +1,7 @@
 // Tells the article ال from a word's own letters. Spelling alone can't always do that, so an
 // entry's roots are asked first.
-import ./roots { analysis_for }
+import ./letters { key_of, key_of_text }
+import ./roots { Analysis, analyses, analysis_for }
 
 // Whether a word of a name starts with the article, as المرور does and التزام doesn't.
 pub fn starts_with_article(word: [Char], roots: [Text], is_first: Bool) -> Bool {
@@ -20,4 +21,26 @@ fn has_own_shape(rest: [Char], is_first: Bool) -> Bool {
     [_, 'ا', _] => is_first
     else => rest.starts_with("كترون".char_list())
   }
+}
+
+// These link the words of a term, and never take the article there.
+const links: List<Text> = [
+  "من", "عن", "مع", "إلى", "على", "عند", "بعد", "قبل", "عبر", "تحت", "ضد", "ضمن", "حسب", "خلال",
+  "داخل", "خارج", "أثناء", "غير", "فقط",
+].map(word => key_of_text(word))
+
+// Whether a word is surely an Arabic noun or adjective. A borrowed phrase takes one article at its
+// start, as in الباك أب, and the words after that take none.
+pub fn takes_article(word: [Char], roots: [Text]) -> Bool {
+  if links.has(key_of(word)) { return false }
+
+  could_have_particle = word.first() is some('ب' | 'ل' | 'و')
+  analyses(word).any(it => roots.has(it.root) or (not could_have_particle and looks_native(it)))
+}
+
+// A borrowed word spells out its vowels, and any three or four letters fit a bare pattern.
+fn looks_native(analysis: Analysis) -> Bool {
+  root = analysis.root.char_list()
+  is_weak = root.any(c => c is 'و' | 'ي' | 'ء')
+  root.size == 3 and (not is_weak or (analysis.strain == 0 and analysis.pattern != "فعل"))
 }

@@ -18,3 +18,13 @@ test "an entry's root overrules the shape" {
   expect not has_article("التزام", roots: ["لزم"])
   expect has_article("اللغة", roots: ["لغو"])
 }
+
+test "Arabic nouns and adjectives take the article" {
+  expect takes_article(each("مستخدم", "تشغيل", "سر", "حماية", "احتياطية").char_list(), [])
+  expect takes_article("بيانات".char_list(), ["بين"])
+}
+
+test "prepositions and borrowed words don't" {
+  word = each("من", "على", "في", "باسم", "للتنفيذ", "أب", "أوت", "فاي", "ديسك", "system")
+  expect not takes_article(word.char_list(), [])
+}

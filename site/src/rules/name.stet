@@ -1,5 +1,5 @@
 // A name that an entry goes by, and the readings that can stand for each of its words.
-import ./article { starts_with_article }
+import ./article { starts_with_article, takes_article }
 import ./letters { Span, bare, key_of, letters_of }
 import ./passage { word_spans }
 import ./reading { Reading }
@@ -31,8 +31,18 @@ pub fn words_of(text: Str, roots: [Text] = []) -> List<NameWord> {
 
 pub type NameKind = term | form | english | avoided
 
-pub data Name { entry: Size, kind: NameKind, text: Text, words: List<NameWord> }
+// `entry` is the entry's place in the glossary, and `roots` are that entry's.
+pub data Name { entry: Size, kind: NameKind, text: Text, roots: List<Text>, words: List<NameWord> }
 
 pub fn Name.new(entry: Size, kind: NameKind, text: Str, roots: [Text]) -> Name {
-  Name { entry, kind, text, words: words_of(text, roots: roots) }
+  Name { entry, kind, text, roots, words: words_of(text, roots: roots) }
+}
+
+// Whether the word needs the article when the one before it is definite. Without it the two are a
+// sentence, so اسم المستخدم is "the username", but الاسم مستخدم is "the name is in use".
+pub fn Name.must_agree_at(self, position: Int) -> Bool {
+  (before, word) = (@words[position - 1], @words[position])
+  if before.key == "غير" { return false }  // الغير صالح is a common way to write غير الصالح.
+  if word.short_key is not none { return true }
+  before.short_key is none and takes_article(word.spelling, @roots)
 }

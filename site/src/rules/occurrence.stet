@@ -74,6 +74,22 @@ fn fits(reading: Reading, word: NameWord, is_first: Bool) -> Bool {
   word.accepts(reading) and (is_first or reading.prefixes.all(piece => piece.role() == :article))
 }
 
+// The article is either peeled off, or left on because the glossary has it too.
+fn is_written_with_article(reading: Reading, word: NameWord) -> Bool {
+  reading.has_article() or (word.short_key is not none and reading.key() == word.key)
+}
+
+fn is_definite(reading: Reading, word: NameWord) -> Bool {
+  reading.has_pronoun() or is_written_with_article(reading, word)
+}
+
+// Whether the name's word number `i` can be read this way, given how the one before it was.
+fn agrees(before: Reading, reading: Reading, name: Name, i: Int) -> Bool {
+  not is_definite(before, name.words[i - 1])
+    or is_written_with_article(reading, name.words[i])
+    or not name.must_agree_at(i)
+}
+
 // Tries the name with its word number `position` at the passage's word `at`, which is read as
 // `given`.
 pub fn occurrence_around(
@@ -91,8 +107,12 @@ pub fn occurrence_around(
   for i, word in name.words {
     if i > 0 and not passage.runs_on_after(first_word + i - 1) { return none }
     candidates = if i == position { only_given } else { passage.words[first_word + i].readings }
-    fitting = candidates.filter(reading => fits(reading, word, i == 0))
-    readings.push(try fitting.min_by(reading => reading.peeled_count()))
+    fitting = candidates.filter(reading => {
+      fits(reading, word, i == 0) and (i == 0 or agrees(readings[i - 1], reading, name, i))
+    })
+
+    // نظامي is "my system" or "two systems of", and only the second lets any word follow.
+    readings.push(try fitting.min_by(it => (it.peeled_count(), it.has_pronoun())))
   }
 
   Occurrence { name, first_word, readings }

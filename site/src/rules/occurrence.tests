@@ -43,6 +43,45 @@ test "a term is found across spaces or a hyphen" {
   expect mentioned(starter, "نظام{gap}تشغيل") == ["operating system"]
 }
 
+test "a definite word and then an indefinite one are a sentence, and not a term" {
+  expect mentioned(starter, each("الاسم مستخدم بالفعل", "اسمك مستخدم بالفعل")) == ["user"]
+  expect mentioned(starter, "النظام تشغيله بطيء") == ["system", "running"]
+  expect mentioned(starter, "ذاكرة التخزين مؤقت") == ["memory", "storage"]
+  expect mentioned(starter, "الكلمة سر").is_empty()
+
+  username = named(each("اسم مستخدم", "اسم المستخدم"), "username")
+  expect mentioned([username], "الاسم مستخدم بالفعل").is_empty()
+  expect mentioned([named("الذاكرة المؤقتة", "cache")], "الذاكرة مؤقتة").is_empty()
+}
+
+test "a term is found wherever Arabic puts its articles" {
+  (text, english) = each(
+    ("اسم مستخدم", "username"),
+    ("باسم المستخدم", "username"),
+    ("اسم مستخدمك", "username"),
+    ("النسخة الاحتياطية", "backup"),
+    ("نسختك الاحتياطية", "backup"),
+    ("نظامي تشغيل", "operating system"),
+    ("الغير صالح", "invalid"),
+    ("الباك أب", "backup"),
+    ("والتايم أوت", "timeout"),
+    ("الـoperating system", "operating system"),
+  )
+
+  expect mentioned(starter, text) == [english]
+}
+
+test "a word that can't take the article, or that the glossary writes without it, needs none" {
+  (term, text) = each(
+    ("تحقق من الهوية", "التحقق من الهوية"),
+    ("قابل للتنفيذ", "القابل للتنفيذ"),
+    ("واي فاي", "بالواي فاي"),
+    ("الملف مفقود", "والملف مفقود"),
+  )
+
+  expect mentioned([named(term, "it")], text) == ["it"]
+}
+
 test "a term that was entered with the article is found without it" {
   entries = [Entry { term: "كلمة المرور", english: "password", subject: "Security" }]
   expect mentioned(entries, each("كلمة المرور", "بكلمة مرورك", "كلمات المرور")) == ["password"]

@@ -74,6 +74,8 @@ pub fn Reading.peeled_count(self) -> Int { @prefixes.size + @suffixes.size }
 
 pub fn Reading.has_article(self) -> Bool { @prefixes.any(piece => piece.role() == :article) }
 
+pub fn Reading.has_pronoun(self) -> Bool { @suffixes.any(piece => piece.role() == :pronoun) }
+
 // What the glossary is searched for.
 pub fn Reading.key(self) -> Text { key_of(@stem.spelling) }
 

@@ -60,6 +60,13 @@ test "any word of a longer term searches for all of it" {
   expect look_up("نظام تشغيل").reached(:exact) == ["operating system"]
 }
 
+test "a word isn't taken for part of a term that the text doesn't use" {
+  expect look_up("الاسم مستخدم", at: each(0, 1)).reached(:partial) == ["username"]
+  expect look_up("الاسم مستخدم", at: 1).reached(:exact) == ["user"]
+  expect look_up("النظام\nتشغيل", at: each(0, 1)).reached(:partial) == ["operating system"]
+  expect look_up("نظامي تشغيل", at: each(0, 1)).reached(:peeled) == ["operating system"]
+}
+
 test "a longer term lends only the root of the searched word" {
   expect look_up("اسم المستخدم", at: 0).kinships.map(it => it.root) == ["سمو"]
   expect look_up("file").kinships.map(it => it.root) == ["لفف"]
