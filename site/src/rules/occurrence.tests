@@ -82,6 +82,12 @@ test "a word that can't take the article, or that the glossary writes without it
   expect mentioned([named(term, "it")], text) == ["it"]
 }
 
+test "a message uses C++ or C# only where it has their signs" {
+  entries = [named("سي بلس بلس", "C++"), named("سي شارب", "C#")]
+  expect mentioned(entries, "تعذّر فتح main.c").is_empty()
+  expect mentioned(entries, "من C# إلى الـC++17") == ["C#", "C++"]
+}
+
 test "a term that was entered with the article is found without it" {
   entries = [Entry { term: "كلمة المرور", english: "password", subject: "Security" }]
   expect mentioned(entries, each("كلمة المرور", "بكلمة مرورك", "كلمات المرور")) == ["password"]

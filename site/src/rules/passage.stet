@@ -61,14 +61,31 @@ fn script_runs(letters: [Letter]) -> List<Span> {
   runs
 }
 
+pub fn word_spans(letters: [Letter]) -> List<Span> {
+  letter_spans(letters).map(span => Span { start: span.start, end: end_with_signs(letters, span) })
+}
+
+// C++ and C# aren't C, so those signs are part of the word that they end. But a lone one before
+// another word only joins the two, as in Ctrl+C or error#42.
+fn end_with_signs(letters: [Letter], word: Span) -> Size {
+  if unicode.is_digit(letters[word.end - 1].base) { return word.end }
+
+  var end = word.end
+  while end < letters.size and letters[end].base is '+' | '#' { end += 1 }
+  if end != word.end + 1 or end == letters.size { return end }
+
+  is_sharp_note = word.end - word.start == 1 and letters[word.end].base == '#'
+  if is_sharp_note or script_of(letters[end]) is none { end } else { word.end }
+}
+
 // A change of script ends a word, except where Arabic particles hang on a foreign one, as in
 // بالـAPI.
-pub fn word_spans(letters: [Letter]) -> List<Span> {
+fn letter_spans(letters: [Letter]) -> List<Span> {
   var spans = List<Span>()
   for run in script_runs(letters) {
     if edit spans.last() is some(last)
         and last.end == run.start
-        and is_borrowed_word(letters[last.start..run.end]) {
+        and is_borrowed_word(letters[last.start..end_with_signs(letters, run)]) {
       last.end = run.end
     } else {
       spans.push(run)

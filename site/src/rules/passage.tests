@@ -15,6 +15,13 @@ test "particles stay on a foreign word, and a whole Arabic word doesn't" {
   expect words_of("ملفJSON APIالخادم خطأ404") == ["ملف", "JSON", "API", "الخادم", "خطأ", "404"]
 }
 
+test "a word keeps the plus signs or the hash that end it" {
+  expect words_of("C++ (C#), بالـC++/F# سي++ C++17 C#10")
+    == ["C++", "C#", "بالـC++", "F#", "سي++", "C++", "17", "C#", "10"]
+  expect words_of("Ctrl+C error#42 a+b 18+ #ملف")
+    == ["Ctrl", "C", "error", "42", "a", "b", "18", "ملف"]
+}
+
 test "a term can't run over punctuation" {
   passage = Passage.of("كلمة المرور، sign-in")
   expect [0, 1, 2].map(word => passage.runs_on_after(word)) == [true, false, true]

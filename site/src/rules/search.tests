@@ -112,6 +112,26 @@ test "a ه before a suffix isn't taken for a ة" {
     == ["destination"]
 }
 
+test "C, C++ and C# each find only their own entry" {
+  index = Index.of([
+    Entry { term: "سي++", english: "C++", subject: "Code" },
+    Entry { term: "سي#", english: "C#", subject: "Code" },
+    Entry { term: "سي", english: "C", subject: "Code" },
+  ])
+
+  (text, english, tier) = each(
+    ("C#", "C#", Tier.exact),
+    ("c++", "C++", Tier.exact),
+    ("C", "C", Tier.exact),
+    ("سي#", "C#", Tier.exact),
+    ("بالـC++.", "C++", Tier.peeled),
+    ("والسي++", "C++", Tier.peeled),
+  )
+
+  matches = search(index, Passage.of(text), 0).matches
+  expect matches.map(it => (it.entry.english, it.tier)) == [(english, tier)]
+}
+
 test "a small or unknown word finds nothing" {
   expect look_up(each("في", "على", "هذه", "وبين", "لم", "برتقال", "banana", "404")).matches
     .is_empty()
