@@ -53,12 +53,12 @@ pub fn spelled_matches(index: Index, passage: Passage, at: Int) -> List<Match> {
     }
   }
 
-  longest = found.map(words_matched).max() else 0
+  longest = found.map(length_matched).max() else (0, 0)
   found.map(one => demoted_if_shorter(one, longest, at))
 }
 
-fn demoted_if_shorter(found: Match, longest: Int, at: Int) -> Match {
-  if found.basis is :whole(occurrence) and occurrence.size() < longest {
+fn demoted_if_shorter(found: Match, longest: (Int, Int), at: Int) -> Match {
+  if found.basis is :whole(occurrence) and occurrence.name.length() < longest {
     basis = Basis.shared_word(occurrence.name, at - occurrence.first_word)
     return Match(found.entry, found.position, found.reading, basis)
   }
@@ -66,6 +66,6 @@ fn demoted_if_shorter(found: Match, longest: Int, at: Int) -> Match {
   found
 }
 
-fn words_matched(found: Match) -> Int {
-  if found.basis is :whole(occurrence) { occurrence.size() } else { 0 }
+fn length_matched(found: Match) -> (Int, Int) {
+  if found.basis is :whole(occurrence) { occurrence.name.length() } else { (0, 0) }
 }

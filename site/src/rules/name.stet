@@ -3,10 +3,17 @@ import ./article { starts_with_article, takes_article }
 import ./letters { Span, bare, key_of, letters_of }
 import ./passage { word_spans }
 import ./reading { Reading }
+import ./signs { closing_signs, opening_signs }
 
 // If the word starts with the article, `short_key` is the key of the rest, so that كلمة مرورك finds
 // a term that was entered as كلمة المرور.
-pub data NameWord { span: Span, spelling: List<Char>, key: Text, short_key: Text? }
+pub data NameWord {
+  span: Span,
+  gap_before: List<Char>,
+  spelling: List<Char>,
+  key: Text,
+  short_key: Text?,
+}
 
 pub fn NameWord.accepts(self, reading: Reading) -> Bool {
   key = reading.key()
@@ -20,10 +27,11 @@ pub fn words_of(text: Str, roots: [Text] = []) -> List<NameWord> {
   letters = letters_of(text)
   var words = List<NameWord>()
   for span in word_spans(letters) {
+    gap_before = bare(letters[(words.last()?.span.end else 0)..span.start])
     spelling = bare(letters[span.start..span.end])
     has_article = starts_with_article(spelling, roots, words.is_empty())
     short_key = if has_article { some(key_of(spelling[2..])) } else { none }
-    words.push(NameWord { span, spelling, key: key_of(spelling), short_key })
+    words.push(NameWord { span, gap_before, spelling, key: key_of(spelling), short_key })
   }
 
   words
@@ -31,12 +39,25 @@ pub fn words_of(text: Str, roots: [Text] = []) -> List<NameWord> {
 
 pub type NameKind = term | form | english | avoided
 
-// `entry` is the entry's place in the glossary, and `roots` are that entry's.
-pub data Name { entry: Size, kind: NameKind, text: Text, roots: List<Text>, words: List<NameWord> }
+pub data Name {
+  entry: Size,  // The entry's place in the glossary.
+  kind: NameKind,
+  text: Text,
+  roots: List<Text>,    // The entry's roots.
+  opening: List<Char>,  // The dot of .NET.
+  words: List<NameWord>,
+  closing: List<Char>,  // The star of A*.
+}
 
 pub fn Name.new(entry: Size, kind: NameKind, text: Str, roots: [Text]) -> Name {
-  Name { entry, kind, text, roots, words: words_of(text, roots: roots) }
+  words = words_of(text, roots: roots)
+  opening = opening_signs(words.first()?.gap_before else [])
+  closing = closing_signs(bare(letters_of(text)[(words.last()?.span.end else 0)..]))
+  Name { entry, kind, text, roots, opening, words, closing }
 }
+
+// How much of a text the name accounts for: its words, and then the signs around them.
+pub fn Name.length(self) -> (Int, Int) { (@words.size, @opening.size + @closing.size) }
 
 // Whether the word needs the article when the one before it is definite. Without it the two are a
 // sentence, so اسم المستخدم is "the username", but الاسم مستخدم is "the name is in use".

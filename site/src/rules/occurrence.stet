@@ -15,7 +15,10 @@ pub fn Occurrence.peeled_count(self) -> Int { @readings.sum(reading => reading.p
 
 pub fn Occurrence.span_in(self, passage: Passage) -> Span {
   last_word = @first_word + @size() - 1
-  Span { start: passage.words[@first_word].span.start, end: passage.words[last_word].span.end }
+  Span {
+    start: passage.words[@first_word].span.start - @name.opening.size,
+    end: passage.words[last_word].span.end + @name.closing.size,
+  }
 }
 
 // Nothing was peeled off any word, and each is the glossary's word once its letters are evened out.
@@ -101,11 +104,13 @@ pub fn occurrence_around(
 ) -> Occurrence? {
   first_word = at - position
   if first_word < 0 or first_word + name.words.size > passage.words.size { return none }
+  if not passage.has_signs_before(first_word, name.opening) { return none }
+  if not passage.has_signs_after(first_word + name.words.size - 1, name.closing) { return none }
 
   only_given: List<Reading> = [given]
   var readings = List<Reading>()
   for i, word in name.words {
-    if i > 0 and not passage.runs_on_after(first_word + i - 1) { return none }
+    if i > 0 and not passage.runs_on_after(first_word + i - 1, word.gap_before) { return none }
     candidates = if i == position { only_given } else { passage.words[first_word + i].readings }
     fitting = candidates.filter(reading => {
       fits(reading, word, i == 0) and (i == 0 or agrees(readings[i - 1], reading, name, i))
@@ -159,6 +164,7 @@ pub fn mentions(index: Index, passage: Passage) -> List<Mention> {
   found
 }
 
-fn closeness(occurrence: Occurrence) -> (Int, Bool, Int) {
-  (-occurrence.size(), not occurrence.is_exact(), occurrence.peeled_count())
+fn closeness(occurrence: Occurrence) -> (Int, Int, Bool, Int) {
+  (words, signs) = occurrence.name.length()
+  (-words, -signs, not occurrence.is_exact(), occurrence.peeled_count())
 }

@@ -88,6 +88,24 @@ test "a message uses C++ or C# only where it has their signs" {
   expect mentioned(entries, "من C# إلى الـC++17") == ["C#", "C++"]
 }
 
+test "a name's other signs have to be in the message too" {
+  (name, using, lacking) = each(
+    (".NET", "ثبّت الـ.NET 8", "net, example.net"),
+    ("--force", "git push --force", "force -force"),
+    ("A*", "(a*)", "a, a*b"),
+    ("I/O", "خطأ I / O", "I O, I-O, I/\nO"),
+    ("Node.js", "بالـnode.js.", "node js, node/js"),
+  )
+
+  expect mentioned([named("مصطلح", name)], using) == [name]
+  expect mentioned([named("مصطلح", name)], lacking).is_empty()
+}
+
+test "a name's quotes, brackets and closing punctuation can be left out" {
+  term = each("حفظ باسم...", "«حفظ باسم»", "حفظ (باسم)", "حفظ-باسم؟")
+  expect mentioned([named(term, "save as")], each(term, "حفظ باسم")) == ["save as"]
+}
+
 test "a term that was entered with the article is found without it" {
   entries = [Entry { term: "كلمة المرور", english: "password", subject: "Security" }]
   expect mentioned(entries, each("كلمة المرور", "بكلمة مرورك", "كلمات المرور")) == ["password"]

@@ -3,6 +3,7 @@ import unicode
 import ./grammar { readings }
 import ./letters { Letter, Span, bare, is_arabic, is_mark, letters_of, typed_text }
 import ./reading { Reading }
+import ./signs { gap_fits }
 
 pub data Word { span: Span, readings: List<Reading> }
 
@@ -28,19 +29,34 @@ pub fn first_words(text: Str, count: Int) -> Text {
 pub fn Passage.text_at(self, span: Span) -> Text { typed_text(@letters[span.start..span.end]) }
 
 // The spaces and punctuation before a word. After the last word's comes whatever ends the text.
-pub fn Passage.gap_before(self, word: Int) -> Text {
+pub fn Passage.gap(self, word: Int) -> [Letter] {
   start = @words.get(word - 1)?.span.end else 0
-  @text_at(Span { start, end: @words.get(word)?.span.start else @letters.size })
+  @letters[start..(@words.get(word)?.span.start else @letters.size)]
 }
 
-// A term of several words can run over spaces or a hyphen. A line break, a tab or a dash between
-// spaces ends it, as punctuation does.
-pub fn Passage.runs_on_after(self, word: Int) -> Bool {
-  gap = bare(@letters[@words[word].span.end..@words[word + 1].span.start])
-  gap.all(is_word_space) or gap is ['-' | '_']
+pub fn Passage.gap_before(self, word: Int) -> Text { typed_text(@gap(word)) }
+
+// Whether a term can go on to the next word, if it has `agreed` between the two.
+pub fn Passage.runs_on_after(self, word: Int, agreed: [Char]) -> Bool {
+  gap_fits(bare(@gap(word + 1)), agreed)
 }
 
-fn is_word_space(c: Char) -> Bool { c is ' ' | '\u{a0}' }
+// Signs that lead on to another foreign word aren't this one's, so example.net has no .NET.
+pub fn Passage.has_signs_before(self, word: Int, signs: [Char]) -> Bool {
+  signs.is_empty()
+    or (bare(@gap(word)).ends_with(signs)
+      and not @is_foreign_at(@words[word].span.start - signs.size - 1))
+}
+
+pub fn Passage.has_signs_after(self, word: Int, signs: [Char]) -> Bool {
+  signs.is_empty()
+    or (bare(@gap(word + 1)).starts_with(signs)
+      and not @is_foreign_at(@words[word].span.end + signs.size))
+}
+
+fn Passage.is_foreign_at(self, position: Int) -> Bool {
+  @letters.get(position) is some(letter) and script_of(letter) == some(:other)
+}
 
 type Script = arabic | other
 

@@ -24,7 +24,7 @@ test "a word keeps the plus signs or the hash that end it" {
 
 test "a term can't run over punctuation" {
   passage = Passage.of("كلمة المرور، sign-in")
-  expect [0, 1, 2].map(word => passage.runs_on_after(word)) == [true, false, true]
+  expect [0, 1, 2].map(word => passage.runs_on_after(word, [' '])) == [true, false, true]
 }
 
 test "a long text is cut between words" {

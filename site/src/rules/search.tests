@@ -1,6 +1,7 @@
 import ./entry { Entry }
 import ./highlight { occurrence_marks, runs_of }
 import ./matches { Tier }
+import ./occurrence { mentions }
 import ./ranking { Filter, rank, reading_choices, root_choices, subject_choices }
 import ./sheet { starter }
 
@@ -130,6 +131,21 @@ test "C, C++ and C# each find only their own entry" {
 
   matches = search(index, Passage.of(text), 0).matches
   expect matches.map(it => (it.entry.english, it.tier)) == [(english, tier)]
+}
+
+test "a name with signs and the same name without them only share a word" {
+  index = Index.of([
+    Entry { term: "شبكة", english: "net", subject: "Code" },
+    Entry { term: "دوت نت", english: ".NET", subject: "Code" },
+  ])
+
+  (text, other) = each((".NET", "net"), ("net", ".NET"))
+  passage = Passage.of("({text})")
+  found = search(index, passage, 0)
+  expect found.reached(:exact) == [text] and found.reached(:partial) == [other]
+  expect passage.text_at(found.span) == text
+  expect mentions(index, passage).map(it => (it.occurrence.name.text, it.entries.size))
+    == [(text, 1)]
 }
 
 test "a small or unknown word finds nothing" {
