@@ -5,6 +5,8 @@ import ./roots { Analysis, analyses, analysis_for }
 
 // Whether a word of a name starts with the article, as المرور does and التزام doesn't.
 pub fn starts_with_article(word: [Char], roots: [Text], is_first: Bool) -> Bool {
+  claim if result { word.starts_with(['ا', 'ل']) and word.size >= 4 }
+
   rest = word.strip_prefix(['ا', 'ل']) else return false
   if rest.size < 2 { return false }
 

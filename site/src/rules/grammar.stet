@@ -1,5 +1,5 @@
 // Finds every way of peeling a word that Arabic allows.
-import ./letters { Letter, tatweel }
+import ./letters { Letter, bare, tatweel }
 import ./particles { Particle, Role, stem_seams }
 import ./reading { Piece, Reading, joined }
 
@@ -10,6 +10,11 @@ pub fn readings(word: [Letter]) -> List<Reading> {
   claim result.size > 0 and result[0].peeled_count() == 0
   claim every reading in result {
     joined(reading.prefixes) + reading.stem.letters + joined(reading.suffixes) == word
+  }
+
+  // A word is only respelled where something was peeled off it.
+  claim every reading in result {
+    reading.peeled_count() > 0 or reading.stem.spelling == bare(word)
   }
 
   // Peeling never whittles a word down to a letter, which would match far too much.

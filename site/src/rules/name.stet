@@ -1,18 +1,29 @@
 // A name that an entry goes by, and the readings that can stand for each of its words.
 import ./article { starts_with_article, takes_article }
-import ./letters { Span, bare, key_of, letters_of }
+import ./letters { Letter, Span, bare, key_of, letters_of }
 import ./passage { word_spans }
 import ./reading { Reading }
 import ./signs { closing_signs, opening_signs }
 
 // If the word starts with the article, `short_key` is the key of the rest, so that كلمة مرورك finds
 // a term that was entered as كلمة المرور.
-pub data NameWord {
-  span: Span,
-  gap_before: List<Char>,
-  spelling: List<Char>,
-  key: Text,
-  short_key: Text?,
+pub type NameWord {
+  pub readonly span: Span,
+  pub readonly gap_before: List<Char>,
+  pub readonly spelling: List<Char>,
+  pub readonly key: Text,
+  pub readonly short_key: Text?,
+}
+  claim @key == key_of(@spelling)
+  claim if @short_key is some(key) {
+    @spelling.starts_with(['ا', 'ل']) and key == key_of(@spelling[2..])
+  }
+
+// The word is spelled as the text has it at its span, and has a short key only for an article.
+pub spec fn NameWord.is_from(self, letters: [Letter], roots: [Text], is_first: Bool) -> Bool {
+  @span.end <= letters.size
+    and @spelling == bare(letters[@span.start..@span.end])
+    and (@short_key is not none) == starts_with_article(@spelling, roots, is_first)
 }
 
 pub fn NameWord.accepts(self, reading: Reading) -> Bool {
@@ -24,6 +35,8 @@ pub fn NameWord.accepts(self, reading: Reading) -> Bool {
 }
 
 pub fn words_of(text: Str, roots: [Text] = []) -> List<NameWord> {
+  claim every i in 0..result.size { result[i].is_from(letters_of(text), roots, i == 0) }
+
   letters = letters_of(text)
   var words = List<NameWord>()
   for span in word_spans(letters) {
@@ -39,15 +52,16 @@ pub fn words_of(text: Str, roots: [Text] = []) -> List<NameWord> {
 
 pub type NameKind = term | form | english | avoided
 
-pub data Name {
-  entry: Size,  // The entry's place in the glossary.
-  kind: NameKind,
-  text: Text,
-  roots: List<Text>,    // The entry's roots.
-  opening: List<Char>,  // The dot of .NET.
-  words: List<NameWord>,
-  closing: List<Char>,  // The star of A*.
+pub type Name {
+  pub readonly entry: Size,  // The entry's place in the glossary.
+  pub readonly kind: NameKind,
+  pub readonly text: Text,
+  roots: List<Text>,                 // The entry's roots.
+  pub readonly opening: List<Char>,  // The dot of .NET.
+  pub readonly words: List<NameWord>,
+  pub readonly closing: List<Char>,  // The star of A*.
 }
+  claim every i in 0..@words.size { @words[i].is_from(letters_of(@text), @roots, i == 0) }
 
 pub fn Name.new(entry: Size, kind: NameKind, text: Str, roots: [Text]) -> Name {
   words = words_of(text, roots: roots)

@@ -1,15 +1,25 @@
 // Finds the words in a text that may mix Arabic with Latin letters.
 import unicode
 import ./grammar { readings }
-import ./letters { Letter, Span, bare, is_arabic, is_mark, letters_of, typed_text }
+import ./letters { Letter, Span, bare, is_arabic, is_mark, letters_of, typed, typed_text }
 import ./reading { Reading }
 import ./signs { gap_fits }
 
 pub data Word { span: Span, readings: List<Reading> }
 
-pub data Passage { letters: List<Letter>, words: List<Word> }
+pub type Passage { pub readonly letters: List<Letter>, pub readonly words: List<Word> }
+  claim every word in @words { word.span.start < word.span.end <= @letters.size }
+  claim every later in 0..@words.size {
+    every earlier in 0..later { @words[earlier].span.end <= @words[later].span.start }
+  }
+  // A word has just the readings that the grammar gives its letters.
+  claim every word in @words {
+    word.readings == readings(@letters[word.span.start..word.span.end])
+  }
 
 pub fn Passage.of(text: Str) -> Passage {
+  claim typed(result.letters) == text.char_list()
+
   letters = letters_of(text)
   words = word_spans(letters)
     .map(span => Word { span, readings: readings(letters[span.start..span.end]) })
@@ -62,32 +72,54 @@ type Script = arabic | other
 
 // Spaces and punctuation have none, and nor does a mark with no letter to carry it.
 fn script_of(letter: Letter) -> Script? {
-  if is_mark(letter.base) { return none }
+  if is_mark(letter.base) or is_word_sign(letter.base) { return none }
   if is_arabic(letter.base) { return :arabic }
   if unicode.is_letter(letter.base) or unicode.is_digit(letter.base) { :other } else { none }
 }
 
+// Each has some of the first `size` letters, and comes after the one before.
+spec fn are_in_order(spans: [Span], size: Int) -> Bool {
+  (every span in spans { span.start < span.end <= size }) and every later in 0..spans.size {
+    every earlier in 0..later { spans[earlier].end <= spans[later].start }
+  }
+}
+
 fn script_runs(letters: [Letter]) -> List<Span> {
+  claim are_in_order(result, letters.size)
+  claim every run in result { script_of(letters[run.start]) is not none }
+
   var runs = List<Span>(), start = 0
-  for run in letters.chunks_by(script_of) {
-    if script_of(run[0]) is not none { runs.push(Span { start, end: start + run.size }) }
-    start += run.size
+  while start < letters.size {
+    invariant 0 <= start <= letters.size and are_in_order(runs, start)
+
+    script = script_of(letters[start])
+    var end = start + 1
+    while end < letters.size and script_of(letters[end]) == script { end += 1 }
+    if script is not none { runs.push(Span { start, end }) }
+    start = end
   }
 
   runs
 }
 
 pub fn word_spans(letters: [Letter]) -> List<Span> {
+  claim are_in_order(result, letters.size)
+
   letter_spans(letters).map(span => Span { start: span.start, end: end_with_signs(letters, span) })
 }
+
+fn is_word_sign(c: Char) -> Bool { c is '+' | '#' }
 
 // C++ and C# aren't C, so those signs are part of the word that they end. But a lone one before
 // another word only joins the two, as in Ctrl+C or error#42.
 fn end_with_signs(letters: [Letter], word: Span) -> Size {
+  claim word.end <= result <= letters.size
+  claim every at in word.end..result { is_word_sign(letters[at].base) }
+
   if unicode.is_digit(letters[word.end - 1].base) { return word.end }
 
   var end = word.end
-  while end < letters.size and letters[end].base is '+' | '#' { end += 1 }
+  while end < letters.size and is_word_sign(letters[end].base) { end += 1 }
   if end != word.end + 1 or end == letters.size { return end }
 
   is_sharp_note = word.end - word.start == 1 and letters[word.end].base == '#'
@@ -97,8 +129,14 @@ fn end_with_signs(letters: [Letter], word: Span) -> Size {
 // A change of script ends a word, except where Arabic particles hang on a foreign one, as in
 // بالـAPI.
 fn letter_spans(letters: [Letter]) -> List<Span> {
+  claim are_in_order(result, letters.size)
+  claim every span in result { script_of(letters[span.start]) is not none }
+
+  runs = script_runs(letters)
   var spans = List<Span>()
-  for run in script_runs(letters) {
+  for at, run in runs {
+    invariant are_in_order(spans, if at == 0 { 0 } else { runs[at - 1].end })
+
     if edit spans.last() is some(last)
         and last.end == run.start
         and is_borrowed_word(letters[last.start..end_with_signs(letters, run)]) {
