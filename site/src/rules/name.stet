@@ -26,12 +26,12 @@ pub spec fn NameWord.is_from(self, letters: [Letter], roots: [Text], is_first: B
     and (@short_key is not none) == starts_with_article(@spelling, roots, is_first)
 }
 
-pub fn NameWord.accepts(self, reading: Reading) -> Bool {
-  key = reading.key()
+pub fn NameWord.has_key(self, key: Str) -> Bool { @key == key or @short_key == key }
 
+pub fn NameWord.accepts(self, reading: Reading) -> Bool {
   // Only a word's last letter can be a ة that's typed as ه, so وجهك isn't from وجهة.
   is_true_ha = not reading.suffixes.is_empty() and reading.stem.spelling.last() == some('ه')
-  (key == @key or key == @short_key) and not (is_true_ha and @spelling.last() == some('ة'))
+  @has_key(reading.key()) and not (is_true_ha and @spelling.last() == some('ة'))
 }
 
 pub fn words_of(text: Str, roots: [Text] = []) -> List<NameWord> {
