@@ -85,6 +85,12 @@ pub fn text_of(chars: [Char]) -> Text {
   text
 }
 
+pub proof fn same_letters_same_text(one: Str, other: Str) {
+  claim (one.char_list() == other.char_list()) == (one == other)
+
+  utf8_back(one, other)
+}
+
 // Persian keyboards and Quranic fonts have their own codes for letters that Arabic already has.
 pub table standard(c: Char) -> Char {
   '\u{6a9}' => 'ك'

@@ -1,6 +1,6 @@
 // A name that an entry goes by, and the readings that can stand for each of its words.
 import ./article { starts_with_article, takes_article }
-import ./letters { Letter, Span, bare, key_of, letters_of }
+import ./letters { Letter, Span, bare, even, key_of, letters_of, same_letters_same_text }
 import ./passage { word_spans }
 import ./reading { Reading }
 import ./signs { closing_signs, opening_signs }
@@ -14,9 +14,9 @@ pub type NameWord {
   pub readonly key: Text,
   pub readonly short_key: Text?,
 }
-  claim @key == key_of(@spelling)
+  claim @key.char_list() == @spelling.map(even)
   claim if @short_key is some(key) {
-    @spelling.starts_with(['ا', 'ل']) and key == key_of(@spelling[2..])
+    @spelling.starts_with(['ا', 'ل']) and key.char_list() == @spelling[2..].map(even)
   }
 
 // The word is spelled as the text has it at its span, and has a short key only for an article.
@@ -28,10 +28,35 @@ pub spec fn NameWord.is_from(self, letters: [Letter], roots: [Text], is_first: B
 
 pub fn NameWord.has_key(self, key: Str) -> Bool { @key == key or @short_key == key }
 
+// The reading's stem is this word once both are evened out, with or without the word's article.
+pub spec fn NameWord.is_stem_of(self, reading: Reading) -> Bool {
+  stem = reading.stem.spelling.map(even)
+  stem == @spelling.map(even) or (@short_key is not none and stem == @spelling[2..].map(even))
+}
+
+pub spec fn NameWord.is_all_of(self, reading: Reading) -> Bool {
+  reading.peeled_count() == 0 and reading.stem.spelling.map(even) == @spelling.map(even)
+}
+
+// The stem is the whole of this word, with any article that it has.
+pub fn NameWord.equals_stem_of(self, reading: Reading) -> Bool {
+  claim result == (reading.stem.spelling.map(even) == @spelling.map(even))
+
+  key = reading.key()
+  proof same_letters_same_text(key, @key)
+  key == @key
+}
+
 pub fn NameWord.accepts(self, reading: Reading) -> Bool {
+  claim if result { @is_stem_of(reading) }
+  claim if @is_all_of(reading) { result }
+
+  key = reading.key()
+  proof same_letters_same_text(key, @key)
+
   // Only a word's last letter can be a ة that's typed as ه, so وجهك isn't from وجهة.
   is_true_ha = not reading.suffixes.is_empty() and reading.stem.spelling.last() == some('ه')
-  @has_key(reading.key()) and not (is_true_ha and @spelling.last() == some('ة'))
+  @has_key(key) and not (is_true_ha and @spelling.last() == some('ة'))
 }
 
 pub fn words_of(text: Str, roots: [Text] = []) -> List<NameWord> {

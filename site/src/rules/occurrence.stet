@@ -1,6 +1,6 @@
 // Finds the places where a text uses one of the glossary's names, in whole.
 import ./index { Index }
-import ./letters { Span, is_arabic, text_of }
+import ./letters { Span, even, is_arabic, same_letters_same_text, text_of }
 import ./name { Name, NameWord }
 import ./passage { Passage }
 import ./reading { Reading }
@@ -24,10 +24,7 @@ pub fn Occurrence.span_in(self, passage: Passage) -> Span {
 // Nothing was peeled off any word, and each is the glossary's word once its letters are evened out.
 pub spec fn is_written_as_it_stands(occurrence: Occurrence) -> Bool {
   every i in 0..occurrence.readings.size {
-    reading = occurrence.readings[i]
-    reading.prefixes.is_empty()
-      and reading.suffixes.is_empty()
-      and reading.key() == occurrence.name.words[i].key
+    occurrence.name.words[i].is_all_of(occurrence.readings[i])
   }
 }
 
@@ -35,7 +32,7 @@ pub fn Occurrence.is_exact(self) -> Bool {
   claim result == is_written_as_it_stands(self)
 
   for i, reading in @readings {
-    if reading.peeled_count() > 0 or reading.key() != @name.words[i].key { return false }
+    if reading.peeled_count() > 0 or not @name.words[i].equals_stem_of(reading) { return false }
   }
 
   true
@@ -64,7 +61,7 @@ pub fn Occurrence.missing_articles(self) -> List<Text> {
   var found = List<Text>()
   for i, reading in @readings {
     word = @name.words[i]
-    if reading.key() != word.key and not reading.has_article() {
+    if not word.equals_stem_of(reading) and not reading.has_article() {
       found.push(text_of(word.spelling))
     }
   }
@@ -79,7 +76,7 @@ fn fits(reading: Reading, word: NameWord, is_first: Bool) -> Bool {
 
 // The article is either peeled off, or left on because the glossary has it too.
 fn is_written_with_article(reading: Reading, word: NameWord) -> Bool {
-  reading.has_article() or (word.short_key is not none and reading.key() == word.key)
+  reading.has_article() or (word.short_key is not none and word.equals_stem_of(reading))
 }
 
 fn is_definite(reading: Reading, word: NameWord) -> Bool {
@@ -88,9 +85,47 @@ fn is_definite(reading: Reading, word: NameWord) -> Bool {
 
 // Whether the name's word number `i` can be read this way, given how the one before it was.
 fn agrees(before: Reading, reading: Reading, name: Name, i: Int) -> Bool {
+  proved require 0 < i < name.words.size
+  claim if name.words[i - 1].is_all_of(before) and name.words[i].is_all_of(reading) { result }
+
   not is_definite(before, name.words[i - 1])
     or is_written_with_article(reading, name.words[i])
     or not name.must_agree_at(i)
+}
+
+// The passage has the name's signs, and each of its words by a reading that the grammar gave.
+pub spec fn Occurrence.is_in(self, passage: Passage) -> Bool {
+  has_room_for(passage, @first_word, @name)
+    and every i in 0..@readings.size { is_read_from(passage, @first_word, @name, @readings, i) }
+}
+
+spec fn has_room_for(passage: Passage, first_word: Int, name: Name) -> Bool {
+  0 <= first_word < first_word + name.words.size <= passage.words.size
+    and passage.has_signs_before(first_word, name.opening)
+    and passage.has_signs_after(first_word + name.words.size - 1, name.closing)
+    and every i in 1..name.words.size {
+      passage.runs_on_after(first_word + i - 1, name.words[i].gap_before)
+    }
+}
+
+spec fn is_read_from(
+  passage: Passage,
+  first_word: Int,
+  name: Name,
+  readings: [Reading],
+  i: Int,
+) -> Bool {
+  passage.words[first_word + i].readings.has(readings[i])
+    and name.words[i].is_stem_of(readings[i])
+    and fits(readings[i], name.words[i], i == 0)
+    and (i == 0 or agrees(readings[i - 1], readings[i], name, i))
+}
+
+// The passage has the name letter for letter, once both are evened out. This asks for no reading.
+pub spec fn spells_out(passage: Passage, first_word: Int, name: Name) -> Bool {
+  has_room_for(passage, first_word, name) and every i in 0..name.words.size {
+    passage.evened_word(first_word + i) == name.words[i].spelling.map(even)
+  }
 }
 
 // Tries the name with its word number `position` at the passage's word `at`, which is read as
@@ -102,6 +137,20 @@ pub fn occurrence_around(
   name: Name,
   position: Int,
 ) -> Occurrence? {
+  proved require 0 <= at < passage.words.size and 0 <= position < name.words.size
+  proved require passage.words[at].readings.has(given)
+  claim if result is some(found) {
+    found.is_in(passage)
+      and found.name == name
+      and found.first_word == at - position
+      and found.readings[position] == given
+  }
+
+  // A name that's written as it stands is never missed.
+  claim if spells_out(passage, at - position, name) and given.peeled_count() == 0 {
+    result is some(found) and is_written_as_it_stands(found)
+  }
+
   first_word = at - position
   if first_word < 0 or first_word + name.words.size > passage.words.size { return none }
   if not passage.has_signs_before(first_word, name.opening) { return none }
@@ -110,28 +159,109 @@ pub fn occurrence_around(
   only_given: List<Reading> = [given]
   var readings = List<Reading>()
   for i, word in name.words {
+    invariant readings.size == i and (i <= position or readings[position] == given)
+    invariant every done in 0..i { is_read_from(passage, first_word, name, readings, done) }
+    invariant if spells_out(passage, first_word, name) and given.peeled_count() == 0 {
+      every done in 0..i { name.words[done].is_all_of(readings[done]) }
+    }
+
     if i > 0 and not passage.runs_on_after(first_word + i - 1, word.gap_before) { return none }
     candidates = if i == position { only_given } else { passage.words[first_word + i].readings }
-    fitting = candidates.filter(reading => {
-      fits(reading, word, i == 0) and (i == 0 or agrees(readings[i - 1], reading, name, i))
-    })
-
-    // نظامي is "my system" or "two systems of", and only the second lets any word follow.
-    readings.push(try fitting.min_by(it => (it.peeled_count(), it.has_pronoun())))
+    readings.push(try next_reading(candidates, name, readings))
   }
 
   Occurrence { name, first_word, readings }
 }
 
+// Chooses how to read the name's next word, after the `earlier` ones.
+fn next_reading(candidates: [Reading], name: Name, earlier: [Reading]) -> Reading? {
+  proved require earlier.size < name.words.size
+  spec next = earlier.size
+  claim if result is some(reading) {
+    candidates.has(reading)
+      and name.words[next].is_stem_of(reading)
+      and fits(reading, name.words[next], next == 0)
+      and (next == 0 or agrees(earlier[next - 1], reading, name, next))
+  }
+
+  claim every whole in candidates {
+    if name.words[next].is_all_of(whole)
+        and (next == 0 or name.words[next - 1].is_all_of(earlier[next - 1])) {
+      result is some(reading) and reading.peeled_count() == 0
+    }
+  }
+
+  i = earlier.size
+  fitting = candidates.filter(reading => {
+    fits(reading, name.words[i], i == 0) and (i == 0 or agrees(earlier[i - 1], reading, name, i))
+  })
+
+  // نظامي is "my system" or "two systems of", and only the second lets any word follow.
+  fitting.min_by(reading => (reading.peeled_count(), reading.has_pronoun()))
+}
+
 pub fn occurrences_from(index: Index, passage: Passage, at: Int) -> List<Occurrence> {
+  claim every found in result {
+    found.first_word == at and found.is_in(passage) and index.names.has(found.name)
+  }
+
+  claim has_all_spelled_out(result, index, passage, at)
+
   var found = List<Occurrence>()
-  for reading in passage.words[at].readings {
-    for place in index.places_of(reading.key()) {
-      if place.word == 0
-          and occurrence_around(passage, at, reading, index.names[place.name], 0)
-            is some(occurrence) {
-        found.push(occurrence)
+  for number, reading in passage.words[at].readings {
+    invariant number == 0 or has_all_spelled_out(found, index, passage, at)
+
+    found.append(occurrences_read_as(index, passage, at, reading))
+  }
+
+  found
+}
+
+spec fn has_all_spelled_out(found: [Occurrence], index: Index, passage: Passage, at: Int) -> Bool {
+  every name in index.names {
+    if spells_out(passage, at, name) {
+      any one in found { one.name == name and is_written_as_it_stands(one) }
+    }
+  }
+}
+
+fn occurrences_read_as(
+  index: Index,
+  passage: Passage,
+  at: Int,
+  reading: Reading,
+) -> List<Occurrence> {
+  proved require 0 <= at < passage.words.size and passage.words[at].readings.has(reading)
+  claim every found in result {
+    found.first_word == at and found.is_in(passage) and index.names.has(found.name)
+  }
+
+  claim if reading.peeled_count() == 0 { has_all_spelled_out(result, index, passage, at) }
+
+  key = reading.key()
+  places = index.places_of(key)
+  prove every name in index.names {
+    if reading.peeled_count() == 0 and spells_out(passage, at, name) { name.words[0].has_key(key) }
+  } by {
+    same_letters_same_text(key, name.words[0].key)
+  }
+
+  var found = List<Occurrence>()
+  for number, place in places {
+    invariant every done in places[..number] {
+      if done.word == 0
+          and reading.peeled_count() == 0
+          and spells_out(passage, at, index.names[done.name]) {
+        any one in found {
+          one.name == index.names[done.name] and is_written_as_it_stands(one)
+        }
       }
+    }
+
+    if place.word == 0
+        and occurrence_around(passage, at, reading, index.names[place.name], 0)
+          is some(occurrence) {
+      found.push(occurrence)
     }
   }
 

@@ -1,7 +1,7 @@
 // Finds the words in a text that may mix Arabic with Latin letters.
 import unicode
 import ./grammar { readings }
-import ./letters { Letter, Span, bare, is_arabic, is_mark, letters_of, typed, typed_text }
+import ./letters { Letter, Span, bare, even, is_arabic, is_mark, letters_of, typed, typed_text }
 import ./reading { Reading }
 import ./signs { gap_fits }
 
@@ -15,6 +15,16 @@ pub type Passage { pub readonly letters: List<Letter>, pub readonly words: List<
   // A word has just the readings that the grammar gives its letters.
   claim every word in @words {
     word.readings == readings(@letters[word.span.start..word.span.end])
+  }
+  // Each of those is a way to cut its letters, and the first leaves them whole.
+  claim every word in @words {
+    word.readings.size > 0 and word.readings[0].peeled_count() == 0
+  }
+  claim every word in @words {
+    every reading in word.readings {
+      reading.word == @letters[word.span.start..word.span.end]
+        and (reading.peeled_count() > 0 or reading.stem.spelling == bare(reading.word))
+    }
   }
 
 pub fn Passage.of(text: Str) -> Passage {
@@ -34,6 +44,11 @@ pub fn first_words(text: Str, count: Int) -> Text {
   letters = letters_of(text)
   spans = word_spans(letters)
   if spans.size <= count { text } else { typed_text(letters[..spans[count - 1].end]) }
+}
+
+// The whole of a word, once its letters are evened out.
+pub spec fn Passage.evened_word(self, word: Int) -> [Char] {
+  @words[word].readings[0].stem.spelling.map(even)
 }
 
 pub fn Passage.text_at(self, span: Span) -> Text { typed_text(@letters[span.start..span.end]) }

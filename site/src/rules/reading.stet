@@ -1,5 +1,5 @@
 // A reading is one way to cut a word into pieces. However it's cut, the pieces join back into it.
-import ./letters { Letter, bare, key_of, text_of }
+import ./letters { Letter, bare, even, key_of, text_of }
 import ./particles { Particle, Role, Seam }
 
 // `letters` is the piece as it was typed, and `spelling` is how it's written on its own. The stem
@@ -77,7 +77,11 @@ pub fn Reading.has_article(self) -> Bool { @prefixes.any(piece => piece.role() =
 pub fn Reading.has_pronoun(self) -> Bool { @suffixes.any(piece => piece.role() == :pronoun) }
 
 // What the glossary is searched for.
-pub fn Reading.key(self) -> Text { key_of(@stem.spelling) }
+pub fn Reading.key(self) -> Text {
+  claim result.char_list() == @stem.spelling.map(even)
+
+  key_of(@stem.spelling)
+}
 
 // Where the stem starts, counted from the start of the word.
 pub fn Reading.stem_start(self) -> Size { @prefixes.flat_map(piece => piece.letters).size }
