@@ -4,8 +4,9 @@ import ./entry { Entry }
 import ./index { Index }
 import ./letters { Letter, Span, letters_of, typed, typed_text }
 import ./matches { Match }
+import ./mention { Mention, mentions }
 import ./name { words_of }
-import ./occurrence { Mention, Occurrence, mentions }
+import ./occurrence { Occurrence }
 import ./passage { Passage }
 import ./roots { analysis_for }
 

@@ -98,6 +98,11 @@ pub fn Name.new(entry: Size, kind: NameKind, text: Str, roots: [Text]) -> Name {
 // How much of a text the name accounts for: its words, and then the signs around them.
 pub fn Name.length(self) -> (Int, Int) { (@words.size, @opening.size + @closing.size) }
 
+pub spec fn Name.is_longer_than(self, other: Name) -> Bool {
+  if @words.size != other.words.size { return @words.size > other.words.size }
+  @opening.size + @closing.size > other.opening.size + other.closing.size
+}
+
 // Whether the word needs the article when the one before it is definite. Without it the two are a
 // sentence, so اسم المستخدم is "the username", but الاسم مستخدم is "the name is in use".
 pub fn Name.must_agree_at(self, position: Int) -> Bool {

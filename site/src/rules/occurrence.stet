@@ -11,7 +11,11 @@ pub data Occurrence { name: Name, first_word: Size, readings: List<Reading> }
 
 pub fn Occurrence.size(self) -> Size { @readings.size }
 
-pub fn Occurrence.peeled_count(self) -> Int { @readings.sum(reading => reading.peeled_count()) }
+pub fn Occurrence.peeled_count(self) -> Int {
+  claim result == @readings.sum(reading => reading.prefixes.size + reading.suffixes.size)
+
+  @readings.sum(reading => reading.peeled_count())
+}
 
 pub fn Occurrence.span_in(self, passage: Passage) -> Span {
   last_word = @first_word + @size() - 1
@@ -266,35 +270,4 @@ fn occurrences_read_as(
   }
 
   found
-}
-
-// A stretch of a message that uses a term. It has several `entries` if the term has several
-// meanings.
-pub data Mention { occurrence: Occurrence, entries: List<Size> }
-
-// Goes through the passage from its start, and takes the longest and closest name at each word.
-pub fn mentions(index: Index, passage: Passage) -> List<Mention> {
-  var found = List<Mention>(), at = 0
-  while at < passage.words.size {
-    candidates = occurrences_from(index, passage, at)
-    best = candidates.min_by(closeness) else {
-      at += 1
-      continue
-    }
-
-    var entries = List<Size>()
-    for candidate in candidates {
-      if closeness(candidate) == closeness(best) { entries.push_unique(candidate.name.entry) }
-    }
-
-    found.push(Mention { occurrence: best, entries })
-    at += best.size()
-  }
-
-  found
-}
-
-fn closeness(occurrence: Occurrence) -> (Int, Int, Bool, Int) {
-  (words, signs) = occurrence.name.length()
-  (-words, -signs, not occurrence.is_exact(), occurrence.peeled_count())
 }

@@ -1,7 +1,7 @@
 import ./entry { Entry }
 import ./highlight { occurrence_marks, runs_of }
 import ./matches { Tier }
-import ./occurrence { mentions }
+import ./mention { mentions }
 import ./ranking { Filter, rank, reading_choices, root_choices, subject_choices }
 import ./sheet { starter }
 

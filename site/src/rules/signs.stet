@@ -28,8 +28,17 @@ pub fn closing_signs(after: [Char]) -> List<Char> {
 
 // Whether what's `typed` between two words of a text can stand for what a name has between them.
 pub fn gap_fits(typed: [Char], agreed: [Char]) -> Bool {
+  claim if result {
+    not typed.has('\n') and not typed.has('\r') and not typed.has('\t')
+  }
+
+  claim if typed == [' '] and agreed == [' '] { result }
+
   if typed.any(is_break) { return false }
-  if runs_on(typed) { return agreed.all(c => c is '-' | '_' or not is_sign(c)) }
+  if runs_on(typed) {
+    return agreed.all(c => c is ' ' | '-' | '_' or not is_sign(c))
+  }
+
   typed.filter(c => not is_word_space(c)) == agreed.filter(c => not is_word_space(c))
 }
 

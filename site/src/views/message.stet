@@ -2,7 +2,7 @@
 import icons { Icon }
 import ../rules/highlight { Mark, mention_marks, runs }
 import ../rules/letters { Span }
-import ../rules/occurrence { Mention }
+import ../rules/mention { Mention }
 import ../rules/passage { Passage }
 import ../store
 import ./text { Phrase, Runs }

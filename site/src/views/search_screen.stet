@@ -1,6 +1,6 @@
 import icons { Icon }
 import ../rules/letters { unshaped }
-import ../rules/occurrence { mentions }
+import ../rules/mention { mentions }
 import ../rules/passage { Passage, direction_of, first_words }
 import ../rules/roots { unspaced }
 import ../rules/search { search }

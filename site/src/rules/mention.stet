@@ -1,0 +1,126 @@
+// Chooses the terms that a message is said to use.
+import ./index { Index }
+import ./occurrence { Occurrence, is_written_as_it_stands, occurrences_from, spells_out }
+import ./passage { Passage }
+
+// A stretch of a message that uses a term. It has several `entries` if the term has several
+// meanings.
+pub data Mention { occurrence: Occurrence, entries: List<Size> }
+
+pub spec fn Mention.covers(self, word: Int) -> Bool {
+  @occurrence.first_word <= word < @occurrence.first_word + @occurrence.readings.size
+}
+
+// Goes through the passage from its start, and takes the longest and closest name at each word.
+pub fn mentions(index: Index, passage: Passage) -> List<Mention> {
+  claim every mention in result {
+    is_used(mention, index, passage) and is_closest(mention, index, passage)
+  }
+
+  // They're in order, and no word is in two.
+  claim every later in 0..result.size {
+    every earlier in 0..later {
+      ends_by(result[earlier], result[later].occurrence.first_word)
+    }
+  }
+
+  // No word that starts a name as it stands is passed over.
+  claim every word in 0..passage.words.size { is_dealt_with(word, result, index, passage) }
+
+  var found = List<Mention>(), at = 0
+  while at < passage.words.size {
+    invariant at >= 0 and every mention in found { ends_by(mention, at) }
+    invariant every word in 0..at { is_dealt_with(word, found, index, passage) }
+
+    mention = mention_from(index, passage, at) else {
+      at += 1
+      continue
+    }
+
+    at += mention.occurrence.size()
+    found.push(mention)
+  }
+
+  found
+}
+
+spec fn ends_by(mention: Mention, word: Int) -> Bool {
+  mention.occurrence.first_word + mention.occurrence.readings.size <= word
+}
+
+spec fn is_dealt_with(word: Int, found: [Mention], index: Index, passage: Passage) -> Bool {
+  (any mention in found { mention.covers(word) })
+    or every name in index.names { not spells_out(passage, word, name) }
+}
+
+spec fn is_used(mention: Mention, index: Index, passage: Passage) -> Bool {
+  mention.occurrence.is_in(passage)
+    and index.names.has(mention.occurrence.name)
+    and mention.entries.has(mention.occurrence.name.entry)
+}
+
+// A name that's written as it stands gives way only to a longer one. Otherwise its entry is listed,
+// and nothing is drawn as peeled.
+spec fn is_closest(mention: Mention, index: Index, passage: Passage) -> Bool {
+  chosen = mention.occurrence
+  every name in index.names {
+    if spells_out(passage, chosen.first_word, name) {
+      chosen.name.is_longer_than(name)
+        or (is_written_as_it_stands(chosen) and mention.entries.has(name.entry))
+    }
+  }
+}
+
+fn mention_from(index: Index, passage: Passage, at: Int) -> Mention? {
+  claim match result {
+    some(mention) => mention.occurrence.first_word == at
+      and is_used(mention, index, passage)
+      and is_closest(mention, index, passage)
+    none => every name in index.names { not spells_out(passage, at, name) }
+  }
+
+  closest(occurrences_from(index, passage, at))
+}
+
+fn closest(candidates: [Occurrence]) -> Mention? {
+  claim (result is none) == candidates.is_empty()
+  claim if result is some(mention) {
+    candidates.has(mention.occurrence) and every other in candidates {
+      not beats(other, mention.occurrence)
+        and (beats(mention.occurrence, other) or mention.entries.has(other.name.entry))
+    }
+  }
+
+  claim if result is some(mention) {
+    every entry in mention.entries {
+      any other in candidates {
+        other.name.entry == entry and not beats(mention.occurrence, other)
+      }
+    }
+  }
+
+  best = try candidates.min_by(closeness)
+  var entries = List<Size>()
+  for candidate in candidates {
+    if closeness(candidate) == closeness(best) { entries.push_unique(candidate.name.entry) }
+  }
+
+  Mention { occurrence: best, entries }
+}
+
+// The longer name wins, then the exact one, and then the one with less peeled off.
+spec fn beats(one: Occurrence, other: Occurrence) -> Bool {
+  if one.name.is_longer_than(other.name) { return true }
+  if other.name.is_longer_than(one.name) { return false }
+  if is_written_as_it_stands(other) { return false }
+  is_written_as_it_stands(one) or particle_count(one) < particle_count(other)
+}
+
+spec fn particle_count(occurrence: Occurrence) -> Int {
+  occurrence.readings.sum(reading => reading.prefixes.size + reading.suffixes.size)
+}
+
+fn closeness(occurrence: Occurrence) -> (Int, Int, Bool, Int) {
+  (words, signs) = occurrence.name.length()
+  (-words, -signs, not occurrence.is_exact(), occurrence.peeled_count())
+}
