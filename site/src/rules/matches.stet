@@ -1,8 +1,9 @@
 // Finds every way in which one word of a passage leads to an entry.
 import ./entry { Entry }
-import ./index { Index }
+import ./index { Index, is_name_of }
+import ./letters { same_letters_same_text }
 import ./name { Name }
-import ./occurrence { Occurrence, is_written_as_it_stands, occurrence_around }
+import ./occurrence { Occurrence, is_written_as_it_stands, occurrence_around, spells_out }
 import ./passage { Passage }
 
 // The closest come first.
@@ -37,24 +38,100 @@ pub fn Match.new(entry: Entry, position: Size, reading: Size, basis: Basis) -> M
   Match { entry, position, reading, basis, tier }
 }
 
+// The match is an entry of the glossary, and its basis is true of the passage's word `at`.
+pub spec fn Match.is_reached(self, index: Index, passage: Passage, at: Int) -> Bool {
+  readings = passage.words[at].readings
+  @position < index.entries.size and @entry == index.entries[@position] and match @basis {
+    :whole(occurrence) => is_name_of(occurrence.name, @entry)
+      and occurrence.is_in(passage)
+      and occurrence.first_word <= at < occurrence.first_word + occurrence.readings.size
+      and @reading < readings.size
+      and occurrence.readings[at - occurrence.first_word] == readings[@reading]
+    :shared_word(name, word) => is_name_of(name, @entry)
+      and word < name.words.size
+      and @reading < readings.size
+      and name.words[word].is_stem_of(readings[@reading])
+      and name.words[word].accepts(readings[@reading])
+    :shared_root(root) => @entry.roots.has(root)
+  }
+}
+
+// A name that starts at the word, as it stands, is an exact match unless a longer name is matched.
+pub spec fn misses_no_name(matches: [Match], index: Index, passage: Passage, at: Int) -> Bool {
+  every name in index.names {
+    if spells_out(passage, at, name) {
+      any found in matches {
+        is_exact_for(found, name)
+          or (found.basis is :whole(other) and other.name.is_longer_than(name))
+      }
+    }
+  }
+}
+
+spec fn is_exact_for(found: Match, name: Name) -> Bool {
+  found.tier == :exact
+    and found.position == name.entry
+    and found.basis is :whole(occurrence)
+    and occurrence.name == name
+}
+
 // Finds the entries that have the word in one of their names. If the word is part of a term of
 // several words, then it's that term that is being searched for.
 pub fn spelled_matches(index: Index, passage: Passage, at: Int) -> List<Match> {
-  var found = List<Match>()
-  for number, reading in passage.words[at].readings {
-    for place in index.places_of(reading.key()) {
-      name = index.names[place.name]
-      basis: Basis = match occurrence_around(passage, at, reading, name, place.word) {
-        some(occurrence) => :whole(occurrence)
-        none => :shared_word(name, place.word)
-      }
+  claim every found in result { found.is_reached(index, passage, at) }
+  claim misses_no_name(result, index, passage, at)
 
-      found.push(Match(index.entries[name.entry], name.entry, number, basis))
-    }
+  var found = List<Match>()
+  for number in 0..passage.words[at].readings.size {
+    invariant number == 0 or has_all_exact(found, index, passage, at)
+
+    found.append(matches_by_reading(index, passage, at, number))
   }
 
-  longest = found.map(length_matched).max() else (0, 0)
-  found.map(one => demoted_if_shorter(one, longest, at))
+  longest = found.max_by(length_matched) else return []
+  found.map(one => demoted_if_shorter(one, length_matched(longest), at))
+}
+
+spec fn has_all_exact(matches: [Match], index: Index, passage: Passage, at: Int) -> Bool {
+  every name in index.names {
+    if spells_out(passage, at, name) {
+      any found in matches { is_exact_for(found, name) }
+    }
+  }
+}
+
+fn matches_by_reading(index: Index, passage: Passage, at: Int, number: Size) -> List<Match> {
+  claim every found in result { found.is_reached(index, passage, at) }
+  claim if number == 0 { has_all_exact(result, index, passage, at) }
+
+  reading = passage.words[at].readings[number]
+  key = reading.key()
+  places = index.places_of(key)
+  prove every name in index.names {
+    if number == 0 and spells_out(passage, at, name) { name.words[0].has_key(key) }
+  } by {
+    same_letters_same_text(key, name.words[0].key)
+  }
+
+  var found = List<Match>()
+  for tried, place in places {
+    invariant every done in places[..tried] {
+      if done.word == 0 and number == 0 and spells_out(passage, at, index.names[done.name]) {
+        any one in found { is_exact_for(one, index.names[done.name]) }
+      }
+    }
+
+    name = index.names[place.name]
+    if not name.words[place.word].accepts(reading) { continue }
+    basis: Basis = match occurrence_around(passage, at, reading, name, place.word) {
+      some(occurrence) => :whole(occurrence)
+      none => :shared_word(name, place.word)
+    }
+
+    found.push(Match(index.entries[name.entry], name.entry, number, basis))
+  }
+
+  found
 }
 
 fn demoted_if_shorter(found: Match, longest: (Int, Int), at: Int) -> Match {

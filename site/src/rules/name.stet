@@ -54,7 +54,7 @@ pub fn NameWord.accepts(self, reading: Reading) -> Bool {
   key = reading.key()
   proof same_letters_same_text(key, @key)
 
-  // Only a word's last letter can be a ة that's typed as ه, so وجهك isn't from وجهة.
+  // Only a word's last letter can be a ة that's typed as ه, so وجهها isn't from وجهة.
   is_true_ha = not reading.suffixes.is_empty() and reading.stem.spelling.last() == some('ه')
   @has_key(key) and not (is_true_ha and @spelling.last() == some('ة'))
 }

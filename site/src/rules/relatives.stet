@@ -69,6 +69,12 @@ fn guesses(index: Index, readings: [Reading]) -> List<Kinship> {
 }
 
 pub fn relatives(index: Index, kinships: [Kinship]) -> List<Match> {
+  claim every found in result {
+    index.entries.get(found.position) == found.entry
+      and found.basis is :shared_root(root)
+      and found.entry.roots.has(root)
+  }
+
   kinships.flat_map(kinship => {
     family = index.families.get(kinship.root) else panic("each root came from the glossary")
     family.map(position => {

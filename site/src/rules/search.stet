@@ -1,7 +1,7 @@
 // Looks up one word of a passage.
 import ./index { Index }
 import ./letters { Span }
-import ./matches { Match, spelled_matches }
+import ./matches { Match, misses_no_name, spelled_matches }
 import ./passage { Passage }
 import ./reading { Reading }
 import ./relatives { Kinship, kinships, relatives }
@@ -16,6 +16,10 @@ pub data Search {
 }
 
 pub fn search(index: Index, passage: Passage, at: Int) -> Search {
+  claim every found in result.matches { found.is_reached(index, passage, at) }
+  claim misses_no_name(result.matches, index, passage, at)
+  claim result.readings == passage.words[at].readings
+
   readings = passage.words[at].readings
   spelled = spelled_matches(index, passage, at)
   found = kinships(index, readings, spelled)

@@ -108,7 +108,7 @@ test "a term that only starts with the letters of the article isn't found withou
 
 test "a ه before a suffix isn't taken for a ة" {
   index = Index.of([Entry { term: "وجهة", english: "destination", subject: "Network" }])
-  expect search(index, Passage.of(each("وجهك", "وجها")), 0).matches.is_empty()
+  expect search(index, Passage.of(each("وجهك", "وجهها", "وجههك")), 0).matches.is_empty()
   expect search(index, Passage.of(each("وجهتك", "الوجهه", "وجهات")), 0).reached(:peeled)
     == ["destination"]
 }
