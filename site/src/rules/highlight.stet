@@ -4,10 +4,11 @@ import ./entry { Entry }
 import ./index { Index }
 import ./letters { Letter, Span, letters_of, typed, typed_text }
 import ./matches { Match }
-import ./mention { Mention, mentions }
-import ./name { words_of }
+import ./mention { Mention, are_apart_in, mentions }
+import ./name { NameWord, words_of }
 import ./occurrence { Occurrence }
 import ./passage { Passage }
+import ./reading { Reading, joined }
 import ./roots { analysis_for }
 
 pub type Tone = stem | particle | root
@@ -25,11 +26,8 @@ pub fn runs(letters: [Letter], within: Span, marks: [Mark]) -> List<Run> {
     run.text.char_list() == typed(letters[run.span.start..run.span.end])
   }
 
-  // A letter has the tone of the first mark that it's in, and has none if it's in none.
   claim every run in result {
-    every at in run.span.start..run.span.end {
-      run.tone == marks.first_where(mark => mark.span.start <= at < mark.span.end)?.tone
-    }
+    every at in run.span.start..run.span.end { run.tone == drawn_tone(marks, at) }
   }
 
   var found = List<Run>(), start = within.start
@@ -53,6 +51,11 @@ spec fn covers(runs: [Run], start: Int, end: Int) -> Bool {
     and (every run in runs { run.span.end <= end })
 }
 
+// A letter has the tone of the first mark that it's in, and has none if it's in none.
+spec fn drawn_tone(marks: [Mark], at: Int) -> Tone? {
+  marks.first_where(mark => mark.span.start <= at < mark.span.end)?.tone
+}
+
 fn tone_at(marks: [Mark], at: Int) -> Tone? { marks.first_where(mark => mark.span.has(at))?.tone }
 
 pub fn runs_of(text: Str, marks: [Mark]) -> List<Run> {
@@ -68,19 +71,109 @@ pub fn would_fuse(run: Run, next: Run) -> Bool {
 
 // Marks the stem of each word, and then the rest of it as particles.
 pub fn occurrence_marks(passage: Passage, occurrence: Occurrence) -> List<Mark> {
+  claim if occurrence.is_in(passage) { colors(result, passage, occurrence) }
+  claim if occurrence.is_in(passage) {
+    every mark in result { is_within(mark, passage, occurrence) }
+  }
+
   var marks = List<Mark>()
   for i, reading in occurrence.readings {
-    word = passage.words[occurrence.first_word + i].span
-    start = word.start + reading.stem_start()
-    marks.push(Mark { span: Span { start, end: start + reading.stem.letters.size }, tone: :stem })
-    marks.push(Mark { span: word, tone: :particle })
+    invariant if occurrence.is_in(passage) {
+      every done in 0..i {
+        colors_word(
+          marks,
+          passage.words[occurrence.first_word + done].span,
+          occurrence.readings[done],
+        )
+      }
+    }
+
+    invariant if occurrence.is_in(passage) {
+      every mark in marks {
+        any word in occurrence.first_word..occurrence.first_word + i {
+          is_inside(mark, passage.words[word].span)
+        }
+      }
+    }
+
+    added = word_marks(passage.words[occurrence.first_word + i].span, reading)
+    proof tones_of_both(marks, added)
+    marks.append(added)
   }
 
   marks
 }
 
+fn word_marks(word: Span, reading: Reading) -> List<Mark> {
+  claim if reading.word.size == word.end - word.start {
+    colors_word(result, word, reading) and every mark in result { is_inside(mark, word) }
+  }
+
+  start = word.start + reading.stem_start()
+  stem = Span { start, end: start + reading.stem.letters.size }
+  [Mark { span: stem, tone: :stem }, Mark { span: word, tone: :particle }]
+}
+
 pub fn mention_marks(passage: Passage, found: [Mention]) -> List<Mark> {
-  found.flat_map(mention => occurrence_marks(passage, mention.occurrence))
+  claim if are_apart_in(found, passage) {
+    every mention in found { colors(result, passage, mention.occurrence) }
+  }
+
+  claim if are_apart_in(found, passage) {
+    every mark in result {
+      any mention in found { is_within(mark, passage, mention.occurrence) }
+    }
+  }
+
+  var marks = List<Mark>()
+  for i, mention in found {
+    invariant if are_apart_in(found, passage) {
+      every done in 0..i { colors(marks, passage, found[done].occurrence) }
+    }
+
+    invariant if are_apart_in(found, passage) {
+      every mark in marks {
+        any done in 0..i { is_within(mark, passage, found[done].occurrence) }
+      }
+    }
+
+    added = occurrence_marks(passage, mention.occurrence)
+    proof tones_of_both(marks, added)
+    marks.append(added)
+  }
+
+  marks
+}
+
+// The letters of the prefixes and the suffixes are particles, and those between them are the stem.
+spec fn colors_word(marks: [Mark], word: Span, reading: Reading) -> Bool {
+  every at in word.start..word.end {
+    is_stem =
+      word.start + joined(reading.prefixes).size <= at < word.end - joined(reading.suffixes).size
+    drawn_tone(marks, at) == some(if is_stem { Tone.stem } else { Tone.particle })
+  }
+}
+
+spec fn colors(marks: [Mark], passage: Passage, occurrence: Occurrence) -> Bool {
+  every i in 0..occurrence.readings.size {
+    colors_word(marks, passage.words[occurrence.first_word + i].span, occurrence.readings[i])
+  }
+}
+
+spec fn is_inside(mark: Mark, word: Span) -> Bool {
+  word.start <= mark.span.start and mark.span.end <= word.end
+}
+
+spec fn is_within(mark: Mark, passage: Passage, occurrence: Occurrence) -> Bool {
+  any word in occurrence.first_word..occurrence.first_word + occurrence.readings.size {
+    is_inside(mark, passage.words[word].span)
+  }
+}
+
+proof fn tones_of_both(first: [Mark], second: [Mark]) {
+  claim every at: Int {
+    drawn_tone(first + second, at) == (drawn_tone(first, at) else drawn_tone(second, at))
+  }
 }
 
 // Marks wherever an entry's example uses the entry.
@@ -91,6 +184,15 @@ pub fn example_marks(entry: Entry) -> List<Mark> {
 
 // Marks the part of an entry's term that led to it. That's nothing if another of its names did.
 pub fn term_marks(found: Match) -> List<Mark> {
+  claim match found.basis {
+    :whole(occurrence) if occurrence.name.kind == :term => result.size == occurrence.name.words.size
+      and every i in 0..result.size { is_on(result[i], occurrence.name.words[i]) }
+    :shared_word(name, word) if name.kind == :term =>
+      result is [mark] and is_on(mark, name.words[word])
+    :shared_root(root) => result == root_marks(found.entry.term, root)
+    else => result.is_empty()
+  }
+
   match found.basis {
     :whole(occurrence) if occurrence.name.kind == :term =>
       occurrence.name.words.map(word => Mark { span: word.span, tone: :stem })
@@ -101,6 +203,8 @@ pub fn term_marks(found: Match) -> List<Mark> {
     else => []
   }
 }
+
+spec fn is_on(mark: Mark, word: NameWord) -> Bool { mark.span == word.span and mark.tone == :stem }
 
 // Marks a root's own letters in a term. If no pattern explains where they are, none is marked.
 pub fn root_marks(term: Str, root: Str) -> List<Mark> {

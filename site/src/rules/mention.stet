@@ -17,12 +17,7 @@ pub fn mentions(index: Index, passage: Passage) -> List<Mention> {
     is_used(mention, index, passage) and is_closest(mention, index, passage)
   }
 
-  // They're in order, and no word is in two.
-  claim every later in 0..result.size {
-    every earlier in 0..later {
-      ends_by(result[earlier], result[later].occurrence.first_word)
-    }
-  }
+  claim are_apart_in(result, passage)
 
   // No word that starts a name as it stands is passed over.
   claim every word in 0..passage.words.size { is_dealt_with(word, result, index, passage) }
@@ -42,6 +37,13 @@ pub fn mentions(index: Index, passage: Passage) -> List<Mention> {
   }
 
   found
+}
+
+// They're all in the passage, in order, and no word is in two.
+pub spec fn are_apart_in(found: [Mention], passage: Passage) -> Bool {
+  (every mention in found { mention.occurrence.is_in(passage) }) and every later in 0..found.size {
+    every earlier in 0..later { ends_by(found[earlier], found[later].occurrence.first_word) }
+  }
 }
 
 spec fn ends_by(mention: Mention, word: Int) -> Bool {

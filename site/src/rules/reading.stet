@@ -84,7 +84,11 @@ pub fn Reading.key(self) -> Text {
 }
 
 // Where the stem starts, counted from the start of the word.
-pub fn Reading.stem_start(self) -> Size { @prefixes.flat_map(piece => piece.letters).size }
+pub fn Reading.stem_start(self) -> Size {
+  claim result == joined(@prefixes).size
+
+  @prefixes.flat_map(piece => piece.letters).size
+}
 
 // Takes a particle off the start of the stem, if it's there.
 pub fn Reading.peel_start(self, particle: Particle, seam: Seam) -> Reading? {
