@@ -7,17 +7,23 @@ import ./roots { Analysis, analyses, analysis_for }
 pub fn starts_with_article(word: [Char], roots: [Text], is_first: Bool) -> Bool {
   claim if result { word.starts_with(['ا', 'ل']) and word.size >= 4 }
 
+  // A word like التزام loses those letters only if its entry has a root that says so.
+  claim if word is ['ا', 'ل', 'ت', _, 'ا', _] and result {
+    roots.any(root => analysis_for(word[2..], root) is not none)
+  }
+
   rest = word.strip_prefix(['ا', 'ل']) else return false
   if rest.size < 2 { return false }
 
   could_be_own = has_own_shape(rest, is_first)
+    or (rest.strip_suffix(['ا', 'ت']) is some(singular) and has_own_shape(singular, is_first))
     or roots.any(root => root.starts_with("ل") and analysis_for(word, root) is not none)
   not could_be_own or roots.any(root => analysis_for(rest, root) is not none)
 }
 
 // Whether what follows ال has the shape of a word that needs those letters.
 fn has_own_shape(rest: [Char], is_first: Bool) -> Bool {
-  match rest.strip_suffix(['ا', 'ت']) else rest {
+  match rest {
     ['ت', _, 'ا', _] => true  // التزام and التقاط
     // الغاء and الوان are typed without their hamza. Later in a name, it's likelier one like العام.
     [_, 'ا', _] => is_first

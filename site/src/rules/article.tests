@@ -8,7 +8,9 @@ test "a word's shape tells the article from its own letters" {
 }
 
 test "a word that only starts with those letters has no article" {
-  expect not has_article(each("التزام", "التقاطات", "الغاء", "الوان", "الكتروني", "الى", "ألوان"))
+  expect not has_article(
+    each("التزام", "التقاطات", "التفات", "الغاء", "الوان", "الكتروني", "الى", "ألوان")
+  )
   expect not has_article("التزام", is_first: false)
 }
 

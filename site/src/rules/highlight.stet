@@ -2,7 +2,7 @@
 // it's left to the browser to lay them out from the right or the left.
 import ./entry { Entry }
 import ./index { Index }
-import ./letters { Letter, Span, letters_of, typed, typed_text }
+import ./letters { Letter, Span, bare, even, letters_of, typed, typed_text }
 import ./matches { Match }
 import ./mention { Mention, are_apart_in, mentions }
 import ./name { NameWord, words_of }
@@ -205,6 +205,17 @@ pub fn term_marks(found: Match) -> List<Mark> {
 }
 
 spec fn is_on(mark: Mark, word: NameWord) -> Bool { mark.span == word.span and mark.tone == :stem }
+
+// The letters that a term marks as shared spell the searched stem, after any article.
+pub proof fn shared_mark_spells_the_stem(found: Match, index: Index, passage: Passage, at: Size) {
+  require at < passage.words.size and found.is_reached(index, passage, at)
+  require found.basis is :shared_word(name, _) and name.kind == :term
+  claim every mark in term_marks(found) {
+    marked = bare(letters_of(found.entry.term)[mark.span.start..mark.span.end])
+    stem = passage.words[at].readings[found.reading].stem.spelling.map(even)
+    marked.map(even) == stem or (marked.starts_with(['ا', 'ل']) and marked[2..].map(even) == stem)
+  }
+}
 
 // Marks a root's own letters in a term. If no pattern explains where they are, none is marked.
 pub fn root_marks(term: Str, root: Str) -> List<Mark> {

@@ -1,6 +1,6 @@
 // Finds the places where a text uses one of the glossary's names, in whole.
 import ./index { Index }
-import ./letters { Span, even, is_arabic, same_letters_same_text, text_of }
+import ./letters { Span, bare, even, is_arabic, same_letters_same_text, text_of }
 import ./name { Name, NameWord }
 import ./passage { Passage }
 import ./reading { Reading }
@@ -62,6 +62,11 @@ pub fn Occurrence.respellings(self) -> List<Respelling> {
 
 // The name's words that were matched without their article, which the text doesn't have.
 pub fn Occurrence.missing_articles(self) -> List<Text> {
+  // A match that isn't exact always has something to show for it.
+  claim is_written_as_it_stands(self)
+    or (any reading in @readings { reading.peeled_count() > 0 })
+    or not result.is_empty()
+
   var found = List<Text>()
   for i, reading in @readings {
     word = @name.words[i]
@@ -270,4 +275,31 @@ fn occurrences_read_as(
   }
 
   found
+}
+
+// What's called exact is the name letter for letter, with all of its signs.
+pub proof fn exact_is_what_was_typed(found: Occurrence, passage: Passage) {
+  require found.is_in(passage) and is_written_as_it_stands(found)
+  claim every i in 0..found.name.words.size {
+    span = passage.words[found.first_word + i].span
+    bare(passage.letters[span.start..span.end]).map(even) == found.name.words[i].spelling.map(even)
+  }
+
+  claim bare(passage.gap(found.first_word)).ends_with(found.name.opening)
+  claim bare(passage.gap(found.first_word + found.size())).starts_with(found.name.closing)
+}
+
+pub proof fn no_term_spans_two_lines(found: Occurrence, passage: Passage, word: Size) {
+  require found.is_in(passage) and found.first_word < word < found.first_word + found.size()
+  claim not bare(passage.gap(word)).has('\n')
+}
+
+// As in الاسم مستخدم, where a noun that could have the article lacks it.
+pub proof fn no_term_is_a_sentence(found: Occurrence, passage: Passage, i: Size) {
+  require found.is_in(passage) and 0 < i < found.size()
+  claim if found.name.must_agree_at(i)
+      and found.readings[i - 1].prefixes.any(it => it.particle == some(:al)) {
+    found.readings[i].prefixes.any(it => it.particle == some(:al))
+      or found.readings[i].stem.spelling.map(even).starts_with([even('ا'), even('ل')])
+  }
 }

@@ -55,6 +55,10 @@ pub fn Passage.text_at(self, span: Span) -> Text { typed_text(@letters[span.star
 
 // The spaces and punctuation before a word. After the last word's comes whatever ends the text.
 pub fn Passage.gap(self, word: Int) -> [Letter] {
+  claim if 0 < word < @words.size {
+    result == @letters[@words[word - 1].span.end..@words[word].span.start]
+  }
+
   start = @words.get(word - 1)?.span.end else 0
   @letters[start..(@words.get(word)?.span.start else @letters.size)]
 }
@@ -120,7 +124,16 @@ fn script_runs(letters: [Letter]) -> List<Span> {
 pub fn word_spans(letters: [Letter]) -> List<Span> {
   claim are_in_order(result, letters.size)
 
+  // No word leaves behind a ++, or a + or # that ends the text, unless it ends in a digit.
+  claim every span in result { keeps_its_signs(letters, span.end) }
+
   letter_spans(letters).map(span => Span { start: span.start, end: end_with_signs(letters, span) })
+}
+
+spec fn keeps_its_signs(letters: [Letter], end: Int) -> Bool {
+  unicode.is_digit(letters[end - 1].base)
+    or letters.get(end)?.base is not some('+' | '#')
+    or (end + 1 < letters.size and letters[end + 1].base is not '+' | '#')
 }
 
 fn is_word_sign(c: Char) -> Bool { c is '+' | '#' }
