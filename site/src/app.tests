@@ -37,6 +37,22 @@ test "the example and the relatives are highlighted on the right letters" {
   expect tab.texts(css(".tier-relative .term mark.tone-root")) == ["كت", "ب"]
 }
 
+test "a shared word is highlighted where it stands in the term" {
+  expect search_for("تشغيل").texts(css(".tier-partial .term mark")) == ["تشغيل"]
+}
+
+test "a word's signs are searched for and highlighted with it" {
+  tab = search_for("main.c ليس بالـC#")
+  tab.store(
+    :local,
+    "glossary",
+    `[{"term":"سي++","english":"C++","subject":"Code"},{"term":"سي#","english":"C#","subject":"Code"}]`,
+  )
+  expect tab.texts(css(".message .text")) == ["main.c ليس بالـC#"]
+  expect tab.texts(css(".text mark.tone-stem")) == ["C#"]
+  expect tab.texts(css(".gloss")) == ["C#"] and results(tab) == ["C#"]
+}
+
 test "a search is kept in the address, and can be cleared" {
   tab = search_for("ملف")
   tab.reload()

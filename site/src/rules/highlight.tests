@@ -1,3 +1,4 @@
+import ./letters { text_of }
 import ./ranking { Filter, rank }
 import ./search { search }
 import ./sheet { starter }
@@ -82,4 +83,48 @@ test "highlighting never changes a text" (before: Text, after: Text) {
   marks = mention_marks(passage, mentions(Index.of(starter[..1]), passage))
   expect runs_of(text, marks).map(run => run.text).join("") == text
   expect runs_of(text, marks).any(run => run.text == "ملف" and run.tone == some(:stem))
+}
+
+// Each is written out by hand, as it should be drawn.
+table Clause | drawing: Str {
+  plural     | "(وب)[ملف](اتهم)"
+  voweled    | "(لِلْ)[مُسْتَخْدِمِ](ينَ)"
+  seam       | "[نسخت](ك)"
+  latin      | "(بالـ)[Cache]"
+  system     | "(ال)[نظام]"
+  running    | "[تشغيل] (ال)[خدمة]"
+  long_term  | "(ب)[ذاكرة] (ال)[تخزين] (ال)[مؤقت]"
+  sentence   | "الاسم [مستخدم] بالفعل"
+  code       | "İß.c++ 👩‍💻 404"
+}
+
+table Break | text: Str {
+  line      | "\n"
+  comma     | "، "
+  dash      | " - "
+  isolate   | " \u{2066}v2\u{2069} "
+}
+
+type Clauses = List<(Clause, Break)> where it.size <= 6
+
+const starter_index = Index.of(starter)
+
+test "a clause is drawn the same, whatever comes around it" (clauses: Clauses) {
+  drawing = clauses.map(((clause, after)) => "{clause.drawing}{after.text}").join("")
+  text = text_of(drawing.char_list().filter(c => c is not '(' | ')' | '[' | ']'))
+  passage = Passage.of(text)
+  expect drawn(text, mention_marks(passage, mentions(starter_index, passage))) == drawing
+}
+
+test "the letters that a starter term marks spell its root, if that has no weak letter" {
+  (before, after) = each(("", ""), ("SDK e\u{301} ", " v2"), ("ال", ""))
+  for entry in starter {
+    for root in entry.roots {
+      letters = root.char_list()
+      if letters.any(c => c is 'و' | 'ي' | 'ء') or letters[1] == letters[2] { continue }
+      term = "{before}{entry.term}{after}"
+      marked = runs_of(term, root_marks(term, root)).filter(run => run.tone == some(:root))
+      expect (term, bare(letters_of(marked.map(run => run.text).join("")))) == (term, letters)
+    }
+  }
 }
