@@ -68,11 +68,7 @@ pub fn Index.of(entries: [Entry]) -> Index {
   claim every i in 0..entries.size { has_all_names(result.names, entries[i], i) }
 
   var names = List<Name>()
-  for position, entry in entries {
-    invariant every i in 0..position { has_all_names(names, entries[i], i) }
-
-    names.append(names_of(entry, position))
-  }
+  for position, entry in entries { names.append(names_of(entry, position)) }
 
   Index { entries, places: places_in(names), names, families: families_in(entries) }
 }

@@ -25,6 +25,8 @@ pub fn mentions(index: Index, passage: Passage) -> List<Mention> {
   var found = List<Mention>(), at = 0
   while at < passage.words.size {
     invariant at >= 0 and every mention in found { ends_by(mention, at) }
+
+    // Each word so far is in a mention, or starts no name as it stands.
     invariant every word in 0..at { is_dealt_with(word, found, index, passage) }
 
     mention = mention_from(index, passage, at) else {

@@ -109,8 +109,6 @@ fn script_runs(letters: [Letter]) -> List<Span> {
 
   var runs = List<Span>(), start = 0
   while start < letters.size {
-    invariant 0 <= start <= letters.size and are_in_order(runs, start)
-
     script = script_of(letters[start])
     var end = start + 1
     while end < letters.size and script_of(letters[end]) == script { end += 1 }
@@ -160,11 +158,8 @@ fn letter_spans(letters: [Letter]) -> List<Span> {
   claim are_in_order(result, letters.size)
   claim every span in result { script_of(letters[span.start]) is not none }
 
-  runs = script_runs(letters)
   var spans = List<Span>()
-  for at, run in runs {
-    invariant are_in_order(spans, if at == 0 { 0 } else { runs[at - 1].end })
-
+  for run in script_runs(letters) {
     if edit spans.last() is some(last)
         and last.end == run.start
         and is_borrowed_word(letters[last.start..end_with_signs(letters, run)]) {
