@@ -33,7 +33,7 @@ then ء ؤ ئ, then ي ى, then ه ة.
 | Results come in this order | The entry has |
 |-|-|
 | Exact matches | a term, form, English name or avoided word that's what was typed, once it's evened out |
-| After peeling | one of those, once particles are off |
+| After peeling | one of those, once particles are off the word, or the article is off the name |
 | Sharing a word | a longer or shorter name with that word in it |
 | Relatives by root | the same root |
 
@@ -43,10 +43,28 @@ glossary, its root is guessed from its pattern, and the page says so. A guess ca
 aren't conjugated, and broken plurals aren't derived, so they're found as relatives unless an entry
 lists them.
 
+A message takes the longest name at each word. Among those it takes an exact one, and then the one
+with the least peeled off.
+
+- **Signs.** A + or # that ends a word is part of it, so C, C++ and C# are three words. It isn't
+  after a digit, or where it only joins two words, as in Ctrl+C. A name's other signs, as in .NET
+  and I/O, have to be in the text, or else the two only share a word. A name's quotes, brackets and
+  closing punctuation can be left out, and other signs around the text's words are ignored.
+- **A name's article.** كلمة المرور is also found as كلمة مرور, and the result says so. The ال of
+  التزام isn't an article, and never comes off. The two are told apart by the word's shape and the
+  entry's roots, so give the root if the page gets one wrong.
+- **Terms of several words** run over spaces, or one hyphen or underscore. They don't run over a
+  line break, even in a wrapped sentence, nor over a tab or punctuation that the term lacks.
+- **A sentence isn't a term.** After a word with the article or a pronoun, the next needs the
+  article, so الاسم مستخدم isn't "username". A word that may not take one is let off, as in الباك أب
+  and التحقق من الهوية. If both words have it, as in الاسم المستخدم, they're still taken for the
+  term, since an entry doesn't say whether its second word is an adjective.
+
 ## The rules that it keeps
 
 The rules are in site/src/rules, which has no state or views. The proofs are about those functions,
-for calls that return. What the views draw from them is only tested.
+for calls that return, and they suppose that the helpers which a claim calls return too. What the
+views pass to them, and draw from them, is only tested.
 
 **The pieces of every reading join back into the searched word, apart from the differences shown.**
 - Proved: a reading's pieces, as typed, are exactly the word. A piece's spelling differs from what
@@ -61,16 +79,41 @@ for calls that return. What the views draw from them is only tested.
 - Proved: the ranked list is in the order of the table above. It has each entry that the facets
   allow just once, in the best tier that it was found in, and has nothing else. A match on a whole
   name is exact just when nothing was peeled and each word, evened out, is the glossary's.
-- Only tested: finding the matches, evening out letters, guessing roots, what each facet lets
-  through and counts, and the order within a tier. One test attaches particles to every one-word
-  starter term, by code of its own, and expects to find each.
+- Proved: a name that's written as it stands, from the picked word on, is an exact match unless a
+  longer name matches. In a message, such a name has its entry listed and nothing peeled, unless a
+  longer name starts there or an earlier term runs over its first word. A message's terms are in
+  order, and never overlap.
+- Only tested: that no peeled match, shared word or relative is missed, that a term is found from
+  its later words, and that a shorter name then only shares a word. One test attaches particles to
+  every one-word starter term, by code of its own, and expects to find each. Evening out letters,
+  guessing roots, what each facet lets through and counts, and the order within a tier are only
+  tested too.
+
+**An entry is reached only by a reading of what was typed.**
+- Proved: every result is an entry of the glossary. Unless it's a relative, one of its own names has
+  a word that's the stem of an offered reading, once both are evened out, with or without that
+  word's article. A relative has the root that it's listed for. A word shaped like التزام keeps its
+  ال unless a root of its entry fits the rest. A match under "After peeling" has a particle peeled
+  off, or a missing article to report.
+- Proved: in a match on a whole name, and in a message's term, that holds for every word of the
+  name, in order. The text has the signs that were found around the name, and no line break inside
+  it. A word that has to agree has the article if that was peeled off the word before. A word keeps
+  a ++ that follows it, or a + or # that ends the text, unless it ends in a digit.
+- Only tested: which of a name's signs count, the other gaps that a term can run over, telling the
+  article from a word's own letters in other shapes, which words have to agree, and which root a
+  searched word has.
 
 **Highlights land on the right letters, even when Arabic and Latin text are mixed.**
 - Proved: splitting a text into letters loses nothing, and keeps each vowel mark with its letter.
   The colored runs are those letters, once each and in order, and a letter is colored just when
   it's in a marked span.
-- Only tested: which spans are marked, and, in Chromium, that mixed words are laid out in the right
-  order. Where a highlight ends between ل and ا, they're drawn as two letters and not as لا.
+- Proved: in each word of a message's terms, the letters that its reading peeled off are marked as
+  particles, and the rest as the stem. Nothing else in the message is marked. A result's term has
+  every word marked if it matched in whole, just the word that spells the searched stem if it shares
+  one, and nothing if another name matched.
+- Only tested: which letters are marked as a root's, the marks in an entry's example and in "Found
+  in", and, in Chromium, that mixed words are laid out in the right order. Where a highlight ends
+  between ل and ا, they're drawn as two letters and not as لا.
 
 **An edit doesn't cost another entry.**
 - Proved: no two entries have both the same term and the same English name. A save is refused just
