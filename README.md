@@ -97,8 +97,8 @@ views pass to them, and draw from them, is only tested.
   off, or a missing article to report.
 - Proved: in a match on a whole name, and in a message's term, that holds for every word of the
   name, in order. The text has the signs that were found around the name, and no line break inside
-  it. A word that has to agree has the article if that was peeled off the word before. A word keeps
-  a ++ that follows it, or a + or # that ends the text, unless it ends in a digit.
+  it. A word that has to agree has the article if that was peeled off the word before. No word stops
+  just before a ++, or before a + or # that ends the text, unless it ends in a digit.
 - Only tested: which of a name's signs count, the other gaps that a term can run over, telling the
   article from a word's own letters in other shapes, which words have to agree, and which root a
   searched word has.
