@@ -84,3 +84,9 @@ test "the page says when it reads something other than what was pasted" {
   tab.type("Word or message", "؟!")
   expect tab.texts(css(".notice")) == ["There's no word here to look up."]
 }
+
+test "a word that two terms share shows each meaning under its own term" {
+  tab = search_for("فشلت كل المعاملات")
+  expect tab.texts(css(".agreed")) == ["معامل", "معاملة"]
+  expect tab.texts(css(".gloss")) == ["parameter", "transaction"]
+}
