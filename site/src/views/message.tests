@@ -1,5 +1,8 @@
+import json
 import test_tabs { BrowserTab, css }
 import ../helpers { results, search_for }
+import ../rules/entry { Entry }
+import ../rules/name { NameKind }
 
 with test_tabs
 
@@ -89,4 +92,24 @@ test "a word that two terms share shows each meaning under its own term" {
   tab = search_for("فشلت كل المعاملات")
   expect tab.texts(css(".agreed")) == ["معامل", "معاملة"]
   expect tab.texts(css(".gloss")) == ["parameter", "transaction"]
+}
+
+// An entry that goes by the word ريبو in this way, and what a message's list should say of it.
+fn entry_with_name(kind: NameKind, term: Str, english: Str) -> (Entry, Text) {
+  plain = Entry { term, english, subject: "Code" }
+  match kind {
+    :term => (Entry { ..plain, term: "ريبو" }, "ريبو|{english}")
+    :form => (Entry { ..plain, forms: ["ريبو"] }, "{term}|{english}")
+    :english => (Entry { ..plain, english: "{english}, ريبو" }, "{term}|{english}, ريبو")
+    :avoided => (Entry { ..plain, avoid: ["ريبو"] }, "{term}|{english}|not ريبو")
+  }
+}
+
+test "each entry that a word may mean is listed with its own term, meaning and warning" {
+  (one, said_of_one) = entry_with_name(NameKind.all[each(0..4)], "مستودع", "repository")
+  (other, said_of_other) = entry_with_name(NameKind.all[each(0..4)], "مخزن", "store")
+  tab = search_for("افتح الريبو")
+  tab.store(:local, "glossary", json.encode([one, other].list()))
+  expect tab.texts(css(".terms :is(.agreed, .gloss, .instead)")).join("|")
+    == "{said_of_one}|{said_of_other}"
 }
