@@ -1,11 +1,27 @@
 // Chooses the terms that a message is said to use.
 import ./index { Index }
+import ./name { Name }
 import ./occurrence { Occurrence, is_written_as_it_stands, occurrences_from, spells_out }
 import ./passage { Passage }
 
-// A stretch of a message that uses a term. It has several `entries` if the term has several
-// meanings.
-pub data Mention { occurrence: Occurrence, entries: List<Size> }
+// A stretch of a message that uses a term. It has several `names` if they fit it equally well, and
+// those may be of different entries.
+pub data Mention { occurrence: Occurrence, names: List<Name> }
+
+pub fn Mention.entries(self) -> List<Size> {
+  claim every name in @names { result.has(name.entry) }
+  claim every entry in result { @names.any(name => name.entry == entry) }
+
+  var entries = List<Size>()
+  for name in @names { entries.push_unique(name.entry) }
+  entries
+}
+
+// The word to warn of, if the message only reaches this entry by one that it avoids.
+pub fn Mention.avoided_for(self, entry: Size) -> Text? {
+  own = @names.filter(name => name.entry == entry)
+  if own.all(name => name.kind == :avoided) { own.first()?.text } else { none }
+}
 
 pub spec fn Mention.covers(self, word: Int) -> Bool {
   @occurrence.first_word <= word < @occurrence.first_word + @occurrence.readings.size
@@ -59,8 +75,14 @@ spec fn is_dealt_with(word: Int, found: [Mention], index: Index, passage: Passag
 
 spec fn is_used(mention: Mention, index: Index, passage: Passage) -> Bool {
   mention.occurrence.is_in(passage)
-    and index.names.has(mention.occurrence.name)
-    and mention.entries.has(mention.occurrence.name.entry)
+    and mention.names.has(mention.occurrence.name)
+    and every name in mention.names {
+      index.names.has(name) and any found: Occurrence {
+        found.name == name
+          and found.first_word == mention.occurrence.first_word
+          and found.is_in(passage)
+      }
+    }
 }
 
 // A name that's written as it stands gives way only to a longer one. Otherwise its entry is listed,
@@ -70,7 +92,7 @@ spec fn is_closest(mention: Mention, index: Index, passage: Passage) -> Bool {
   every name in index.names {
     if spells_out(passage, chosen.first_word, name) {
       chosen.name.is_longer_than(name)
-        or (is_written_as_it_stands(chosen) and mention.entries.has(name.entry))
+        or (is_written_as_it_stands(chosen) and mention.names.has(name))
     }
   }
 }
@@ -91,25 +113,19 @@ fn closest(candidates: [Occurrence]) -> Mention? {
   claim if result is some(mention) {
     candidates.has(mention.occurrence) and every other in candidates {
       not beats(other, mention.occurrence)
-        and (beats(mention.occurrence, other) or mention.entries.has(other.name.entry))
+        and (beats(mention.occurrence, other) or mention.names.has(other.name))
     }
   }
 
   claim if result is some(mention) {
-    every entry in mention.entries {
-      any other in candidates {
-        other.name.entry == entry and not beats(mention.occurrence, other)
-      }
+    every name in mention.names {
+      any other in candidates { other.name == name and not beats(mention.occurrence, other) }
     }
   }
 
   best = try candidates.min_by(closeness)
-  var entries = List<Size>()
-  for candidate in candidates {
-    if closeness(candidate) == closeness(best) { entries.push_unique(candidate.name.entry) }
-  }
-
-  Mention { occurrence: best, entries }
+  ties = candidates.filter(candidate => closeness(candidate) == closeness(best))
+  Mention { occurrence: best, names: ties.map(tie => tie.name) }
 }
 
 // The longer name wins, then the exact one, and then the one with less peeled off.

@@ -3,7 +3,7 @@ import ./sheet { starter }
 
 fn mentioned(entries: [Entry], text: Str) -> List<Text> {
   mentions(Index.of(entries), Passage.of(text)).map(mention => {
-    mention.entries.map(entry => entries[entry].english).join(" / ")
+    mention.entries().map(entry => entries[entry].english).join(" / ")
   })
 }
 
@@ -115,4 +115,10 @@ test "every example in the starter glossary uses its own term" {
   for entry in starter {
     expect (entry.example, mentioned([entry], entry.example).is_empty()) == (entry.example, false)
   }
+}
+
+test "a word isn't warned of if the entry's own term fits as well" {
+  index = Index.of([Entry { ..named("معامل", "parameter"), avoid: ["معاملة"] }])
+  (text, avoided) = each(("المعاملات", none), ("المعاملة", some("معاملة")))
+  expect mentions(index, Passage.of(text)).map(it => it.avoided_for(0)) == [avoided]
 }

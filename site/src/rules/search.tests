@@ -144,7 +144,7 @@ test "a name with signs and the same name without them only share a word" {
   found = search(index, passage, 0)
   expect found.reached(:exact) == [text] and found.reached(:partial) == [other]
   expect passage.text_at(found.span) == text
-  expect mentions(index, passage).map(it => (it.occurrence.name.text, it.entries.size))
+  expect mentions(index, passage).map(it => (it.occurrence.name.text, it.entries().size))
     == [(text, 1)]
 }
 

@@ -23,10 +23,10 @@
 }
 
 button {
-  display: grid;
-  justify-items: center;
-  align-content: start;
-  gap: 0;
+  display: flex;
+  flex-wrap: wrap;
+  align-items: start;
+  gap: 0 1rem;
   height: 100%;
   padding: 0.3rem 0.9rem 0.45rem;
   border: 1px solid var(--rule);
@@ -36,6 +36,7 @@ button {
 button:hover, button[aria-pressed="true"] { border-color: var(--stem); }
 button[aria-pressed="true"] { background: var(--stem-wash); }
 
+.meaning { display: grid; justify-items: center; }
 .agreed { font-size: 1.15rem; line-height: 1.7; }
 .gloss { color: var(--stem); font-size: 0.85rem; font-weight: 600; }
 .instead { display: flex; align-items: center; gap: 0.25rem; color: var(--particle); font-size: 0.85rem; }

@@ -1,5 +1,6 @@
 // A pasted message, with its terms highlighted. Any word of it can be picked to look up.
 import icons { Icon }
+import ../rules/entry { Entry }
 import ../rules/highlight { Mark, mention_marks, runs }
 import ../rules/letters { Span }
 import ../rules/mention { Mention }
@@ -63,20 +64,24 @@ view Word(passage: Passage, span: Span, marks: [Mark], is_picked: Bool, on.pick)
 }
 
 view Term(mention: Mention, is_picked: Bool, on.pick) {
-  entries = mention.entries.filter_map(position => store.lookup.entries.get(position))
-  first = entries.first() else return
-
   <li>
     <button class="plain" aria-pressed={is_picked} on.click={on.pick()}>
-      <span class="agreed"><Phrase text={first.term}/></span>
-      <span class="gloss" dir="ltr">{entries.map(entry => entry.english).join(" / ")}</span>
-      if mention.occurrence.name.kind == :avoided {
-        <span class="instead" dir="ltr">
-          <Icon name={icons.triangle_alert}/>
-          "not "
-          <Phrase text={mention.occurrence.name.text}/>
-        </span>
+      for position in mention.entries() {
+        entry = store.lookup.entries.get(position) else continue
+        <Meaning entry={entry} avoided={mention.avoided_for(position)}/>
       }
     </button>
   </li>
+}
+
+view Meaning(entry: Entry, avoided: Text?) {
+  <span class="meaning">
+    <span class="agreed"><Phrase text={entry.term}/></span>
+    <span class="gloss" dir="ltr">{entry.english}</span>
+    if avoided is some(word) {
+      <span class="instead" dir="ltr">
+        <Icon name={icons.triangle_alert}/> "not " <Phrase text={word}/>
+      </span>
+    }
+  </span>
 }
