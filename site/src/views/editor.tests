@@ -109,6 +109,22 @@ test "two tabs that edit at once keep both changes" {
   expect one.texts(css(".gloss")) == ["document file", "drive"]
 }
 
+test "two tabs that edit one entry keep both changes" {
+  (one, other) = (search_for("ملف"), search_for("ملف"))
+  one.click("Edit file")
+  other.click("Edit file")
+  one.type("Definition", "From one tab.")
+  other.type("Other forms", "أضابير")
+  one.click("Save")
+  other.click("Save")
+  expect one.texts(css(".entry .note")) == ["From one tab."]
+  expect other.has_text(css("dialog [role=alert]"), "Another tab has changed this entry")
+
+  other.click("Save")
+  expect one.texts(css(".entry .note")) == ["From one tab."]
+  expect one.texts(css(".entry .forms")) == ["Also أضابير"]
+}
+
 test "the page doesn't say Saved when the browser wouldn't save" {
   is_full = each(false, true)
   tab = search_for("ملف")
