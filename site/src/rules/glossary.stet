@@ -73,8 +73,8 @@ pub fn Glossary.save(edit self, entry: Entry, original: Entry?) fails Problem {
     == (old @entries).any(other => other.is_twin_of(entry) and not is_edited(other, original))
   claim if fails { identical(self, old self) } else { @entries.has(entry) }
 
-  // Saving one entry never costs another.
-  claim every other in old @entries { is_edited(other, original) or @entries.has(other) }
+  // A save only ever costs the very entry that the person was looking at.
+  claim every other in old @entries { original == other or @entries.has(other) }
 
   if @entries.any(other => other.is_twin_of(entry) and not is_edited(other, original)) {
     fail Problem.duplicate
