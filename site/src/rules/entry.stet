@@ -36,7 +36,35 @@ pub data Draft {
   example: Text = "",
 }
 
-pub type Problem = no_term | no_english | bad_root(Text) | avoids_itself(Text) | duplicate
+// Takes in what someone else changed from `before` to `after`, in each field that this draft still
+// has as it was before.
+pub fn Draft.with_changes(self, before: Draft, after: Draft) -> Draft {
+  claim if self == before { result == after }
+  claim if after == before { result == self }
+
+  Draft {
+    term: latest(@term, before.term, after.term),
+    english: latest(@english, before.english, after.english),
+    subject: latest(@subject, before.subject, after.subject),
+    roots: latest(@roots, before.roots, after.roots),
+    forms: latest(@forms, before.forms, after.forms),
+    avoid: latest(@avoid, before.avoid, after.avoid),
+    note: latest(@note, before.note, after.note),
+    example: latest(@example, before.example, after.example),
+  }
+}
+
+fn latest(own: Str, before: Str, after: Str) -> Text {
+  if own == before { after } else { own }
+}
+
+pub type Problem =
+  | no_term
+  | no_english
+  | bad_root(Text)
+  | avoids_itself(Text)
+  | duplicate
+  | outdated(newer: Entry)
 
 pub fn Problem.sentence(self) -> Text {
   match self {
@@ -46,6 +74,8 @@ pub fn Problem.sentence(self) -> Text {
       "“{root}” isn't a root. A root is three or four Arabic letters, and commas go between roots."
     :avoids_itself(word) => "“{word}” is this entry's own term or form, so it can't be avoided."
     :duplicate => "The glossary already has this term with this English name."
+    :outdated(_) => "Another tab has changed this entry. Its changes are now in this form, except "
+      + "in any field that you changed too. Check them, and save again."
   }
 }
 

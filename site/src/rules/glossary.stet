@@ -67,10 +67,13 @@ pub fn Glossary.put(edit self, entry: Entry) {
   @entries.push(entry)
 }
 
-// Saves a new entry, or an edit of `original`. That may have gone since the form was opened.
+// Saves a new entry, or an edit of `original`. That may have changed or gone since the form was
+// opened.
 pub fn Glossary.save(edit self, entry: Entry, original: Entry?) fails Problem {
-  claim fails
-    == (old @entries).any(other => other.is_twin_of(entry) and not is_edited(other, original))
+  claim fails == (old @entries).any(other => {
+    original != other and (other.is_twin_of(entry) or is_edited(other, original))
+  })
+
   claim if fails { identical(self, old self) } else { @entries.has(entry) }
 
   // A save only ever costs the very entry that the person was looking at.
@@ -78,6 +81,11 @@ pub fn Glossary.save(edit self, entry: Entry, original: Entry?) fails Problem {
 
   if @entries.any(other => other.is_twin_of(entry) and not is_edited(other, original)) {
     fail Problem.duplicate
+  }
+
+  if @entries.first_where(other => is_edited(other, original) and original != other)
+      is some(newer) {
+    fail Problem.outdated(newer)
   }
 
   if original is some(replaced) { @remove(replaced) }

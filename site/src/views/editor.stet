@@ -43,11 +43,17 @@ pub view Editor() {
 
 view EntryForm(original: Entry?, first_draft: Draft) {
   var draft = copy first_draft
+  var replaced = copy original  // The latest version whose changes are in the draft.
   var problem: Problem? = none
   live title = if original is none { "Add a term" } else { "Edit the term" }
 
   fn save() {
-    store.save(@draft.entry(), original) catch refusal {
+    store.save(@draft.entry(), @replaced) catch refusal {
+      if refusal is :outdated(newer) and @replaced is some(older) {
+        @draft = @draft.with_changes(older.draft(), newer.draft())
+        @replaced = newer
+      }
+
       @problem = refusal
       return
     }

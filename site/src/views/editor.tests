@@ -125,6 +125,22 @@ test "two tabs that edit one entry keep both changes" {
   expect one.texts(css(".entry .forms")) == ["Also أضابير"]
 }
 
+test "a field that both tabs changed keeps what was typed, and is only saved when asked again" {
+  (one, other) = (search_for("ملف"), search_for("ملف"))
+  other.click("Edit file")
+  other.type("Definition", "Mine.")
+  for note in ["First.", "Second."] {
+    one.click("Edit file")
+    one.type("Definition", note)
+    one.click("Save")
+    other.click("Save")
+    expect one.texts(css(".entry .note")) == [note] and other.value("Definition") == "Mine."
+  }
+
+  other.click("Save")
+  expect one.texts(css(".entry .note")) == ["Mine."]
+}
+
 test "the page doesn't say Saved when the browser wouldn't save" {
   is_full = each(false, true)
   tab = search_for("ملف")
