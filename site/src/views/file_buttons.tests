@@ -39,6 +39,14 @@ test "an import asks before it replaces anything" {
   expect subjects(tab) == ["Data", "Disks", "Storage"]
 }
 
+test "a list of just terms and English names doesn't erase the rest of an entry" {
+  tab = open_glossary(two_terms)
+  choose_file(tab, "term,english\nملف,file\nقرص,disk".bytes)
+  expect tab.is_visible("Added 1 term, and replaced 0.")
+  expect subjects(tab) == ["Data", "General", "Files"]
+  expect tab.texts(css("td .muted")).join("") == "فايل"
+}
+
 test "a file with a mistake changes nothing" {
   tab = open_glossary(two_terms)
   choose_file(tab, "term,english\nقرص,disk\nخادم,".bytes)
