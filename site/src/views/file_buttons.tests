@@ -47,6 +47,33 @@ test "a list of just terms and English names doesn't erase the rest of an entry"
   expect tab.texts(css("td .muted")).join("") == "فايل"
 }
 
+// An optional column, with what the glossary has in it and what a file has.
+const cells: List<(Text, Text, Text)> = [
+  ("subject", "Files", "Storage"),
+  ("roots", "ل ف ف", "ل ف و"),
+  ("forms", "أضابير", "لفائف"),
+  ("avoid", "فايل", "دوسيه"),
+  ("note", "Old.", ""),
+  ("example", "افتح الملف", "أغلق الملف"),
+]
+
+fn sheet_of(columns: [(Text, Text)]) -> Text {
+  names = columns.map(((name, _)) => name).join(",")
+  "term,english,{names}\nملف,file,{columns.map(((_, cell)) => cell).join(",")}"
+}
+
+test "an import changes just the columns that its file has" {
+  (from, size) = (each(0..6), each(1, 5))
+  given = List.filled_by(size, i => cells[(from + i) % 6])
+  tab = open_glossary("[]")
+  choose_file(tab, sheet_of(cells.map(((name, kept, _)) => (name, kept))).bytes)
+  choose_file(tab, sheet_of(given.map(((name, _, new)) => (name, new))).bytes)
+  tab.click("Replace")
+  tab.click("Export CSV")
+  expected = cells.map(cell => if given.has(cell) { cell.2 } else { cell.1 })
+  expect tab.downloads()[0].text().lines()[1..] == ["ملف,file,{expected.join(",")}"]
+}
+
 test "a file with a mistake changes nothing" {
   tab = open_glossary(two_terms)
   choose_file(tab, "term,english\nقرص,disk\nخادم,".bytes)
