@@ -1,6 +1,7 @@
 // Reads and writes the glossary as CSV, so that a team can share it or edit it in a spreadsheet.
 import csv
-import ./entry { Draft, Entry }
+import ./entry { Draft, Entry, Problem }
+import ./glossary { Glossary }
 
 pub data Unreadable { reason: Text }
 
@@ -12,8 +13,9 @@ const starter_sheet: Str = embed "starter.csv"
 // What a first visit starts with.
 pub const starter: List<Entry> = read(starter_sheet) catch _ { panic("the starter is valid") }
 
-// One bad row refuses the whole sheet, so that an import is never left half done.
-pub fn read(text: Str) -> List<Entry> fails Unreadable {
+// One bad row refuses the whole sheet, so that an import is never left half done. Where a row has
+// no cell for a field, its entry keeps what it has in the `known` glossary.
+pub fn read(text: Str, known: Glossary = Glossary.of([])) -> List<Entry> fails Unreadable {
   rows = read_rows(text.trim_prefix(byte_order_mark)) catch e {
     fail Unreadable { reason: "It isn't valid CSV ({e})." }
   }
@@ -26,7 +28,7 @@ pub fn read(text: Str) -> List<Entry> fails Unreadable {
   var entries = List<Entry>()
   for index, row in rows {
     if index == 0 or row.all(cell => cell.is_blank()) { continue }
-    entry = draft_of(names, row).entry() catch problem {
+    entry = entry_of(names, row, known) catch problem {
       fail Unreadable { reason: "Row {index + 1}: {problem.sentence()}" }
     }
 
@@ -45,23 +47,27 @@ const columns: List<Text> = [
   "term", "english", "subject", "roots", "forms", "avoid", "note", "example",
 ]
 
-fn draft_of(names: [Text], row: [Text]) -> Draft {
+fn entry_of(names: [Text], row: [Text], known: Glossary) -> Entry fails Problem {
+  alone = draft_of(names, row, Draft {}).entry()
+  twin = known.twin_of(alone) else return alone
+  draft_of(names, row, twin.draft()).entry()
+}
+
+fn draft_of(names: [Text], row: [Text], kept: Draft) -> Draft {
   Draft {
-    term: cell(names, row, "term"),
-    english: cell(names, row, "english"),
-    subject: cell(names, row, "subject"),
-    roots: cell(names, row, "roots"),
-    forms: cell(names, row, "forms"),
-    avoid: cell(names, row, "avoid"),
-    note: cell(names, row, "note"),
-    example: cell(names, row, "example"),
+    term: cell(names, row, "term") else kept.term,
+    english: cell(names, row, "english") else kept.english,
+    subject: cell(names, row, "subject") else kept.subject,
+    roots: cell(names, row, "roots") else kept.roots,
+    forms: cell(names, row, "forms") else kept.forms,
+    avoid: cell(names, row, "avoid") else kept.avoid,
+    note: cell(names, row, "note") else kept.note,
+    example: cell(names, row, "example") else kept.example,
   }
 }
 
-// A column that's left out counts as blank.
-fn cell(names: [Text], row: [Text], column: Text) -> Text {
-  at = names.find(column) else return ""
-  csv.unescape_formula(row.get(at) else "")
+fn cell(names: [Text], row: [Text], column: Text) -> Text? {
+  csv.unescape_formula(try row.get(try names.find(column)))
 }
 
 pub fn write(entries: [Entry]) -> Text {

@@ -1,4 +1,3 @@
-import ./glossary { Glossary }
 import ./letters { bare }
 import ./passage { Passage }
 import ./roots { analysis_for }

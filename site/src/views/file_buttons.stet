@@ -8,20 +8,23 @@ import ../rules/glossary { Glossary }
 import ../rules/sheet
 import ../store
 
+// A file's text, and its entries as they were first read.
+data Import { text: Text, incoming: Glossary }
+
 pub view FileButtons() {
   // An import that would replace entries waits here for a yes.
-  var waiting: Glossary? = none
+  var waiting: Import? = none
 
   action import_file(file: File) {
     queue if running
 
     text =
       await Files.read_text(file) else return refuse("It isn't UTF-8 text. Save it as “CSV UTF-8”.")
-    incoming = Glossary.of(sheet.read(text)) catch unreadable { return refuse(unreadable.reason) }
+    incoming = read_sheet(text) else return
     if store.current.changes_from(incoming).replaced == 0 {
       store.merge(incoming)
     } else {
-      @waiting = incoming
+      @waiting = Import { text, incoming }
     }
   }
 
@@ -38,14 +41,23 @@ pub view FileButtons() {
     "Import CSV"
   </uploads.FileButton>
   <button class="ghost" on.click={export_file()}><Icon name={icons.download}/> "Export CSV"</button>
-  if @waiting is some(incoming) {
+  if @waiting is some(asked) {
     <ReplaceQuestion
-      incoming={incoming}
+      incoming={asked.incoming}
       on.answer={
-        if value { store.merge(incoming) }
+        // It's read again, since another tab may have changed a field that the file leaves out.
+        if value and read_sheet(asked.text) is some(incoming) { store.merge(incoming) }
         @waiting = none
       }
     />
+  }
+}
+
+// If the file can't be imported, this says why and returns none.
+fn read_sheet(text: Str) -> Glossary? {
+  Glossary.of(sheet.read(text, known: store.current)) catch unreadable {
+    refuse(unreadable.reason)
+    return none
   }
 }
 

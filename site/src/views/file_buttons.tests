@@ -74,6 +74,14 @@ test "an import changes just the columns that its file has" {
   expect tab.downloads()[0].text().lines()[1..] == ["ملف,file,{expected.join(",")}"]
 }
 
+test "an import keeps what another tab changed while its question was open" {
+  tab = open_glossary(two_terms)
+  choose_file(tab, "term,english,subject\nملف,file,Storage".bytes)
+  tab.store(:local, "glossary", two_terms.replace("فايل", "دوسيه"))
+  tab.click("Replace")
+  expect subjects(tab) == ["Data", "Storage"] and tab.texts(css("td .muted")).join("") == "دوسيه"
+}
+
 test "a file with a mistake changes nothing" {
   tab = open_glossary(two_terms)
   choose_file(tab, "term,english\nقرص,disk\nخادم,".bytes)
