@@ -43,6 +43,12 @@ test "a sheet that can't be read says why" {
   expect read("term,english\n\"ملف,file") fails Unreadable { .. }
 }
 
+test "a row with more cells than there are columns is refused" {
+  expect read("term,english,subject\nمجلد,folder, directory,Files") fails Unreadable {
+    reason: "Row 2 has more cells than the first row. Put quotes around a cell that has a comma.",
+  }
+}
+
 test "the patterns explain every root in the starter glossary" {
   var unexplained = List<Text>()
   for entry in starter {
