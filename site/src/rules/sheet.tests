@@ -49,6 +49,14 @@ test "a row with more cells than there are columns is refused" {
   }
 }
 
+test "a comma that's typed into any cell of an export is refused, wherever it shifts the rest" {
+  entry = each(starter[0], Entry { term: "ملف", english: "file", subject: "Files" })
+  [names, row] = write([entry]).lines() else panic("there's one row under the names")
+  var cells = row.split(',').map(it => "{it}")
+  cells[each(0..8)].add(", more")
+  expect read("{names}\n{cells.join(",")}") fails Unreadable { .. }
+}
+
 test "the patterns explain every root in the starter glossary" {
   var unexplained = List<Text>()
   for entry in starter {
