@@ -28,6 +28,11 @@ pub fn read(text: Str, known: Glossary = Glossary.of([])) -> List<Entry> fails U
   var entries = List<Entry>()
   for index, row in rows {
     if index == 0 or row.all(cell => cell.is_blank()) { continue }
+    if row.size > names.size {
+      advice = "Put quotes around a cell that has a comma."
+      fail Unreadable { reason: "Row {index + 1} has more cells than the first row. {advice}" }
+    }
+
     entry = entry_of(names, row, known) catch problem {
       fail Unreadable { reason: "Row {index + 1}: {problem.sentence()}" }
     }
