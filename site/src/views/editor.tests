@@ -76,6 +76,15 @@ test "a half-filled form isn't thrown away without asking" {
   expect not is_editing(tab)
 }
 
+test "the browser asks before a reload throws away a half-filled form, and only then" {
+  (english, is_saved, asked) = each(("", false, 0), ("container", false, 1), ("container", true, 0))
+  tab = start_adding_container()
+  tab.type("English", english)
+  if is_saved { tab.click("Save") }
+  tab.reload()
+  expect tab.browser_messages().count(message => message == "Leave site?") == asked
+}
+
 test "a deletion can be undone" {
   tab = search_for("الأقراص")
   tab.click("Edit disk")
