@@ -1,5 +1,6 @@
 // The dialog in which an entry is added, changed or deleted.
 import icons { Icon }
+import router
 import text_search
 import widgets/combobox
 import widgets/dialog
@@ -59,6 +60,12 @@ view EntryForm(original: Entry?, first_draft: Draft) {
     }
 
     @editing = none
+  }
+
+  task guard_the_draft {
+    run while @draft != first_draft
+
+    await router.ask_before_leaving("Leave without saving this term?")
   }
 
   action cancel() {
