@@ -43,6 +43,10 @@ test "a word with particles is peeled, and never exact" {
   expect found.reached(:relative).has("server")
 }
 
+test "two errors are found, though the hamza and the ending share a letter" {
+  expect look_up(each("خطآن", "والخطآن")).reached(:peeled) == ["error"]
+}
+
 test "one word can reach every tier" {
   found = look_up("نسخه")
   expect found.reached(:exact) == ["copy"]
