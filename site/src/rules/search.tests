@@ -220,6 +220,33 @@ test "every one-word term is found, and its stem is highlighted, whatever is att
   }
 }
 
+// There's a noun here for each way in which one can end, with its forms as a grammar book has them.
+const paradigms: List<(Text, Text)> = [
+  ("طلب", "طلبان طلبين طلبات طلباتها طلبه"),
+  ("نسخة", "نسختان نسختين نسخات نسخاتها نسخته نسختيه"),
+  ("مستوى", "مستويان مستويين مستويات مستوياتها مستواه"),
+  ("إجراء", "إجراءان إجراءين إجراءات إجراءاتها إجراؤه إجراءه إجرائه"),
+  ("مبدأ", "مبدآن مبدأين مبدؤه مبدأه مبدئه مبدأيه"),
+  ("منشأة", "منشأتان منشأتين منشآت منشآتها منشأته"),
+  ("جزء", "جزآن جزءان جزأين جزؤه جزأه جزئه جزأيه"),
+  ("قارئ", "قارئان قارئين قارئون قارئات قارئه"),
+  ("تنبؤ", "تنبؤان تنبؤين تنبؤات تنبؤه"),
+]
+
+test "a noun is found from each of its forms, whatever letter it ends in" {
+  before = each("", "و")
+  var missed = List<Text>()
+  for (noun, forms) in paradigms {
+    index = Index.of([Entry { term: noun, english: "it", subject: "Words" }])
+    for form in forms.words() {
+      found = search(index, Passage.of("{before}{form}"), 0)
+      if found.reached(:peeled) != ["it"] { missed.push(form) }
+    }
+  }
+
+  expect missed == []
+}
+
 test "every name in the glossary finds its own entry exactly" {
   for name in starter_index.names {
     ranked = rank(look_up(name.text).matches, Filter {})
