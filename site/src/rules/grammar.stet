@@ -35,7 +35,7 @@ pub fn readings(word: [Letter]) -> List<Reading> {
     cuts.append(cuts.flat_map(cut => peel(cut, role)))
   }
 
-  cuts.append(cuts.flat_map(cut => stem_seams.filter_map(seam => cut.mend_stem(seam))))
+  cuts.append(cuts.flat_map(mend))
   prove every cut in cuts { cut.word == word }
   [Reading.whole(word)] + cuts.filter(is_valid_peeling)
 }
@@ -58,6 +58,12 @@ fn peel(cut: Reading, role: Role) -> List<Reading> {
   }
 
   peeled
+}
+
+fn mend(cut: Reading) -> List<Reading> {
+  claim every reading in result { reading.word == cut.word }
+
+  stem_seams.filter_map(seam => cut.mend_stem(seam))
 }
 
 fn is_valid_peeling(reading: Reading) -> Bool {
@@ -131,11 +137,19 @@ fn stem_fits(reading: Reading) -> Bool {
   is_pronoun = next.role() == :pronoun
   spelling = reading.stem.spelling
 
+  // An آ stands for both the stem's hamza and the ending's alef, and never for one alone.
+  has_madda = reading.stem.seam is :madda_for_alef | :madda_for_hamza | :madda_for_ta
+  if has_madda != (next.seam is :short_dual | :short_plural) { return false }
+
   match reading.stem.seam {
     :opened_ta => is_pronoun or next.particle is some(:aan | :iin)
     :dropped_ta => next.particle == some(:aat)
     :tall_alef | :hamza_on_waw | :hamza_on_ya => is_pronoun
     :alef_to_waw | :alef_to_ya => not spelling.ends_with(['ا', 'أ'])
+    :hamza_on_alef => is_pronoun or next.particle == some(:iin)
+    :madda_for_alef => true
+    :madda_for_hamza => next.particle == some(:aan)
+    :madda_for_ta => next.particle == some(:aat)
     else => {
       is_reseated = spelling.ends_with(['ا', 'ؤ']) or spelling.ends_with(['ا', 'ئ'])
       not spelling.ends_with(['ة']) and not (is_pronoun and is_reseated)

@@ -27,6 +27,8 @@ test "a reading that Arabic allows is offered" {
     ("إنشاؤه", "إنشاء+ه"),
     ("لإلغائها", "ل+إلغاء+ها"),
     ("خطئه", "خطأ+ه"),
+    ("خطآن", "خطأ+ان"),
+    ("لمنشآتهم", "ل+منشأة+ات+هم"),
     ("مستخدموه", "مستخدم+ون+ه"),
     ("مستخدمي", "مستخدم+ين"),
     ("ملفًا", "ملف+ا"),
@@ -62,6 +64,9 @@ test "a reading that Arabic doesn't allow isn't offered" {
     ("نسخةك", "نسخة+ك"),
     ("نسخك", "نسخة+ك"),
     ("إنشاؤه", "إنشاؤ+ه"),
+    ("ملفت", "ملف+ات"),
+    ("نسختن", "نسخة+ان"),
+    ("خطآه", "خطأ+ه"),
     ("وبه", "و+ب+ه"),
   )
 
@@ -82,6 +87,7 @@ table Scrap | text: Str {
   ha        | "ه"
   hum       | "هُم"
   hamza     | "ائ"
+  madda     | "آ"
   stem      | "ملف"
   latin     | "Go"
   stretch   | "ـ"

@@ -31,29 +31,38 @@ pub table Particle | text: Str | role: Role   | meaning: Str {
 }
 
 // A change to the end of a piece. It's `written` in the word, and `restored` when it stands alone.
-pub table Seam   | written: Str | restored: Str | reason: Str {
-  unchanged      | ""           | ""            | ""
-  short_article  | "ل"          | "ال"          | "The article loses its alef after ل."
-  silent_article | ""           | "ال"          | "The article isn't written between ل and another ل."
-  opened_ta      | "ت"          | "ة"           | "A final ة opens into ت when something follows it."
-  dropped_ta     | ""           | "ة"           | "A final ة gives way to the plural ending."
-  tall_alef      | "ا"          | "ى"           | "A final ى is written as an alef before a pronoun."
-  hamza_on_waw   | "اؤ"         | "اء"          | "A final hamza takes a seat before a pronoun."
-  hamza_on_ya    | "ائ"         | "اء"          | "A final hamza takes a seat before a pronoun."
-  alef_to_waw    | "ؤ"          | "أ"           | "A final hamza changes its seat before a suffix."
-  alef_to_ya     | "ئ"          | "أ"           | "A final hamza changes its seat before a suffix."
-  dropped_nun    | ""           | "ن"           | "The ending loses its ن when an owner follows."
-  dotless_ya     | "ى"          | "ي"           | "A final ي is often written without its dots."
+pub table Seam    | written: Str | restored: Str | reason: Str {
+  unchanged       | ""           | ""            | ""
+  short_article   | "ل"          | "ال"          | "The article loses its alef after ل."
+  silent_article  | ""           | "ال"          | "The article isn't written between ل and another ل."
+  opened_ta       | "ت"          | "ة"           | "A final ة opens into ت when something follows it."
+  dropped_ta      | ""           | "ة"           | "A final ة gives way to the plural ending."
+  tall_alef       | "ا"          | "ى"           | "A final ى is written as an alef before a pronoun."
+  hamza_on_waw    | "اؤ"         | "اء"          | "A final hamza takes a seat before a pronoun."
+  hamza_on_ya     | "ائ"         | "اء"          | "A final hamza takes a seat before a pronoun."
+  alef_to_waw     | "ؤ"          | "أ"           | "A final hamza changes its seat before a suffix."
+  alef_to_ya      | "ئ"          | "أ"           | "A final hamza changes its seat before a suffix."
+  hamza_on_alef   | "أ"          | "ء"           | "A final hamza takes a seat before a suffix."
+  madda_for_alef  | "آ"          | "أ"           | "A final hamza and the ending's alef make one آ."
+  madda_for_hamza | "آ"          | "ء"           | "A final hamza and the ending's alef make one آ."
+  madda_for_ta    | "آ"          | "أة"          | "The ة goes, and the hamza and the alef make one آ."
+  short_dual      | "ن"          | "ان"          | "The ending's alef is in the آ before it."
+  short_plural    | "ت"          | "ات"          | "The ending's alef is in the آ before it."
+  dropped_nun     | ""           | "ن"           | "The ending loses its ن when an owner follows."
+  dotless_ya      | "ى"          | "ي"           | "A final ي is often written without its dots."
 }
 
 // The ways in which a particle can be written.
 pub table Particle.seams(self) -> List<Seam> {
-  :al                  => [:unchanged, :short_article, :silent_article]
-  :uun or :iin or :aan => [:unchanged, :dropped_nun]
-  :my or :me           => [:unchanged, :dotless_ya]
-  else                 => [:unchanged]
+  :al          => [:unchanged, :short_article, :silent_article]
+  :aat         => [:unchanged, :short_plural]
+  :aan         => [:unchanged, :dropped_nun, :short_dual]
+  :uun or :iin => [:unchanged, :dropped_nun]
+  :my or :me   => [:unchanged, :dotless_ya]
+  else         => [:unchanged]
 }
 
 pub const stem_seams: List<Seam> = [
   :opened_ta, :dropped_ta, :tall_alef, :hamza_on_waw, :hamza_on_ya, :alef_to_waw, :alef_to_ya,
+  :hamza_on_alef, :madda_for_alef, :madda_for_hamza, :madda_for_ta,
 ]

@@ -33,7 +33,7 @@ test "a piece that's spelled differently says how and why" {
 }
 
 test "every reading on the page joins back into the word, given its differences" {
-  word = each("وللغاتِهم", "للغة", "بالـAPI", "إنشاؤه", "مستخدموها", "فمحتواهُ", "حسابى")
+  word = each("وللغاتِهم", "للغة", "بالـAPI", "إنشاؤه", "مستخدموها", "فمحتواهُ", "حسابى", "خطآن")
   tab = search_for(word)
   tab.click(css("summary"))
   for list in [".offered > button", ".fruitless > li"] {
