@@ -37,3 +37,8 @@ test "shapes from a PDF become ordinary letters, and the rest is left alone" {
   expect unshaped("ملف\u{651}\u{64e}") == "ملف\u{651}\u{64e}"
   expect unshaped("x² … ملف") == "x² … ملف"
 }
+
+test "a hamza that's apart from its seat is kept, even past a vowel" {
+  expect unshaped("قاي\u{650}\u{654}مة") == "قائ\u{650}مة"
+  expect unshaped("قاى\u{654}مة") == "قائمة"
+}
