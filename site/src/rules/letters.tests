@@ -42,3 +42,10 @@ test "a hamza that's apart from its seat is kept, even past a vowel" {
   expect unshaped("قاي\u{650}\u{654}مة") == "قائ\u{650}مة"
   expect unshaped("قاى\u{654}مة") == "قائمة"
 }
+
+test "a word is the same word when Unicode takes its letters apart" {
+  letter = each("أ", "إ", "آ", "ؤ", "ئ")
+  word = "س{letter}{each("", "\u{64e}", "\u{64f}", "\u{650}", "\u{652}", "\u{651}\u{64b}")}ل"
+  expect bare(letters_of(unshaped(unicode.nfd(word)))) == "س{letter}ل".char_list()
+  expect unicode.nfc(unshaped(unicode.nfd(word))) == unicode.nfc(word)
+}
