@@ -125,8 +125,10 @@ pub fn unshaped(text: Str) -> Text {
   for c in text.chars {
     if c is '\u{fb50}'..='\u{fdff}' | '\u{fe70}'..='\u{fefc}' {
       plain.append(unicode.nfkc("{c}").trim_start().char_list())
-    } else if edit plain.last() is some(seat) and with_hamza(seat, c) is some(letter) {
-      seat = letter
+    } else if c is '\u{653}'..='\u{655}'
+        and plain.find_last_where(it => not is_vowel_mark(it)) is some(seat)
+        and with_hamza(plain[seat], c) is some(letter) {
+      plain[seat] = letter
     } else {
       plain.push(c)
     }
@@ -137,5 +139,5 @@ pub fn unshaped(text: Str) -> Text {
 
 // Normalizing the whole text would do this too, but it would also reorder ordinary vowel marks.
 fn with_hamza(seat: Char, mark: Char) -> Char? {
-  if mark is '\u{653}'..='\u{655}' { unicode.compose_chars(seat, mark) } else { none }
+  unicode.compose_chars(if even(standard(seat)) == 'ي' { 'ي' } else { seat }, mark)
 }
