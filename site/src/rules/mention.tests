@@ -43,6 +43,11 @@ test "a term is found across spaces or a hyphen" {
   expect mentioned(starter, "نظام{gap}تشغيل") == ["operating system"]
 }
 
+test "a character that can't be seen doesn't hide a term" {
+  text = each("نظام \u{200b}\u{200b}التشغيل", "نظام\u{202f}التشغيل", "نظام الت\u{6e1}شغيل")
+  expect mentioned(starter, text) == ["operating system"]
+}
+
 test "a definite word and then an indefinite one are a sentence, and not a term" {
   expect mentioned(starter, each("الاسم مستخدم بالفعل", "اسمك مستخدم بالفعل")) == ["user"]
   expect mentioned(starter, "النظام تشغيله بطيء") == ["system", "running"]
