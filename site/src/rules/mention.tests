@@ -1,3 +1,4 @@
+import unicode
 import ./entry { Entry }
 import ./sheet { starter }
 
@@ -46,6 +47,31 @@ test "a term is found across spaces or a hyphen" {
 test "a character that can't be seen doesn't hide a term" {
   text = each("نظام \u{200b}\u{200b}التشغيل", "نظام\u{202f}التشغيل", "نظام الت\u{6e1}شغيل")
   expect mentioned(starter, text) == ["operating system"]
+}
+
+// The characters up to the end of Unicode's spaces for which a term isn't found in this text.
+fn hiding(is_tried: fn(Char) -> Bool, text_with: fn(Char) -> Text) -> List<Text> {
+  index = Index.of([named("نظام تشغيل", "operating system")])
+  List
+    .filled_by(0x3001, code => Char.of(u32(code)) else panic("the surrogates come later"))
+    .filter(c => is_tried(c) and mentions(index, Passage.of(text_with(c))).is_empty())
+    .map(c => Int(c).hex(4))
+}
+
+test "a term runs over each of Unicode's spaces and plain hyphens" {
+  expect hiding(
+    c => unicode.category(c) == :space_separator or c is '\u{200b}' | '\u{2010}' | '\u{2011}',
+    c => "نظام{c}تشغيل",
+  ) == []
+}
+
+test "no Arabic mark, and no control of direction or joining, cuts a word" {
+  expect hiding(
+    c => (unicode.mark_category(c) is not none
+        and c is '\u{600}'..='\u{6ff}' | '\u{870}'..='\u{8ff}')
+      or (unicode.is_default_ignorable(c) and c is '\u{200c}'..='\u{206f}'),
+    c => "نظام تش{c}غيل",
+  ) == []
 }
 
 test "a definite word and then an indefinite one are a sentence, and not a term" {
