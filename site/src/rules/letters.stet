@@ -119,10 +119,11 @@ pub fn key_of(spelling: [Char]) -> Text { text_of(spelling.map(even)) }
 pub fn key_of_text(text: Str) -> Text { key_of(bare(letters_of(text))) }
 
 // Text that's copied from a PDF often has a separate code for each shape of a letter, or has a
-// hamza apart from its seat. This returns text that looks the same, in ordinary letters.
+// hamza apart from its seat. This returns the text in ordinary letters and marks.
 pub fn unshaped(text: Str) -> Text {
   var plain = List<Char>()
   for c in text.chars {
+    if is_rare_mark(c) { continue }
     if c is '\u{fb50}'..='\u{fdff}' | '\u{fe70}'..='\u{fefc}' {
       plain.append(unicode.nfkc("{c}").trim_start().char_list())
     } else if c is '\u{653}'..='\u{655}'
@@ -135,6 +136,13 @@ pub fn unshaped(text: Str) -> Text {
   }
 
   text_of(plain)
+}
+
+// These are the Quran's signs, and invisible controls such as the word joiner. Counting them in
+// `is_mark` would change which saved entries are twins, and reading a glossary drops its twins.
+fn is_rare_mark(c: Char) -> Bool {
+  if c is '\u{2060}'..='\u{206f}' { return not is_invisible(c) }
+  c is '\u{6d6}'..='\u{6ed}' | '\u{870}'..='\u{8ff}' and unicode.mark_category(c) is not none
 }
 
 // Normalizing the whole text would do this too, but it would also reorder ordinary vowel marks.

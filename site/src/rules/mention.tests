@@ -1,5 +1,6 @@
 import unicode
 import ./entry { Entry }
+import ./letters { unshaped }
 import ./sheet { starter }
 
 fn mentioned(entries: [Entry], text: Str) -> List<Text> {
@@ -46,7 +47,7 @@ test "a term is found across spaces or a hyphen" {
 
 test "a character that can't be seen doesn't hide a term" {
   text = each("نظام \u{200b}\u{200b}التشغيل", "نظام\u{202f}التشغيل", "نظام الت\u{6e1}شغيل")
-  expect mentioned(starter, text) == ["operating system"]
+  expect mentioned(starter, unshaped(text)) == ["operating system"]
 }
 
 // The characters up to the end of Unicode's spaces for which a term isn't found in this text.
@@ -54,7 +55,7 @@ fn hiding(is_tried: fn(Char) -> Bool, text_with: fn(Char) -> Text) -> List<Text>
   index = Index.of([named("نظام تشغيل", "operating system")])
   List
     .filled_by(0x3001, code => Char.of(u32(code)) else panic("the surrogates come later"))
-    .filter(c => is_tried(c) and mentions(index, Passage.of(text_with(c))).is_empty())
+    .filter(c => is_tried(c) and mentions(index, Passage.of(unshaped(text_with(c)))).is_empty())
     .map(c => Int(c).hex(4))
 }
 

@@ -1,8 +1,10 @@
 // The signs around and between a name's words, as in .NET, A* and I/O. A text has to have them too.
 import unicode
 
-// A line break or a tab isn't one, since it ends a term.
-fn is_word_space(c: Char) -> Bool { c is ' ' | '\u{a0}' }
+// A line break or a tab isn't one, since it ends a term. A space with no width is.
+fn is_word_space(c: Char) -> Bool { unicode.category(c) == :space_separator or c == '\u{200b}' }
+
+fn is_hyphen(c: Char) -> Bool { c is '-' | '\u{2010}' | '\u{2011}' | '_' }
 
 fn is_break(c: Char) -> Bool { c is '\t'..='\r' | '\u{85}' | '\u{2028}' | '\u{2029}' }
 
@@ -35,12 +37,12 @@ pub fn gap_fits(typed: [Char], agreed: [Char]) -> Bool {
   claim if typed == [' '] and agreed == [' '] { result }
 
   if typed.any(is_break) { return false }
-  if runs_on(typed) {
-    return agreed.all(c => c is ' ' | '-' | '_' or not is_sign(c))
-  }
+  if runs_on(typed) { return agreed.all(c => is_hyphen(c) or not is_sign(c)) }
 
   typed.filter(c => not is_word_space(c)) == agreed.filter(c => not is_word_space(c))
 }
 
 // A term can run over spaces or a hyphen. A dash between spaces ends it, as punctuation does.
-fn runs_on(gap: [Char]) -> Bool { gap.all(is_word_space) or gap is ['-' | '_'] }
+fn runs_on(gap: [Char]) -> Bool {
+  gap.all(is_word_space) or (gap is [only] and is_hyphen(only))
+}
