@@ -75,6 +75,10 @@ test "a root finds its family when it's typed as the page shows it" {
   expect tab.count(css(".guess")) == 0
 }
 
+test "a root finds its family when it's copied from a dictionary" {
+  expect results(search_for(each("و ج هـ", "و-ج-ه", "و ج ه\n"))) == ["interface", "API"]
+}
+
 test "no screen is wider than a phone" {
   address = each("/", "/?tab=glossary", "/?q=وللمستخدمين", "/?q=تعذّر فتح {"x".repeat(80)}")
   tab = open_tab(address)
