@@ -1,8 +1,9 @@
-import ./entry { Entry }
+import ./entry { Draft, Entry }
 import ./highlight { occurrence_marks, runs_of }
 import ./matches { Tier }
 import ./mention { mentions }
 import ./ranking { Filter, rank, reading_choices, root_choices, subject_choices }
+import ./roots { unspaced }
 import ./sheet { starter }
 
 const starter_index = Index.of(starter)
@@ -162,6 +163,14 @@ test "each root finds its whole family" {
     found = look_up(root).matches.map(it => it.position)
     expect (root, family.filter(position => not found.has(position))) == (root, [])
   }
+}
+
+test "the editor and the search take the same spellings for a root" {
+  (before, after) = (each("", " ", "\u{200f}"), each("", "\n", "\u{200f}", "ـ"))
+  gap = each(" ", "-", " - ", "\u{a0}", "\u{64e} ", "ـ ")
+  typed = "{before}و{gap}ج{gap}ه{after}"
+  expect Draft { term: "وجهة", english: "destination", roots: typed }.entry().roots == ["وجه"]
+  expect look_up(unspaced(typed)).reached(:relative) == ["API", "interface"]
 }
 
 // This writes a noun with its particles as a person would. It shares no code with the peeling,
