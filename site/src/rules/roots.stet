@@ -1,6 +1,7 @@
 // Works out the root of a word. Arabic makes words by setting a root's consonants in a pattern, so
 // ك ت ب in the pattern مفعول is مكتوب. A word can fit several, so these are only candidates.
-import ./letters { even, is_arabic, text_of }
+import ./letters { bare, even, is_arabic, is_mark, letters_of, text_of, typed_text }
+import ./signs { is_hyphen, is_word_space }
 
 // As in any grammar book, ف and ع and ل stand for the root's letters. The usual patterns come
 // first.
@@ -111,9 +112,10 @@ table root_letters(written: Char) -> List<(Char, Int)> {
   else              => [(written, 0)]
 }
 
-// Reads a root as someone would type it, with or without spaces between its letters.
+// Reads a root as someone would type it, with or without spaces or hyphens between its letters.
 pub fn parse_root(letters: [Char]) -> Text? {
-  consonants = letters.filter(c => c is not ' ' | '-')
+  consonants =
+    letters.filter(c => not (c.is_space() or is_word_space(c) or is_hyphen(c) or is_mark(c)))
   if not (3 <= consonants.size <= 4) or not consonants.all(is_arabic) or consonants.has('ة') {
     return none
   }
@@ -132,7 +134,11 @@ pub fn spaced(root: Str) -> Text { root.char_list().map(c => "{c}").join(" ") }
 
 // Closes up a text that's only a root with its letters apart. Any other text is left as it is.
 pub fn unspaced(text: Str) -> Text {
-  parts = text.words().list()
-  is_root = parts.all(part => part.char_count() == 1) and parse_root(text.char_list()) is not none
-  if is_root { text.replace(" ", "") } else { text }
+  letters = letters_of(text)
+  if parse_root(bare(letters)) is none { return text }
+  for i in 1..letters.size {
+    if is_arabic(letters[i - 1].base) and is_arabic(letters[i].base) { return text }
+  }
+
+  typed_text(letters.filter(letter => is_arabic(letter.base)))
 }

@@ -2,9 +2,9 @@
 import unicode
 
 // A line break or a tab isn't one, since it ends a term. A space with no width is.
-fn is_word_space(c: Char) -> Bool { unicode.category(c) == :space_separator or c == '\u{200b}' }
+pub fn is_word_space(c: Char) -> Bool { unicode.category(c) == :space_separator or c == '\u{200b}' }
 
-fn is_hyphen(c: Char) -> Bool { c is '-' | '\u{2010}' | '\u{2011}' | '_' }
+pub fn is_hyphen(c: Char) -> Bool { c is '-' | '\u{2010}' | '\u{2011}' | '_' }
 
 fn is_break(c: Char) -> Bool { c is '\t'..='\r' | '\u{85}' | '\u{2028}' | '\u{2029}' }
 
