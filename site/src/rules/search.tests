@@ -111,6 +111,12 @@ test "a term that only starts with the letters of the article isn't found withou
   expect found.matches.all(it => found.readings[it.reading].stem.text() == "التزام")
 }
 
+test "a term whose root starts with its ال isn't found without those letters" {
+  index = Index.of([Entry { term: "الية", english: "mechanism", subject: "Code", roots: ["ءول"] }])
+  expect search(index, Passage.of("فيه"), 0).matches.is_empty()
+  expect search(index, Passage.of("بالالية"), 0).reached(:peeled) == ["mechanism"]
+}
+
 test "a ه before a suffix isn't taken for a ة" {
   index = Index.of([Entry { term: "وجهة", english: "destination", subject: "Network" }])
   expect search(index, Passage.of(each("وجهك", "وجهها", "وجههك")), 0).matches.is_empty()
