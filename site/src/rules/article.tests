@@ -30,3 +30,16 @@ test "prepositions and borrowed words don't" {
   word = each("من", "على", "في", "باسم", "للتنفيذ", "أب", "أوت", "فاي", "ديسك", "system")
   expect not takes_article(word.char_list(), [])
 }
+
+test "a word that's made from its entry's root has the article just when it was given one" {
+  root = each("لزم", "لحق", "ءلف", "ءلم", "بلغ", "لعب")
+  pattern = each("123", "123ة", "12ا3", "ا12ا3", "ا1ت2ا3", "ا1ت2ا3ي", "12و3ات", "م12و3")
+
+  // It's typed without any hamza, as it often is in Egypt.
+  var word = "{pattern}"
+  for i, letter in root.char_list() { word = word.replace("{i + 1}", "{letter}").replace("ء", "ا") }
+
+  is_first = each(true, false)
+  expect (word, has_article(word, roots: [root], is_first: is_first)) == (word, false)
+  expect (word, has_article("ال{word}", roots: [root], is_first: is_first)) == (word, true)
+}
