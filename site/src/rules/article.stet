@@ -17,7 +17,7 @@ pub fn starts_with_article(word: [Char], roots: [Text], is_first: Bool) -> Bool 
 
   could_be_own = has_own_shape(rest, is_first)
     or (rest.strip_suffix(['ا', 'ت']) is some(singular) and has_own_shape(singular, is_first))
-    or roots.any(root => root.starts_with("ل") and analysis_for(word, root) is not none)
+    or roots.any(root => root.contains("ل") and analysis_for(word, root) is not none)
   not could_be_own or roots.any(root => analysis_for(rest, root) is not none)
 }
 
