@@ -118,6 +118,7 @@ test "a message uses C++ or C# only where it has their signs" {
   entries = [named("سي بلس بلس", "C++"), named("سي شارب", "C#")]
   expect mentioned(entries, "تعذّر فتح main.c").is_empty()
   expect mentioned(entries, "من C# إلى الـC++17") == ["C#", "C++"]
+  expect mentioned(entries, "مكتوب بالـC#10") == ["C#"]
 }
 
 test "a name's other signs have to be in the message too" {
