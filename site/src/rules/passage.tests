@@ -22,6 +22,12 @@ test "a word keeps the plus signs or the hash that end it" {
     == ["Ctrl", "C", "error", "42", "a", "b", "18", "ملف"]
 }
 
+test "a foreign word keeps the same signs with particles on it as without" {
+  (particles, name) = (each("بالـ", "وال", "لـ"), each("C", "Go", "Ctrl", "x86"))
+  text = "{name}{each("", "#", "+", "++", "##")}{each("", "10", "x", "ملف", " ")}"
+  expect words_of("{particles}{text}").join("") == "{particles}{words_of(text).join("")}"
+}
+
 test "a term can't run over punctuation" {
   passage = Passage.of("كلمة المرور، sign-in")
   expect [0, 1, 2].map(word => passage.runs_on_after(word, [' '])) == [true, false, true]
