@@ -148,8 +148,14 @@ fn end_with_signs(letters: [Letter], word: Span) -> Size {
   while end < letters.size and is_word_sign(letters[end].base) { end += 1 }
   if end != word.end + 1 or end == letters.size { return end }
 
-  is_sharp_note = word.end - word.start == 1 and letters[word.end].base == '#'
+  is_sharp_note = letters[word.end].base == '#' and is_one_letter(letters[word.start..word.end])
   if is_sharp_note or script_of(letters[end]) is none { end } else { word.end }
+}
+
+// Arabic particles on a foreign letter don't count.
+fn is_one_letter(word: [Letter]) -> Bool {
+  word.size == 1
+    or (word is [.., before, last] and is_arabic(before.base) and not is_arabic(last.base))
 }
 
 // A change of script ends a word, except where Arabic particles hang on a foreign one, as in
