@@ -42,6 +42,7 @@ test "a text reads in the direction of its language" {
   expect direction_of("config.json غير موجود") == "rtl"
   expect direction_of("افتح a/b/c/d/e.txt") == "rtl"
   expect direction_of("The usual word for this is ملف") == "ltr"
+  expect direction_of("2027-01-09 12:30:45 فشل الاتصال.") == "rtl"
   expect direction_of("") == "ltr"
 }
 
