@@ -46,6 +46,12 @@ test "a text reads in the direction of its language" {
   expect direction_of("") == "ltr"
 }
 
+test "numbers don't change a text's direction" (before: List<u16>, after: List<u16>) {
+  text = each("فشل", "main.c غير موجود", "The usual word is ملف", "افتح a/b/c/d/e.txt", "OK", "")
+  (first, last) = (before.map(n => "{n}").join(":"), after.map(n => "{n}").join("."))
+  expect direction_of("{first} {text} {last}") == direction_of(text)
+}
+
 test "words come in order, and never overlap" (text: Text, other: Text) {
   spans = word_spans(letters_of("{text}وال{other}ات"))
   for i in 1..spans.size {
