@@ -184,9 +184,12 @@ fn is_borrowed_word(letters: [Letter]) -> Bool {
 
 // A browser goes by the first letter alone, which turns an Arabic message round if it starts with a
 // file's name. So a text also reads from the right if a third of its words are Arabic.
+// Numbers belong to both languages, and aren't counted.
 pub fn direction_of(text: Str) -> Literal {
   letters = letters_of(text)
-  is_arabic_run = script_runs(letters).map(run => is_arabic(letters[run.start].base))
+  is_arabic_run = script_runs(letters)
+    .filter(run => not letters[run.start..run.end].all(letter => unicode.is_digit(letter.base)))
+    .map(run => is_arabic(letters[run.start].base))
   starts_in_arabic = is_arabic_run.first() else return "ltr"
   is_mostly_arabic = is_arabic_run.count(it => it) * 3 >= is_arabic_run.size
   if starts_in_arabic or is_mostly_arabic { "rtl" } else { "ltr" }
