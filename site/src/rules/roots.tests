@@ -17,6 +17,7 @@ test "the root's own letters are found, and not others that look the same" {
   (word, root, positions) = each(
     ("مستخدم", "خدم", [3, 4, 5].list()),
     ("تتبع", "تبع", [1, 2, 3].list()),
+    ("متتبع", "تبع", [2, 3, 4].list()),
     ("ممنوع", "منع", [1, 2, 4].list()),
     ("مترجم", "ترجم", [1, 2, 3, 4].list()),
     ("اتصال", "وصل", [2, 4].list()),
