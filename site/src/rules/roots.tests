@@ -28,6 +28,23 @@ test "the root's own letters are found, and not others that look the same" {
   expect analysis_for(word.char_list(), root)?.positions.map(at => Int(at)) == some(positions)
 }
 
+// The digits stand for the root's letters, and each root has some that patterns add too.
+test "a word that's built from a pattern has its root where it was put" {
+  root = each("تبع", "تلف", "ملك", "سلم", "نمط", "فتح", "ستر").char_list()
+  var shapes = "123 1ا23 م12و3 ت12ي3 م123 ت123 مت123 يت123 تت123 ت1ا23 مت1ا23 است12ا3 مست123 ان12ا3"
+
+  // A root that starts with ت merges it with this pattern's, as in متّبع.
+  if root[0] != 'ت' { shapes.add(" ا1ت2ا3 م1ت23 ي1ت23") }
+
+  for shape in shapes.words() {
+    slots = shape.char_list()
+    word = slots.map(c => c.to_digit(10).map(digit => root[digit - 1]) else c)
+    positions = ['1', '2', '3'].filter_map(digit => slots.find(digit))
+    found = analysis_for(word, text_of(root))?.positions.map(at => Int(at))
+    expect (text_of(word), found) == (text_of(word), some(positions.map(at => Int(at))))
+  }
+}
+
 test "having a root's letters in order isn't enough" {
   expect analysis_for("كتائب".char_list(), "كتب") is not none
   expect analysis_for("كستناب".char_list(), "كتب") is none
