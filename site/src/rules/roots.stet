@@ -70,6 +70,9 @@ fn fit_without(word: [Char], shape: [Char], vanished: Int?) -> List<Analysis> {
     }
 
     if is_slot(c) {
+      // A root's first ت merges with a pattern's ت after it, so the two are never written apart.
+      if word[next] == 'ت' and shape[at..].starts_with(['ف', 'ت']) { return [] }
+
       roots = roots.flat_map(((root, strain)) => {
         root_letters(word[next]).map(((letter, cost)) => (root + [letter], strain + cost))
       })
