@@ -113,3 +113,10 @@ test "each entry that a word may mean is listed with its own term, meaning and w
   expect tab.texts(css(".terms :is(.agreed, .gloss, .instead)")).join("|")
     == "{said_of_one}|{said_of_other}"
 }
+
+test "a huge word isn't read, and the words before it are" {
+  tab = search_for("")
+  tab.paste("Word or message", "الملف {"x".repeat(50_000)}")
+  expect tab.count(css(".word")) == 0 and results(tab) == ["file"]
+  expect tab.texts(css(".notice")) == ["This is too long, so only its start is read."]
+}
