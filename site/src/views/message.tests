@@ -120,3 +120,11 @@ test "a huge word isn't read, and the words before it are" {
   expect tab.count(css(".word")) == 0 and results(tab) == ["file"]
   expect tab.texts(css(".notice")) == ["This is too long, so only its start is read."]
 }
+
+test "nothing past a paste's first 10,000 bytes is read, whatever fills them" {
+  filler = each("x", "ي", "\u{64e}", " ", "=", "+", "\n").repeat(10_000)
+  tab = search_for("")
+  tab.paste("Word or message", "القرص ممتلئ {filler} الخادم \u{fee3}\u{fee0}\u{fed2}")
+  expect tab.texts(css(".gloss")) == ["disk"]
+  expect tab.texts(css(".notice")) == ["This is too long, so only its start is read."]
+}
