@@ -37,6 +37,15 @@ pub fn Passage.of(text: Str) -> Passage {
   Passage { letters, words }
 }
 
+// A text that's over `size` bytes is cut at a space, so that half a word isn't taken for a whole
+// one.
+pub fn first_part(text: Str, size: Size) -> Str {
+  claim result.size <= size and (text.size > size or result == text)
+
+  if text.size <= size { return text }
+  unicode.split_suffix_where(text.first_bytes(size), c => not c.is_space()).0
+}
+
 // The text up to the end of its word number `count`, or all of it if it has no more words.
 pub fn first_words(text: Str, count: Int) -> Text {
   require count > 0

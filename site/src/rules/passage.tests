@@ -36,6 +36,8 @@ test "a term can't run over punctuation" {
 test "a long text is cut between words" {
   expect first_words("ملفٌ، وخادم.", 1) == "ملفٌ"
   expect first_words("ملفٌ، وخادم.", 2) == "ملفٌ، وخادم."
+  expect first_part("use C++ here", each(4..8)) == "use "
+  expect first_part("use C++", 7) == "use C++"
 }
 
 test "a text reads in the direction of its language" {

@@ -1,7 +1,7 @@
 import icons { Icon }
 import ../rules/letters { unshaped }
 import ../rules/mention { mentions }
-import ../rules/passage { Passage, direction_of, first_words }
+import ../rules/passage { Passage, direction_of, first_part, first_words }
 import ../rules/roots { unspaced }
 import ../rules/search { search }
 import ../store
@@ -11,25 +11,30 @@ import ./welcome { Welcome }
 
 // A message is read again at every key press, so a pasted log mustn't be read in full.
 const most_words = 200
+const most_bytes = 10_000
 
 pub view SearchScreen(query: Str, on.search: Text) {
-  live plain = unshaped(query)
+  live start = "{first_part(query, most_bytes)}"
+  live plain = unshaped(@start)
   live text = first_words(@plain, most_words)
   live passage = Passage.of(unspaced(@text))
+  live direction = direction_of(@text)
 
   <div class="screen">
-    <SearchBox query={query} on.search={on.search(value)}/>
-    if @plain != query {
+    <SearchBox query={query} direction={@direction} on.search={on.search(value)}/>
+    if @plain != @start {
       <p class="notice">
         "Some letters came in special codes, as from a PDF, and are read as ordinary ones."
       </p>
     }
     if @text != @plain {
       <p class="notice">"Only the first {most_words} words are read."</p>
+    } else if @start != query {
+      <p class="notice">"This is too long, so only its start is read."</p>
     }
     if not @passage.words.is_empty() {
       // The key drops the chosen word and the filters of one search when the next begins.
-      <Findings key={query} passage={@passage} direction={direction_of(@text)}/>
+      <Findings key={query} passage={@passage} direction={@direction}/>
     } else if query.is_blank() {
       <Welcome/>
     } else {
@@ -56,7 +61,7 @@ view Findings(passage: Passage, direction: Literal) {
   <Results key={@word} found={@found} searched={passage.text_at(@found.span)}/>
 }
 
-view SearchBox(query: Str, on.search: Text) {
+view SearchBox(query: Str, direction: Literal, on.search: Text) {
   <div class="box sheet" role="search">
     <Icon name={icons.search}/>
     <textarea
@@ -65,7 +70,7 @@ view SearchBox(query: Str, on.search: Text) {
       aria-label="Word or message"
       placeholder="Paste an Arabic word, or a whole message"
       rows="1"
-      dir={direction_of(query)}
+      dir={direction}
       spellcheck="false"
       autofocus
       value={query}
