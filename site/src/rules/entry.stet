@@ -1,7 +1,7 @@
 // An entry of the glossary, and the draft of one that someone types or imports.
 import json { Json }
 import unicode
-import ./letters { bare, key_of_text, letters_of, unshaped }
+import ./letters { bare, even, key_of_text, letters_of, unshaped }
 import ./passage { word_spans }
 import ./roots { parse_root, spaced }
 
@@ -21,6 +21,12 @@ pub Entry is Json
 
 // One term can have two meanings, and one meaning two terms. Only a repeat of both is a duplicate.
 pub fn Entry.is_twin_of(self, other: Entry) -> Bool {
+  claim if @term == other.term and @english == other.english { result }
+  claim if result {
+    @english.lower_ascii() == other.english.lower_ascii()
+      and bare(letters_of(@term)).map(even) == bare(letters_of(other.term)).map(even)
+  }
+
   @english.lower_ascii() == other.english.lower_ascii()
     and key_of_text(@term) == key_of_text(other.term)
 }

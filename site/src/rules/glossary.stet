@@ -18,19 +18,34 @@ pub Glossary is StandIn {
 }
 
 pub fn Glossary.of(entries: [Entry]) -> Glossary {
+  claim takes_in(result.entries, entries)
+  claim every entry in result.entries { entries.has(entry) }
+
   var glossary = Glossary {}
   glossary.merge(entries)
   glossary
 }
 
+// Each newcomer is among the entries, unless a later one is its twin.
+spec fn takes_in(entries: [Entry], incoming: [Entry]) -> Bool {
+  every i in 0..incoming.size {
+    entries.has(incoming[i])
+      or any later in i + 1..incoming.size { incoming[i].is_twin_of(incoming[later]) }
+  }
+}
+
 // Adds each entry, in place of its twin if it has one.
 pub fn Glossary.merge(edit self, incoming: [Entry]) {
+  claim takes_in(@entries, incoming)
+  claim every entry in @entries { incoming.has(entry) or (old @entries).has(entry) }
+
   // An entry that the newcomers don't mention is kept.
   claim every kept in old @entries {
     incoming.any(entry => kept.is_twin_of(entry)) or @entries.has(kept)
   }
 
   for at, entry in incoming {
+    invariant takes_in(@entries, incoming[..at])
     invariant every kept in old @entries {
       incoming[..at].any(it => kept.is_twin_of(it)) or @entries.has(kept)
     }
@@ -75,6 +90,13 @@ pub fn Glossary.save(edit self, entry: Entry, original: Entry?) fails Problem {
   })
 
   claim if fails { identical(self, old self) } else { @entries.has(entry) }
+
+  // An edit leaves no copy of its original behind, and adds nothing else.
+  claim if succeeds {
+    every other in @entries {
+      other == entry or ((old @entries).has(other) and original != other)
+    }
+  }
 
   // A save only ever costs the very entry that the person was looking at.
   claim every other in old @entries { original == other or @entries.has(other) }
