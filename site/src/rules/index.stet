@@ -26,6 +26,7 @@ pub type Index {
   claim every root, family in @families {
     every member in family { member < @entries.size and @entries[member].roots.has(root) }
   }
+  claim has_all_members(@families, @entries)
 
 pub spec fn is_name_of(name: Name, entry: Entry) -> Bool {
   match name.kind {
@@ -45,6 +46,14 @@ spec fn has_all_names(names: [Name], entry: Entry, position: Int) -> Bool {
 
 spec fn has_name(names: [Name], position: Int, text: Str) -> Bool {
   any name in names { name.entry == position and name.text == text }
+}
+
+spec fn has_all_members(families: Map<Text, List<Size>>, entries: [Entry]) -> Bool {
+  every i in 0..entries.size {
+    every root in entries[i].roots {
+      families.get(root) is some(family) and any member in family { member == i }
+    }
+  }
 }
 
 spec fn has_key_at(names: [Name], place: Place, key: Str) -> Bool {
@@ -100,6 +109,8 @@ fn families_in(entries: [Entry]) -> Map<Text, List<Size>> {
   claim every root, family in result {
     every member in family { member < entries.size and entries[member].roots.has(root) }
   }
+
+  claim has_all_members(result, entries)
 
   var families = Map<Text, List<Size>>()
   for position, entry in entries {

@@ -61,6 +61,7 @@ pub fn NameWord.accepts(self, reading: Reading) -> Bool {
 
 pub fn words_of(text: Str, roots: [Text] = []) -> List<NameWord> {
   claim every i in 0..result.size { result[i].is_from(letters_of(text), roots, i == 0) }
+  claim result.map(word => word.span) == word_spans(letters_of(text))
 
   letters = letters_of(text)
   var words = List<NameWord>()

@@ -75,6 +75,15 @@ pub fn relatives(index: Index, kinships: [Kinship]) -> List<Match> {
       and found.entry.roots.has(root)
   }
 
+  // No entry with one of the roots is missed.
+  claim every kinship in kinships {
+    every i in 0..index.entries.size {
+      if index.entries[i].roots.has(kinship.root) {
+        any found in result { found.position == i }
+      }
+    }
+  }
+
   kinships.flat_map(kinship => {
     family = index.families.get(kinship.root) else panic("each root came from the glossary")
     family.map(position => {
