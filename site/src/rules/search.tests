@@ -1,5 +1,5 @@
 import ./entry { Draft, Entry }
-import ./highlight { occurrence_marks, runs_of }
+import ./highlight { occurrence_marks, runs_of, term_marks }
 import ./matches { Tier }
 import ./mention { mentions }
 import ./ranking { Filter, rank, reading_choices, root_choices, subject_choices }
@@ -283,5 +283,34 @@ test "a facet's count is the number of results that choosing it leaves" (term: u
 
   for choice in subject_choices(matches, chosen) {
     expect choice.count == rank(matches, Filter { subject: choice.value }).size
+  }
+}
+
+// Texts that are made of these are dense with particles, signs and changes of script.
+const scraps =
+  "و|بِ|ل|ال|ة|ات|ه|ي|اء|آ|ملف|Go|C|4|ـ| | |+|#|.|-|*|(|\u{200f}|\u{fe70}|\u{fefb}|\u{654}"
+
+type Scraps = List<u8> where it.size <= 7
+
+fn joined(picks: [u8]) -> Text {
+  choices = scraps.split_text("|")
+  picks.map(pick => "{choices[Int(pick) % choices.size]}").join("")
+}
+
+test "any term that can be saved finds itself, and any text around it can be searched" (
+  term: Scraps,
+  around: Scraps,
+) {
+  entry = Draft { term: joined(term), english: "it", roots: "لفف" }.entry() catch _ { return }
+  index = Index.of([entry])
+  expect search(index, Passage.of(entry.term), 0).reached(:exact) == ["it"]
+
+  passage = Passage.of("{joined(around)}{entry.term}{joined(around)}")
+  for at in 0..passage.words.size {
+    found = search(index, passage, at)
+    expect passage.text_at(found.span).contains(passage.text_at(passage.words[at].span))
+    for one in found.matches {
+      expect runs_of(entry.term, term_marks(one)).map(run => run.text).join("") == entry.term
+    }
   }
 }
