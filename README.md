@@ -10,15 +10,37 @@ and it has only been tried in Chromium.
     stet prove
     stet release        # writes the site to site/dist, to be served at the top of a host
 
+## Open questions
+
+The spec doesn't settle these. Each says what the page does today, and what it could do instead.
+
+1. **Should an entry say how its words take the article?** الاسم المستخدم ("the name used") gives
+   "username". With no root, an entry الكاش isn't found from كاش or للكاش, and الزامي is found from
+   زامي. Spelling can't settle these, but one more field in an entry could.
+2. **Should a term run over a line break?** One that's wrapped over two lines is missed. Allowing it
+   would also join the end of one line of a log to the start of the next.
+3. **Should a word that ends in + or # also be tried without it?** server# and الطلب# 123 find
+   nothing. They could be listed under "Sharing a word", but then C# would list C there too.
+4. **Should more spellings count as one?** قايمة finds قائمة only as a relative. But evening out
+   costs something too: إلى ("to") is already an exact match for an entry آلي ("automatic").
+5. **Should a file with one entry on two rows be refused?** The later row wins without a word,
+   though the editor refuses a duplicate.
+6. **Should a direction mark tell two entries apart?** One at the start of a term, or in an English
+   name, does, so an import can add what looks like a duplicate. Ignoring it would need the
+   glossaries that are already saved to be merged, since loading one drops its duplicates.
+
 ## Using it
 
 - **Search** for a word, a term, a root, an English name or a whole message. A message has its terms
-  highlighted and listed, and any word of it can be picked. Only its first 200 words are read.
+  highlighted and listed, and any word of it can be picked. A word that could mean several entries
+  lists each of them. Only the first 200 words are read, and no more than 10,000 bytes.
 - **Narrow** the results by pressing a reading, a subject or a root. Press it again to let go.
 - **Edit** an entry from its card or from the Glossary tab. An entry can list other forms, such as a
-  broken plural, and words to avoid, so that سيرفر points to خادم.
+  broken plural, and words to avoid, so that سيرفر points to خادم. The browser asks before it
+  leaves a form that has changes.
 - **Share** the glossary as CSV. An import adds to it, asks before it replaces anything, and changes
-  nothing if a row is wrong.
+  nothing if a row is wrong or has more cells than the first. A blank cell clears its field, and a
+  field that has no cell is kept.
 
 The glossary is kept in the browser. A search is kept in the address, unless it's very long. The 127
 starter entries are a sample that no translator has reviewed, so replace them with your team's own.
@@ -53,7 +75,7 @@ with the least peeled off.
 - **A name's article.** كلمة المرور is also found as كلمة مرور, and the result says so. The ال of
   التزام isn't an article, and never comes off. The two are told apart by the word's shape and the
   entry's roots, so give the root if the page gets one wrong.
-- **Terms of several words** run over spaces, or one hyphen or underscore. They don't run over a
+- **Terms of several words** run over any spaces, or one hyphen or underscore. They don't run over a
   line break, even in a wrapped sentence, nor over a tab or punctuation that the term lacks.
 - **A sentence isn't a term.** After a word with the article or a pronoun, the next needs the
   article, so الاسم مستخدم isn't "username". A word that may not take one is let off, as in الباك أب
@@ -73,7 +95,9 @@ views pass to them, and draw from them, is only tested.
   reading. No peeling leaves a stem of one letter, or has both the article and a pronoun.
 - Only tested: that the readings are the ones Arabic allows, that each reason is the right one, and
   where a message's words begin and end. One test rebuilds words from what the page shows. Letter
-  shapes from a PDF are replaced before any of this, with a notice, and that's only tested too.
+  shapes from a PDF are replaced before any of this, a loose hamza is put on its seat, and Quranic
+  signs and rare invisible controls are dropped, all with a notice. A root that's typed with its
+  letters apart is closed up. Those steps are only tested too.
 
 **Exact matches rank above peeled ones, and those above relatives.**
 - Proved: the ranked list is in the order of the table above. It has each entry that the facets
@@ -82,12 +106,12 @@ views pass to them, and draw from them, is only tested.
 - Proved: a name that's written as it stands, from the picked word on, is an exact match unless a
   longer name matches. In a message, such a name has its entry listed and nothing peeled, unless a
   longer name starts there or an earlier term runs over its first word. A message's terms are in
-  order, and never overlap.
-- Only tested: that no peeled match, shared word or relative is missed, that a term is found from
-  its later words, and that a shorter name then only shares a word. One test attaches particles to
-  every one-word starter term, by code of its own, and expects to find each. Evening out letters,
-  guessing roots, what each facet lets through and counts, and the order within a tier are only
-  tested too.
+  order, and never overlap. The relatives of a root are all of the entries that have it.
+- Only tested: that no peeled match or shared word is missed, that a search lists the relatives of
+  each of its word's roots, that a term is found from its later words, and that a shorter name then
+  only shares a word. One test attaches particles to every one-word starter term, by code of its
+  own, and expects to find each. Evening out letters, guessing roots, what each facet lets through
+  and counts, and the order within a tier are only tested too.
 
 **An entry is reached only by a reading of what was typed.**
 - Proved: every result is an entry of the glossary. Unless it's a relative, one of its own names has
@@ -95,13 +119,13 @@ views pass to them, and draw from them, is only tested.
   word's article. A relative has the root that it's listed for. A word shaped like التزام keeps its
   ال unless a root of its entry fits the rest. A match under "After peeling" has a particle peeled
   off, or a missing article to report.
-- Proved: in a match on a whole name, and in a message's term, that holds for every word of the
-  name, in order. The text has the signs that were found around the name, and no line break inside
-  it. A word that has to agree has the article if that was peeled off the word before. No word stops
-  just before a ++, or before a + or # that ends the text, unless it ends in a digit.
+- Proved: in a match on a whole name, and for each entry in a message's list, that holds for every
+  word of the name, in order. The text has the signs that were found around the name, and no line
+  break inside it. A word that has to agree has the article if that was peeled off the word before.
+  No word stops just before a ++, or before a + or # that ends the text, unless it ends in a digit.
 - Only tested: which of a name's signs count, the other gaps that a term can run over, telling the
-  article from a word's own letters in other shapes, which words have to agree, and which root a
-  searched word has.
+  article from a word's own letters in other shapes, which words have to agree, which root a
+  searched word has, and which entries in a message's list get a warning.
 
 **Highlights land on the right letters, even when Arabic and Latin text are mixed.**
 - Proved: splitting a text into letters loses nothing, and keeps each vowel mark with its letter.
@@ -117,10 +141,12 @@ views pass to them, and draw from them, is only tested.
 
 **An edit doesn't cost another entry.**
 - Proved: no two entries have both the same term and the same English name. A save is refused just
-  when it would break that, and then changes nothing. Saving, deleting and importing keep every
-  other entry.
-- Only tested: storage, Undo, CSV and editing in two tabs. If two tabs edit one entry, the later
-  save wins.
+  when it would break that, or when its entry has changed since the form last saw it, and then it
+  changes nothing. Saving, deleting and importing keep every other entry. Loading and importing put
+  in each entry that they're given, unless a later one has its term and English name.
+- Only tested: storage, Undo, reading and writing CSV, and editing in two tabs. If another tab has
+  changed the entry, Save brings those changes into the form and has to be pressed again. A field
+  that both tabs changed then keeps what this form has.
 
 ## Stet's parts
 
