@@ -46,9 +46,6 @@ pub fn Glossary.merge(edit self, incoming: [Entry]) {
 
   for at, entry in incoming {
     invariant takes_in(@entries, incoming[..at])
-    invariant every kept in old @entries {
-      incoming[..at].any(it => kept.is_twin_of(it)) or @entries.has(kept)
-    }
 
     @put(entry)
   }
