@@ -1,5 +1,5 @@
-import test_tabs { BrowserTab, css }
-import ../helpers { open_glossary, two_terms }
+import test_tabs { BrowserTab, css, open_tab }
+import ../helpers { open_glossary, results, two_terms }
 
 with test_tabs
 
@@ -89,6 +89,35 @@ test "a file with a mistake changes nothing" {
   choose_file(tab, [0xe3, 0xe1, 0xdd])
   expect tab.screen().contains("It isn't UTF-8 text.")
   expect subjects(tab) == ["Data", "Files"]
+}
+
+test "a file with one entry on two rows is refused" {
+  tab = open_tab("/?tab=glossary")
+  rows = ["term,english,avoid", "طابعة,printer,برنتر", "شاشة,screen,", "طابعه,Printer,برينتر"]
+  choose_file(tab, rows.join("\n").bytes)
+  expect tab.is_visible(
+    "Nothing was imported. Rows 2 and 4 are the same entry, “printer”. Make them one row."
+  )
+
+  expect tab.is_visible("127 terms, kept in this browser.")
+  tab.visit("/?q=screen")
+  expect results(tab).is_empty()
+}
+
+test "one term with two English names is two entries, and so is one name with two terms" {
+  tab = open_tab("/?tab=glossary")
+  choose_file(tab, "term,english\nشاشة,screen\nشاشة,monitor\nمرقاب,monitor".bytes)
+  expect tab.is_visible("Added 3 terms, and replaced 0.")
+  tab.visit("/?q=screen")
+  expect results(tab) == ["screen"]
+}
+
+test "identical rows are refused too, with no question about replacing" {
+  tab = open_glossary(two_terms)
+  choose_file(tab, "term,english,subject\nملف,file,Storage\nملف,file,Storage".bytes)
+  expect tab.screen().contains("Rows 2 and 3 are the same entry, “file”.")
+  expect not tab.is_visible("Replace 1 entry?")
+  expect tab.stored(:local, "glossary") == two_terms
 }
 
 test "starting over needs a yes" {
