@@ -20,6 +20,18 @@ pub fn read(text: Str, known: Glossary = Glossary.of([])) -> List<Entry> fails U
     fail Unreadable { reason: "It isn't valid CSV ({e})." }
   }
 
+  entries_in(rows, known)
+}
+
+fn entries_in(rows: [List<Text>], known: Glossary) -> List<Entry> fails Unreadable {
+  // Each row that isn't blank is an entry of its own, so none can take the place of another.
+  claim if succeeds { result.size == rows[1..].count(row => not is_blank(row)) }
+  claim if succeeds {
+    every later in 0..result.size {
+      every earlier in 0..later { not result[earlier].is_twin_of(result[later]) }
+    }
+  }
+
   names = (rows.first() else []).map(name => name.trim().lower_ascii())
   if not names.has("term") or not names.has("english") {
     fail Unreadable { reason: "Its first row has to name the columns “term” and “english”." }
@@ -27,7 +39,7 @@ pub fn read(text: Str, known: Glossary = Glossary.of([])) -> List<Entry> fails U
 
   var entries = List<Entry>()
   for index, row in rows {
-    if index == 0 or row.all(cell => cell.is_blank()) { continue }
+    if index == 0 or is_blank(row) { continue }
     if row.size > names.size {
       advice = "Put quotes around a cell that has a comma."
       fail Unreadable { reason: "Row {index + 1} has more cells than the first row. {advice}" }
@@ -42,6 +54,8 @@ pub fn read(text: Str, known: Glossary = Glossary.of([])) -> List<Entry> fails U
 
   entries
 }
+
+fn is_blank(row: [Text]) -> Bool { row.all(cell => cell.is_blank()) }
 
 fn read_rows(text: Str) -> List<List<Text>> {
   var reader = csv.reader_with_blank_lines(text, csv.guess_separator(text))

@@ -57,6 +57,51 @@ test "a comma that's typed into any cell of an export is refused, wherever it sh
   expect read("{names}\n{cells.join(",")}") fails Unreadable { .. }
 }
 
+// With so few terms and names, two rows are often the same entry.
+table Term | usual: Str | other: Str {
+  printer  | "طابعة"    | "طابِعه"
+  screen   | "شاشة"     | " شاشـة"
+}
+
+table English | usual: Str | other: Str {
+  printer     | "printer"  | "Printer"
+  screen      | "screen"   | "SCREEN"
+  monitor     | "monitor"  | "Monitor"
+}
+
+data Row { term: Term, english: English, is_respelled: Bool }
+
+fn Row.name(self) -> Str {
+  if @is_respelled { @english.other } else { @english.usual }
+}
+
+fn Row.line(self, note: Str) -> Text {
+  "{if @is_respelled { @term.other } else { @term.usual }},{@name()},{note}"
+}
+
+test "an import takes in every row, or names the first that repeats another" (rows: List<Row?>) {
+  var text = "term,english,note", notes = List<Text>(), reasons = List<Text>()
+  for at, drawn in rows {
+    text.add("\n")
+    row = drawn else continue
+    text.add(row.line("Note {at}"))
+    notes.push("Note {at}")
+    for before, other in rows[..at] {
+      if other is some(earlier) and earlier.term == row.term and earlier.english == row.english {
+        reasons.push(
+          "Rows {before + 2} and {at + 2} are the same entry, “{earlier.name()}”. Make them one row."
+        )
+      }
+    }
+
+    if reasons.first() is some(reason) {
+      expect read(text) fails Unreadable { reason }
+    } else {
+      expect Glossary.of(read(text)).entries.map(entry => entry.note) == notes
+    }
+  }
+}
+
 test "the patterns explain every root in the starter glossary" {
   var unexplained = List<Text>()
   for entry in starter {
