@@ -23,9 +23,7 @@ The spec doesn't settle these. Each says what the page does today, and what it c
    nothing. They could be listed under "Sharing a word", but then C# would list C there too.
 4. **Should more spellings count as one?** قايمة finds قائمة only as a relative. But evening out
    costs something too: إلى ("to") is already an exact match for an entry آلي ("automatic").
-5. **Should a file with one entry on two rows be refused?** The later row wins without a word,
-   though the editor refuses a duplicate.
-6. **Should a direction mark tell two entries apart?** One at the start of a term, or in an English
+5. **Should a direction mark tell two entries apart?** One at the start of a term, or in an English
    name, does, so an import can add what looks like a duplicate. Ignoring it would need the
    glossaries that are already saved to be merged, since loading one drops its duplicates.
 
@@ -39,8 +37,8 @@ The spec doesn't settle these. Each says what the page does today, and what it c
   broken plural, and words to avoid, so that سيرفر points to خادم. The browser asks before it
   leaves a form that has changes.
 - **Share** the glossary as CSV. An import adds to it, asks before it replaces anything, and changes
-  nothing if a row is wrong or has more cells than the first. A blank cell clears its field, and a
-  field that has no cell is kept.
+  nothing if a row is wrong, has more cells than the first, or is the same entry as an earlier row.
+  A blank cell clears its field, and a field that has no cell is kept.
 
 The glossary is kept in the browser. A search is kept in the address, unless it's very long. The 127
 starter entries are a sample that no translator has reviewed, so replace them with your team's own.

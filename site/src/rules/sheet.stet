@@ -37,8 +37,10 @@ fn entries_in(rows: [List<Text>], known: Glossary) -> List<Entry> fails Unreadab
     fail Unreadable { reason: "Its first row has to name the columns “term” and “english”." }
   }
 
-  var entries = List<Entry>()
+  var entries = List<Entry>(), row_numbers = List<Int>()
   for index, row in rows {
+    invariant entries.size == rows[1..max(index, 1)].count(it => not is_blank(it))
+
     if index == 0 or is_blank(row) { continue }
     if row.size > names.size {
       advice = "Put quotes around a cell that has a comma."
@@ -49,7 +51,15 @@ fn entries_in(rows: [List<Text>], known: Glossary) -> List<Entry> fails Unreadab
       fail Unreadable { reason: "Row {index + 1}: {problem.sentence()}" }
     }
 
+    if entries.find_where(other => other.is_twin_of(entry)) is some(twin) {
+      fail Unreadable {
+        reason: "Rows {row_numbers[twin]} and {index + 1} are the same entry, "
+          + "“{entries[twin].english}”. Make them one row.",
+      }
+    }
+
     entries.push(entry)
+    row_numbers.push(index + 1)
   }
 
   entries

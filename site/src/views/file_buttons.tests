@@ -27,7 +27,7 @@ test "an exported glossary can be imported into an empty one" {
 
 test "an import asks before it replaces anything" {
   tab = open_glossary(two_terms)
-  sheet_text = "term,english,subject\nملف,file,Storage\nقرص,disk,Hardware\nقرص,disk,Disks"
+  sheet_text = "term,english,subject\nملف,file,Storage\nقرص,disk,Disks"
   choose_file(tab, sheet_text.bytes)
   expect tab.is_visible("Replace 1 entry?")
   tab.press("escape")
