@@ -19,7 +19,14 @@ pub data Entry {
 
 pub Entry is Json
 
-// One term can have two meanings, and one meaning two terms. Only a repeat of both is a duplicate.
+// What an entry is known by. One term can have two meanings, and one meaning two terms, so only a
+// repeat of both is a duplicate.
+pub data Identity { term: Text, english: Text }
+
+pub fn Entry.identity(self) -> Identity {
+  Identity { term: key_of_text(@term), english: @english.lower_ascii() }
+}
+
 pub fn Entry.is_twin_of(self, other: Entry) -> Bool {
   claim if @term == other.term and @english == other.english { result }
   claim if result {
@@ -27,8 +34,26 @@ pub fn Entry.is_twin_of(self, other: Entry) -> Bool {
       and bare(letters_of(@term)).map(even) == bare(letters_of(other.term)).map(even)
   }
 
-  @english.lower_ascii() == other.english.lower_ascii()
-    and key_of_text(@term) == key_of_text(other.term)
+  @identity() == other.identity()
+}
+
+// Whether the word is the entry's term or one of its forms.
+pub spec fn Entry.goes_by(self, word: Str) -> Bool {
+  key_of_text(@term) == key_of_text(word)
+    or any form in @forms { key_of_text(form) == key_of_text(word) }
+}
+
+pub fn Entry.without_avoiding_itself(self) -> Entry {
+  claim result == Entry { ..self, avoid: result.avoid }
+  claim every word in @avoid { result.avoid.has(word) or @goes_by(word) }
+  claim every word in result.avoid { @avoid.has(word) and not @goes_by(word) }
+
+  agreed = agreed_keys(@term, @forms)
+  Entry { ..self, avoid: @avoid.filter(word => not agreed.has(key_of_text(word))) }
+}
+
+fn agreed_keys(term: Str, forms: [Text]) -> List<Text> {
+  [key_of_text(term)] + forms.map(form => key_of_text(form))
 }
 
 pub data Draft {
@@ -104,7 +129,7 @@ pub fn Draft.entry(self) -> Entry fails Problem {
   if not has_a_word(english) { fail Problem.no_english }
 
   (forms, avoid) = (items_of(@forms), items_of(@avoid))
-  agreed = (forms + [term]).map(form => key_of_text(form))
+  agreed = agreed_keys(term, forms)
   if avoid.first_where(word => agreed.has(key_of_text(word))) is some(word) {
     fail Problem.avoids_itself(word)
   }

@@ -1,6 +1,7 @@
 // The entries, and the changes that can be made to them.
 import json { Json }
 import ./entry { Entry, Problem }
+import ./twins { combined, has_words_of }
 
 // No entry is in it twice, so an entry needs no id. It's known by its term and its English name.
 pub type Glossary { pub readonly entries: List<Entry> = [] }
@@ -10,7 +11,7 @@ pub type Glossary { pub readonly entries: List<Entry> = [] }
 
 pub Glossary is Json
 
-// It's saved as a plain list. Reading that drops any twins, which is kinder than refusing it all.
+// It's saved as a plain list. Reading that makes one entry of any twins.
 pub Glossary is StandIn {
   fn stand_in(self) -> List<Entry> { copy @entries }
 
@@ -18,12 +19,22 @@ pub Glossary is StandIn {
 }
 
 pub fn Glossary.of(entries: [Entry]) -> Glossary {
-  claim takes_in(result.entries, entries)
-  claim every entry in result.entries { entries.has(entry) }
+  claim every entry in entries {
+    any kept in result.entries { kept.is_twin_of(entry) and has_words_of(kept, entry) }
+  }
 
-  var glossary = Glossary {}
-  glossary.merge(entries)
-  glossary
+  claim every kept in result.entries {
+    any entry in entries { kept.is_twin_of(entry) }
+  }
+
+  // An entry that has no twin is kept just as it is.
+  claim every entry in entries {
+    if entries.count(other => other.is_twin_of(entry)) == 1 { result.entries.has(entry) }
+  }
+
+  Glossary {
+    entries: entries.group_by(entry => entry.identity()).map((_, twins) => combined(twins)),
+  }
 }
 
 // Each newcomer is among the entries, unless a later one is its twin.

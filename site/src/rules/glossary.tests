@@ -22,6 +22,11 @@ test "an edit is kept even if its original has been deleted" {
   expect glossary.entries.map(entry => entry.note) == ["", "Kept."]
 }
 
+test "twins open as one entry, where the first of them was" {
+  saved = [Entry { ..file, note: "One." }, server, Entry { ..file, english: "FILE", note: "Two." }]
+  expect Glossary.of(saved).entries == [Entry { ..file, note: "One. / Two." }, server]
+}
+
 test "each subject is listed once, in order" {
   folder = Entry { ..file, term: "مجلد", english: "folder" }
   expect Glossary.of([file, server, folder]).subjects() == ["Files", "Network"]

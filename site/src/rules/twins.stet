@@ -1,0 +1,43 @@
+// Makes one entry of several that were saved with the same term and English name.
+import ./entry { Entry }
+
+pub fn combined(twins: [Entry]) -> Entry {
+  require not twins.is_empty()
+  claim result.term == twins[0].term and result.english == twins[0].english
+  claim result.subject == twins[0].subject
+  claim every twin in twins { has_words_of(result, twin) }
+  claim if twins.size == 1 { result == twins[0] }
+
+  if twins is [only] { return only }
+  Entry {
+    ..twins[0],
+    roots: each_once(twins.flat_map(twin => twin.roots)),
+    forms: each_once(twins.flat_map(twin => twin.forms)),
+    avoid: each_once(twins.flat_map(twin => twin.avoid)),
+    note: joined(twins.map(twin => twin.note)),
+    example: joined(twins.map(twin => twin.example)),
+  }.without_avoiding_itself()
+}
+
+// The entry has each of the other's roots and forms, and avoids what the other does, unless that's
+// its own term or form.
+pub spec fn has_words_of(entry: Entry, other: Entry) -> Bool {
+  (every root in other.roots { entry.roots.has(root) })
+    and (every form in other.forms { entry.forms.has(form) })
+    and (every word in other.avoid { entry.avoid.has(word) or entry.goes_by(word) })
+}
+
+fn joined(texts: [Text]) -> Text {
+  each_once(texts).filter(text => not text.is_empty()).join(" / ")
+}
+
+fn each_once(texts: [Text]) -> List<Text> {
+  claim every text in texts { result.has(text) }
+
+  var kept = List<Text>(), seen = Set<Text>()
+  for text in texts {
+    if seen.add(text) { kept.push(text) }
+  }
+
+  kept
+}
