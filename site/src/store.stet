@@ -32,7 +32,7 @@ pub action delete(entry: Entry) {
 
 pub fn merge(incoming: Glossary) {
   changes = @current.changes_from(incoming)
-  @saved.change(it => it.merge(incoming.entries))
+  @saved.change(it => it.merge(incoming))
   report("Added {changes.added.with_noun("term", "terms")}, and replaced {changes.replaced}.")
 }
 

@@ -1,6 +1,6 @@
 // The entries, and the changes that can be made to them.
 import json { Json }
-import ./entry { Entry, Problem }
+import ./entry { Entry, Identity, Problem }
 import ./twins { combined, has_words_of }
 
 // No entry is in it twice, so an entry needs no id. It's known by its term and its English name.
@@ -37,39 +37,34 @@ pub fn Glossary.of(entries: [Entry]) -> Glossary {
   }
 }
 
-// Each newcomer is among the entries, unless a later one is its twin.
-spec fn takes_in(entries: [Entry], incoming: [Entry]) -> Bool {
-  every i in 0..incoming.size {
-    entries.has(incoming[i])
-      or any later in i + 1..incoming.size { incoming[i].is_twin_of(incoming[later]) }
-  }
-}
-
 // Adds each entry, in place of its twin if it has one.
-pub fn Glossary.merge(edit self, incoming: [Entry]) {
-  claim takes_in(@entries, incoming)
-  claim every entry in @entries { incoming.has(entry) or (old @entries).has(entry) }
+pub fn Glossary.merge(edit self, incoming: Glossary) {
+  claim every entry in incoming.entries { @entries.has(entry) }
+  claim every entry in @entries { incoming.entries.has(entry) or (old @entries).has(entry) }
 
   // An entry that the newcomers don't mention is kept.
   claim every kept in old @entries {
-    incoming.any(entry => kept.is_twin_of(entry)) or @entries.has(kept)
+    incoming.entries.any(entry => kept.is_twin_of(entry)) or @entries.has(kept)
   }
 
-  for at, entry in incoming {
-    invariant takes_in(@entries, incoming[..at])
-
-    @put(entry)
-  }
+  newcomers = incoming.by_identity()
+  @entries = @entries.filter(entry => not newcomers.has(entry.identity())) + incoming.entries
 }
 
 // What a merge would do, not counting the entries that are already there just as they are.
 pub data Changes { added: Int, replaced: Int }
 
 pub fn Glossary.changes_from(self, incoming: Glossary) -> Changes {
+  known = @by_identity()
   Changes {
-    added: incoming.entries.count(entry => @twin_of(entry) is none),
-    replaced: incoming.entries.count(entry => @twin_of(entry) is some(twin) and twin != entry),
+    added: incoming.entries.count(entry => not known.has(entry.identity())),
+    replaced: incoming.entries.count(it => known.get(it.identity()) is some(twin) and twin != it),
   }
+}
+
+// For finding the twins of many entries, without comparing every pair.
+pub fn Glossary.by_identity(self) -> Map<Identity, Entry> {
+  Map.of(@entries, entry => (entry.identity(), entry))
 }
 
 pub fn Glossary.twin_of(self, entry: Entry) -> read Entry? {

@@ -27,6 +27,14 @@ test "twins open as one entry, where the first of them was" {
   expect Glossary.of(saved).entries == [Entry { ..file, note: "One. / Two." }, server]
 }
 
+test "a merge replaces twins, and adds the rest" {
+  var glossary = Glossary.of([file, server])
+  incoming = Glossary.of([Entry { ..file, english: "document" }, Entry { ..file, term: "مِلف" }])
+  expect glossary.changes_from(incoming) == Changes { added: 1, replaced: 1 }
+  glossary.merge(incoming)
+  expect glossary.entries == [server] + incoming.entries
+}
+
 test "each subject is listed once, in order" {
   folder = Entry { ..file, term: "مجلد", english: "folder" }
   expect Glossary.of([file, server, folder]).subjects() == ["Files", "Network"]

@@ -1,6 +1,6 @@
 // Reads and writes the glossary as CSV, so that a team can share it or edit it in a spreadsheet.
 import csv
-import ./entry { Draft, Entry, Problem }
+import ./entry { Draft, Entry, Identity, Problem }
 import ./glossary { Glossary }
 
 pub data Unreadable { reason: Text }
@@ -20,10 +20,12 @@ pub fn read(text: Str, known: Glossary = Glossary.of([])) -> List<Entry> fails U
     fail Unreadable { reason: "It isn't valid CSV ({e})." }
   }
 
-  entries_in(rows, known)
+  entries_in(rows, known.by_identity())
 }
 
-fn entries_in(rows: [List<Text>], known: Glossary) -> List<Entry> fails Unreadable {
+data FirstSeen { row_number: Int, english: Text }
+
+fn entries_in(rows: [List<Text>], known: Map<Identity, Entry>) -> List<Entry> fails Unreadable {
   // Each row that isn't blank is an entry of its own, so none can take the place of another.
   claim if succeeds { result.size == rows[1..].count(row => not is_blank(row)) }
   claim if succeeds {
@@ -37,7 +39,7 @@ fn entries_in(rows: [List<Text>], known: Glossary) -> List<Entry> fails Unreadab
     fail Unreadable { reason: "Its first row has to name the columns “term” and “english”." }
   }
 
-  var entries = List<Entry>(), row_numbers = List<Int>()
+  var entries = List<Entry>(), seen = Map<Identity, FirstSeen>()
   for index, row in rows {
     invariant entries.size == rows[1..max(index, 1)].count(it => not is_blank(it))
 
@@ -51,15 +53,14 @@ fn entries_in(rows: [List<Text>], known: Glossary) -> List<Entry> fails Unreadab
       fail Unreadable { reason: "Row {index + 1}: {problem.sentence()}" }
     }
 
-    if entries.find_where(other => other.is_twin_of(entry)) is some(twin) {
-      fail Unreadable {
-        reason: "Rows {row_numbers[twin]} and {index + 1} are the same entry, "
-          + "“{entries[twin].english}”. Make them one row.",
-      }
+    identity = entry.identity()
+    if seen.get(identity) is some(first) {
+      both = "Rows {first.row_number} and {index + 1}"
+      fail Unreadable { reason: "{both} are the same entry, “{first.english}”. Make them one row." }
     }
 
+    seen[identity] = FirstSeen { row_number: index + 1, english: entry.english }
     entries.push(entry)
-    row_numbers.push(index + 1)
   }
 
   entries
@@ -76,9 +77,9 @@ const columns: List<Text> = [
   "term", "english", "subject", "roots", "forms", "avoid", "note", "example",
 ]
 
-fn entry_of(names: [Text], row: [Text], known: Glossary) -> Entry fails Problem {
+fn entry_of(names: [Text], row: [Text], known: Map<Identity, Entry>) -> Entry fails Problem {
   alone = draft_of(names, row, Draft {}).entry()
-  twin = known.twin_of(alone) else return alone
+  twin = known.get(alone.identity()) else return alone
   draft_of(names, row, twin.draft()).entry()
 }
 
