@@ -28,6 +28,11 @@ test "a draft that couldn't be found, or that contradicts itself, is refused" {
   expect Draft { ..server, avoid: "خادِم" }.entry() fails Problem.avoids_itself("خادِم")
 }
 
+test "a direction mark doesn't let an entry avoid its own term" {
+  (term, avoid) = each(("\u{200f}خادم", "خادم"), ("خادم", "\u{200f}خادم"))
+  expect Draft { ..server, term, avoid }.entry() fails Problem.avoids_itself(avoid)
+}
+
 test "twins have the same term and the same English name, however they're spelled" {
   expect server.entry().is_twin_of(Draft { term: "خادِم", english: "Server" }.entry())
   expect not server.entry().is_twin_of(Draft { term: "خادم", english: "daemon" }.entry())

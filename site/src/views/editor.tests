@@ -49,6 +49,16 @@ test "an edit can't turn an entry into a copy of another" {
   expect tab.has_text(css("dialog [role=alert]"), "already has this term")
 }
 
+test "a direction mark doesn't make a new term of one that's there" {
+  tab = open_tab("/?tab=glossary")
+  tab.click("Add a term")
+  tab.type("Agreed term", "\u{200f}ملف")
+  tab.type("English", "fi\u{200e}le")
+  tab.click("Save")
+  expect tab.texts(css("dialog [role=alert]"))
+    == ["The glossary already has this term with this English name."]
+}
+
 test "changing the agreed term changes the advice" {
   tab = search_for("السيرفر")
   tab.click("Edit server")
@@ -99,7 +109,7 @@ test "Undo doesn't overwrite an entry that was added again" {
   tab.click("Edit disk")
   tab.click("Delete")
   tab.click("Add قرص to the glossary")
-  tab.type("English", "disk")
+  tab.type("English", each("disk", "disk\u{200e}"))
   tab.type("Definition", "Newer.")
   tab.click("Save")
   tab.click("Undo")

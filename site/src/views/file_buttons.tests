@@ -120,6 +120,40 @@ test "identical rows are refused too, with no question about replacing" {
   expect tab.stored(:local, "glossary") == two_terms
 }
 
+test "a direction mark doesn't make a row a new entry" {
+  tab = open_tab("/?tab=glossary")
+  choose_file(tab, "term,english\n\u{200f}ملف,file\nخادم,server\u{200e}".bytes)
+  expect tab.is_visible("Replace 2 entries?")
+  tab.click("Replace")
+  expect tab.is_visible("127 terms, kept in this browser.")
+  tab.visit("/?q=ملف")
+  expect tab.texts(css(".tier-exact .english")) == ["file"]
+  tab.visit("/?q=فايل")
+  expect results(tab) == ["file"] and tab.count(css(".advice")) == 1
+}
+
+test "saved look-alikes open as one entry, which can be exported and imported" {
+  saved = `
+    [
+      {"term":"ملف","english":"file","subject":"Files","avoid":["فايل","إضبارة"],
+       "note":"Stored data."},
+      {"term":"\u200fملف","english":"file\u200e","subject":"General","roots":["لفف"],
+       "forms":["إضبارة"],"avoid":["دوسيه","فايل"],"note":"A named document.","example":"افتح الملف"}
+    ]
+    `
+
+  tab = open_glossary(saved)
+  tab.reload()
+  expect tab.is_visible("1 term, kept in this browser.")
+  tab.click("Export CSV")
+  exported = tab.downloads()[0]
+  expect exported.text().lines()[1..]
+    == ["ملف,file,Files,ل ف ف,إضبارة,فايل، دوسيه,Stored data. / A named document.,افتح الملف"]
+
+  choose_file(tab, exported.body)
+  expect tab.is_visible("Added 0 terms, and replaced 0.")
+}
+
 test "starting over needs a yes" {
   tab = open_glossary(two_terms)
   tab.click("Start over")
