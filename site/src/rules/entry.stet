@@ -28,13 +28,19 @@ pub fn Entry.identity(self) -> Identity {
 }
 
 pub fn Entry.is_twin_of(self, other: Entry) -> Bool {
-  claim if @term == other.term and @english == other.english { result }
+  claim if look_alike(@term, other.term) and look_alike(@english, other.english) { result }
   claim if result {
     @english.lower_ascii() == other.english.lower_ascii()
       and bare(letters_of(@term)).map(even) == bare(letters_of(other.term)).map(even)
   }
 
   @identity() == other.identity()
+}
+
+// The two differ only by characters that can't be seen.
+spec fn look_alike(one: Str, other: Str) -> Bool {
+  one.char_list().filter(c => not unicode.is_default_ignorable(c))
+    == other.char_list().filter(c => not unicode.is_default_ignorable(c))
 }
 
 // Whether the word is the entry's term or one of its forms.

@@ -1,3 +1,5 @@
+import ./letters { is_invisible, text_of }
+
 const server = Draft { term: "خادم", english: "server" }
 
 test "a draft is tidied into an entry" {
@@ -37,4 +39,33 @@ test "twins have the same term and the same English name, however they're spelle
   expect server.entry().is_twin_of(Draft { term: "خادِم", english: "Server" }.entry())
   expect not server.entry().is_twin_of(Draft { term: "خادم", english: "daemon" }.entry())
   expect not server.entry().is_twin_of(Draft { term: "مخدم", english: "server" }.entry())
+}
+
+// The text with `extra` put in, at each place in turn.
+fn with_anywhere(text: Str, extra: Char) -> List<Text> {
+  chars = text.char_list()
+  List.filled_by(chars.size + 1, at => text_of(chars[..at].list() + [extra] + chars[at..]))
+}
+
+test "no invisible character tells two entries apart, wherever it stands" {
+  draft = Draft { term: "مسو\u{654}ول نظام", english: "system admin" }
+  for code in 0..0x10000 {
+    c = Char.of(u32(code)) else continue
+    if not (is_invisible(c) or unicode.is_default_ignorable(c)) { continue }
+
+    // One that stands alone mustn't leave a space behind.
+    for term in with_anywhere(draft.term, c) + ["{c} مسؤول {c} نظام {c}{c}"] {
+      expect Draft { ..draft, term }.entry().is_twin_of(draft.entry())
+    }
+
+    for english in with_anywhere(draft.english, c) + ["{c} System {c} Admin {c}{c}"] {
+      expect Draft { ..draft, english }.entry().is_twin_of(draft.entry())
+    }
+  }
+}
+
+test "a space, a sign or an accent in a name can be seen, and does tell two entries apart" {
+  (one, other) = each(("log in", "login"), ("C#", "C"), ("re\u{301}sume", "resume"))
+  expect not Draft { ..server, english: one }.entry()
+    .is_twin_of(Draft { ..server, english: other }.entry())
 }
