@@ -23,9 +23,6 @@ The spec doesn't settle these. Each says what the page does today, and what it c
    nothing. They could be listed under "Sharing a word", but then C# would list C there too.
 4. **Should more spellings count as one?** قايمة finds قائمة only as a relative. But evening out
    costs something too: إلى ("to") is already an exact match for an entry آلي ("automatic").
-5. **Should a direction mark tell two entries apart?** One at the start of a term, or in an English
-   name, does, so an import can add what looks like a duplicate. Ignoring it would need the
-   glossaries that are already saved to be merged, since loading one drops its duplicates.
 
 ## Using it
 
@@ -42,6 +39,15 @@ The spec doesn't settle these. Each says what the page does today, and what it c
 
 The glossary is kept in the browser. A search is kept in the address, unless it's very long. The 127
 starter entries are a sample that no translator has reviewed, so replace them with your team's own.
+
+Two entries are the same if their terms are, once evened out as below, and their English names are
+but for ASCII case. No invisible character (one that Unicode calls default ignorable) tells them
+apart. A saved glossary that has such look-alikes opens with them as one entry:
+
+- It has the first one's term, English name and subject.
+- It has the roots, forms and avoided words of all, in order, and their definitions and examples
+  joined by " / ". Of two that differ only by invisible characters, the first is kept.
+- It no longer avoids a word that's then its own term or form.
 
 ## How it searches
 

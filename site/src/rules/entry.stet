@@ -1,7 +1,7 @@
 // An entry of the glossary, and the draft of one that someone types or imports.
 import json { Json }
 import unicode
-import ./letters { bare, even, key_of_text, letters_of, unshaped }
+import ./letters { bare, even, key_of_text, letters_of, text_of, unshaped }
 import ./passage { word_spans }
 import ./roots { parse_root, spaced }
 
@@ -24,14 +24,14 @@ pub Entry is Json
 pub data Identity { term: Text, english: Text }
 
 pub fn Entry.identity(self) -> Identity {
-  Identity { term: key_of_text(@term), english: @english.lower_ascii() }
+  Identity { term: key_of_text(visible(@term)), english: visible(@english).lower_ascii() }
 }
 
 pub fn Entry.is_twin_of(self, other: Entry) -> Bool {
   claim if look_alike(@term, other.term) and look_alike(@english, other.english) { result }
   claim if result {
-    @english.lower_ascii() == other.english.lower_ascii()
-      and bare(letters_of(@term)).map(even) == bare(letters_of(other.term)).map(even)
+    visible(@english).lower_ascii() == visible(other.english).lower_ascii()
+      and evened(visible(@term)) == evened(visible(other.term))
   }
 
   @identity() == other.identity()
@@ -43,10 +43,13 @@ spec fn look_alike(one: Str, other: Str) -> Bool {
     == other.char_list().filter(c => not unicode.is_default_ignorable(c))
 }
 
+spec fn evened(text: Str) -> [Char] { bare(letters_of(text)).map(even) }
+
 // Whether the word is the entry's term or one of its forms.
 pub spec fn Entry.goes_by(self, word: Str) -> Bool {
-  key_of_text(@term) == key_of_text(word)
-    or any form in @forms { key_of_text(form) == key_of_text(word) }
+  any key in word_keys(word) {
+    word_keys(@term).has(key) or any form in @forms { word_keys(form).has(key) }
+  }
 }
 
 pub fn Entry.without_avoiding_itself(self) -> Entry {
@@ -54,13 +57,12 @@ pub fn Entry.without_avoiding_itself(self) -> Entry {
   claim every word in @avoid { result.avoid.has(word) or @goes_by(word) }
   claim every word in result.avoid { @avoid.has(word) and not @goes_by(word) }
 
-  agreed = agreed_keys(@term, @forms)
-  Entry { ..self, avoid: @avoid.filter(word => not agreed.has(key_of_text(word))) }
+  agreed = word_keys(@term) + @forms.flat_map(form => word_keys(form))
+  Entry { ..self, avoid: @avoid.filter(word => not word_keys(word).any(key => agreed.has(key))) }
 }
 
-fn agreed_keys(term: Str, forms: [Text]) -> List<Text> {
-  [key_of_text(term)] + forms.map(form => key_of_text(form))
-}
+// A word's key by how it looks, and the key by which a draft is refused for avoiding itself.
+fn word_keys(word: Str) -> List<Text> { [key_of_text(visible(word)), key_of_text(tidy(word))] }
 
 pub data Draft {
   term: Text = "",
@@ -135,7 +137,7 @@ pub fn Draft.entry(self) -> Entry fails Problem {
   if not has_a_word(english) { fail Problem.no_english }
 
   (forms, avoid) = (items_of(@forms), items_of(@avoid))
-  agreed = agreed_keys(term, forms)
+  agreed = (forms + [term]).map(form => key_of_text(form))
   if avoid.first_where(word => agreed.has(key_of_text(word))) is some(word) {
     fail Problem.avoids_itself(word)
   }
@@ -172,7 +174,14 @@ pub fn items_of(text: Str) -> List<Text> {
 }
 
 fn tidy(text: Str) -> Text {
-  unicode.words(unshaped(text)).map(word => "{word}").join(" ")
+  // A search ignores U+FEFF, but `words` would take it for a space.
+  unicode.words(unshaped(text.replace("\u{feff}", ""))).map(word => "{word}").join(" ")
+}
+
+// A text as it's compared with others. It's tidied afterward, since an invisible character may
+// have stood between two spaces, or between a hamza and its seat.
+pub fn visible(text: Str) -> Text {
+  tidy(text_of(text.char_list().filter(c => not unicode.is_default_ignorable(c))))
 }
 
 fn has_a_word(text: Str) -> Bool { not word_spans(letters_of(text)).is_empty() }

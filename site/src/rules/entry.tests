@@ -1,4 +1,4 @@
-import ./letters { is_invisible, text_of }
+import ./letters { is_invisible }
 
 const server = Draft { term: "خادم", english: "server" }
 
@@ -30,9 +30,8 @@ test "a draft that couldn't be found, or that contradicts itself, is refused" {
   expect Draft { ..server, avoid: "خادِم" }.entry() fails Problem.avoids_itself("خادِم")
 }
 
-test "a direction mark doesn't let an entry avoid its own term" {
-  (term, avoid) = each(("\u{200f}خادم", "خادم"), ("خادم", "\u{200f}خادم"))
-  expect Draft { ..server, term, avoid }.entry() fails Problem.avoids_itself(avoid)
+test "a byte order mark doesn't cut a word in two" {
+  expect Draft { term: "خا\u{feff}دم", english: "ser\u{feff}ver" }.entry() == server.entry()
 }
 
 test "twins have the same term and the same English name, however they're spelled" {

@@ -15,7 +15,19 @@ pub Glossary is Json
 pub Glossary is StandIn {
   fn stand_in(self) -> List<Entry> { copy @entries }
 
-  fn from_stand_in(take entries: List<Entry>) -> Glossary? { Glossary.of(entries) }
+  fn from_stand_in(take entries: List<Entry>) -> Glossary? { Glossary.of(entries.map(importable)) }
+}
+
+// An earlier version of the page tidied less, and could save an entry that an import would now
+// refuse for avoiding itself.
+fn importable(entry: Entry) -> Entry {
+  claim result == Entry { ..entry, avoid: result.avoid } and has_words_of(result, entry)
+
+  _ = entry.draft().entry() catch problem {
+    if problem is :avoids_itself(_) { return entry.without_avoiding_itself() }
+  }
+
+  entry
 }
 
 pub fn Glossary.of(entries: [Entry]) -> Glossary {

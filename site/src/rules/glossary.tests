@@ -29,6 +29,13 @@ test "twins open as one entry, where the first of them was" {
   expect Glossary.of(saved).entries == [Entry { ..file, note: "One. / Two." }, server]
 }
 
+test "an entry with no twin only stops avoiding a word if an import would refuse it" {
+  (word, is_kept) = each(("\u{200f}ملف", true), ("مل\u{2060}ف", false))
+  opened = json.decode<Glossary>(json.encode([Entry { ..file, avoid: [word] }].list()))
+  expect opened.entries[0].avoid.has(word) == is_kept
+  expect sheet.read(sheet.write(opened.entries)) == opened.entries
+}
+
 test "a merge replaces twins, and adds the rest" {
   var glossary = Glossary.of([file, server])
   incoming = Glossary.of([Entry { ..file, english: "document" }, Entry { ..file, term: "مِلف" }])

@@ -138,8 +138,7 @@ pub fn unshaped(text: Str) -> Text {
   text_of(plain)
 }
 
-// These are the Quran's signs, and invisible controls such as the word joiner. Counting them in
-// `is_mark` would change which saved entries are twins, and reading a glossary drops its twins.
+// These are the Quran's signs, and invisible controls such as the word joiner.
 fn is_rare_mark(c: Char) -> Bool {
   if c is '\u{2060}'..='\u{206f}' { return not is_invisible(c) }
   c is '\u{6d6}'..='\u{6ed}' | '\u{870}'..='\u{8ff}' and unicode.mark_category(c) is not none

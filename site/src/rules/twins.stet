@@ -1,5 +1,5 @@
 // Makes one entry of several that were saved with the same term and English name.
-import ./entry { Entry }
+import ./entry { Entry, visible }
 
 pub fn combined(twins: [Entry]) -> Entry {
   require not twins.is_empty()
@@ -22,21 +22,26 @@ pub fn combined(twins: [Entry]) -> Entry {
 // The entry has each of the other's roots and forms, and avoids what the other does, unless that's
 // its own term or form.
 pub spec fn has_words_of(entry: Entry, other: Entry) -> Bool {
-  (every root in other.roots { entry.roots.has(root) })
-    and (every form in other.forms { entry.forms.has(form) })
-    and (every word in other.avoid { entry.avoid.has(word) or entry.goes_by(word) })
+  (every root in other.roots { shows(entry.roots, root) })
+    and (every form in other.forms { shows(entry.forms, form) })
+    and (every word in other.avoid { shows(entry.avoid, word) or entry.goes_by(word) })
+}
+
+spec fn shows(texts: [Text], text: Str) -> Bool {
+  any kept in texts { visible(kept) == visible(text) }
 }
 
 fn joined(texts: [Text]) -> Text {
-  each_once(texts).filter(text => not text.is_empty()).join(" / ")
+  each_once(texts).filter(text => not visible(text).is_empty()).join(" / ")
 }
 
+// Of texts that look the same, the first is kept.
 fn each_once(texts: [Text]) -> List<Text> {
-  claim every text in texts { result.has(text) }
+  claim every text in texts { shows(result, text) }
 
   var kept = List<Text>(), seen = Set<Text>()
   for text in texts {
-    if seen.add(text) { kept.push(text) }
+    if seen.add(visible(text)) { kept.push(text) }
   }
 
   kept

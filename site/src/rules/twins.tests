@@ -24,3 +24,13 @@ test "a word that one twin avoids and another has as a form is a form, whichever
   expect combined(each([avoider, user], [user, avoider]))
     == Entry { ..file, forms: ["إضبارة"], avoid: ["فايل"] }
 }
+
+test "no invisible character leaves twins avoiding their own form" {
+  (form, avoided) = each(
+    ("مسؤول", "\u{200f}مسؤول"),
+    ("مسؤول", "مسو\u{200d}\u{654}ول"),
+    ("مسوول", "مسو\u{200d}\u{654}ول"),
+  )
+
+  expect combined([Entry { ..file, avoid: [avoided] }, Entry { ..file, forms: [form] }]).avoid == []
+}
