@@ -40,6 +40,10 @@ The spec doesn't settle these. Each says what the page does today, and what it c
 The glossary is kept in the browser. A search is kept in the address, unless it's very long. The 127
 starter entries are a sample that no translator has reviewed, so replace them with your team's own.
 
+If the saved glossary can't be read, the page warns of that and shows the starter one. "Download
+what was saved" gives the saved text just as it is. Press it before you save or import anything,
+since that starts a new glossary, and the warning goes.
+
 Two entries are the same if their terms are, once evened out as below, and their English names are
 but for ASCII case. No invisible character (one that Unicode calls default ignorable) tells them
 apart. A saved glossary that has such look-alikes opens with them as one entry:

@@ -19,3 +19,12 @@
 h1 { margin: 0; font-size: 1.1rem; }
 
 main { padding-bottom: 4rem; }
+
+.unreadable {
+  display: flex;
+  flex-wrap: wrap;
+  align-items: center;
+  justify-content: space-between;
+  gap: 0.5rem 1rem;
+  margin-bottom: 1rem;
+}

@@ -1,4 +1,5 @@
 // A glossary that finds the agreed term behind an Arabic word, whatever is attached to it.
+import browser
 import widgets/dialog
 import widgets/tabs
 import widgets/toasts
@@ -39,11 +40,7 @@ view Page(edit q: Text = "", edit tab: Tab = :search) at "/" {
     </tabs.Tabs>
   </header>
   <main>
-    if store.is_unreadable {
-      <p class="alert warning" role="alert">
-        "Your saved glossary couldn't be read, so this is the starter one."
-      </p>
-    }
+    if store.is_unreadable { <UnreadableWarning/> }
     <tabs.Panel id="screens">
       match @tab {
         :search => <SearchScreen query={@query} on.search={search_for(value)}/>
@@ -55,4 +52,15 @@ view Page(edit q: Text = "", edit tab: Tab = :search) at "/" {
   <dialog.ConfirmDialog/>
   <toasts.ToastList/>
   <tooltips.Tooltips/>
+}
+
+view UnreadableWarning() {
+  fn download() {
+    if store.saved_text() is some(text) { Files.download(File([text], "saved-glossary.txt")) }
+  }
+
+  <div class="alert warning unreadable" role="alert">
+    <span>"Your saved glossary couldn't be read, so this is the starter one."</span>
+    <button class="small" on.click={download()}>"Download what was saved"</button>
+  </div>
 }

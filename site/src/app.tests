@@ -79,6 +79,26 @@ test "a root finds its family when it's copied from a dictionary" {
   expect results(search_for(each("و ج هـ", "و-ج-ه", "و ج ه\n"))) == ["interface", "API"]
 }
 
+test "a glossary that can't be read can be downloaded just as it was saved" {
+  saved = each(
+    `[{"term":"طابعة","english":"printer","subject":"X"},{"term":`,
+    "\u{feff} [\u{200f}1,\r\n\u{0}😀\n",
+    `[{"term":"طابعة"}]`,
+  )
+
+  tab = open_tab("/")
+  expect not tab.is_visible("Download what was saved")
+  tab.store(:local, "glossary", saved)
+  tab.reload()
+  tab.click("Download what was saved")
+  expect tab.downloads().size == 1 and tab.downloads()[0].body == saved.bytes
+  expect tab.stored(:local, "glossary") == saved
+
+  tab.reload()
+  expect tab.is_visible("Your saved glossary couldn't be read, so this is the starter one.")
+  expect tab.is_visible("Download what was saved")
+}
+
 test "no screen is wider than a phone" {
   address = each("/", "/?tab=glossary", "/?q=وللمستخدمين", "/?q=تعذّر فتح {"x".repeat(80)}")
   tab = open_tab(address)

@@ -6,11 +6,16 @@ import ./rules/glossary { Glossary }
 import ./rules/index { Index }
 import ./rules/sheet { starter }
 
-live saved = storage.slot("glossary", Glossary.of(starter))
+const storage_key = "glossary"
+
+live saved = storage.slot(storage_key, Glossary.of(starter))
 
 pub live current = @saved.value
 pub live lookup = Index.of(@current.entries)
 pub live is_unreadable = @saved.is_unreadable
+
+// Just what the browser has, whether or not it can be read.
+pub fn saved_text() -> Text? { Storage.get(:local, storage_key) }
 
 pub fn save(entry: Entry, original: Entry?) fails Problem {
   @saved.change(it => it.save(entry, original))
