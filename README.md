@@ -10,19 +10,19 @@ and it has only been tried in Chromium.
     stet prove
     stet release        # writes the site to site/dist, to be served at the top of a host
 
-## Open questions
+## Limits
 
-The spec doesn't settle these. Each says what the page does today, and what it could do instead.
-
-1. **Should an entry say how its words take the article?** الاسم المستخدم ("the name used") gives
-   "username". With no root, an entry الكاش isn't found from كاش or للكاش, and الزامي is found from
-   زامي. Spelling can't settle these, but one more field in an entry could.
-2. **Should a term run over a line break?** One that's wrapped over two lines is missed. Allowing it
-   would also join the end of one line of a log to the start of the next.
-3. **Should a word that ends in + or # also be tried without it?** server# and الطلب# 123 find
-   nothing. They could be listed under "Sharing a word", but then C# would list C there too.
-4. **Should more spellings count as one?** قايمة finds قائمة only as a relative. But evening out
-   costs something too: إلى ("to") is already an exact match for an entry آلي ("automatic").
+1. **An entry doesn't say how its words take the article.** So الاسم المستخدم ("the name used")
+   gives "username", and you have to judge that from the sentence. With no root, an entry الكاش
+   isn't found from كاش or للكاش, and الزامي is found from زامي. To avoid those wrong guesses, leave
+   off a term's opening article and write any hamza, as the form says: enter كاش and إلزامي.
+2. **A term doesn't run over a line break,** which would join the lines of a log. If one is wrapped,
+   pick one of its words, and it's listed under "Sharing a word".
+3. **A word that ends in + or # isn't tried without it,** since C# must never be taken for C. So
+   server# and الطلب# 123 find nothing. Delete the sign, or put a space before it.
+4. **Only the letters listed below count as one.** قايمة finds قائمة only as a relative, so list
+   such a spelling among the entry's other forms. And إلى ("to") is an exact match for an entry آلي
+   ("automatic"), so look at the letters that a result says are written differently.
 
 ## Using it
 

@@ -41,6 +41,12 @@ test "a shared word is highlighted where it stands in the term" {
   expect search_for("تشغيل").texts(css(".tier-partial .term mark")) == ["تشغيل"]
 }
 
+test "a term that's wrapped over two lines still shares a word" {
+  tab = open_tab("/")
+  tab.paste("Word or message", "نظام\nالتشغيل")
+  expect tab.texts(css(".tier-partial .english")) == ["operating system"]
+}
+
 test "a word's signs are searched for and highlighted with it" {
   tab = search_for("main.c ليس بالـC#")
   tab.store(

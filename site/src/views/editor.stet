@@ -110,7 +110,12 @@ view EntryForm(original: Entry?, first_draft: Draft) {
 
 view Fields(edit draft: Draft) {
   <div class="fields">
-    <Field label="Agreed term" text={edit @draft.term} autofocus/>
+    <Field
+      label="Agreed term"
+      hint="Leave off its opening article, and write any hamza."
+      text={edit @draft.term}
+      autofocus
+    />
     <label>"English" <input value={edit @draft.english}/></label>
     <div>
       <Field label="Roots" text={edit @draft.roots}/>

@@ -1,5 +1,5 @@
 import test_tabs { BrowserTab, css, open_tab, role }
-import ../helpers { results, search_for }
+import ../helpers { open_glossary, results, search_for }
 
 with test_tabs
 
@@ -26,6 +26,26 @@ test "a stem can be added, and is then found in any form, even after a reload" {
   tab.type("Word or message", "لحاوياتنا")
   expect results(tab) == ["container", "content"]
   expect tab.texts(css(".entry .subject")) == ["System", "Data"]
+}
+
+test "the term's hint, if it's followed, avoids a wrong guess about the article" {
+  (term, query, is_found) = each(
+    ("الكاش", "للكاش", false),
+    ("كاش", "للكاش", true),
+    ("الزامي", "زامي", true),
+    ("إلزامي", "زامي", false),
+  )
+
+  tab = open_glossary("[]")
+  tab.click("Add a term")
+  expect tab.texts(css(".editor label"))[0]
+    == "Agreed term Leave off its opening article, and write any hamza."
+
+  tab.type("Agreed term", term)
+  tab.type("English", "new")
+  tab.click("Save")
+  tab.visit("/?q={query}")
+  expect results(tab).has("new") == is_found
 }
 
 test "a mistake is explained, and what was typed is kept" {
