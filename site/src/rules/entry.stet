@@ -28,6 +28,7 @@ pub fn Entry.identity(self) -> Identity {
 }
 
 pub fn Entry.is_twin_of(self, other: Entry) -> Bool {
+  claim result == (@identity() == other.identity())
   claim if look_alike(@term, other.term) and look_alike(@english, other.english) { result }
   claim if result {
     visible(@english).lower_ascii() == visible(other.english).lower_ascii()
@@ -45,19 +46,22 @@ spec fn look_alike(one: Str, other: Str) -> Bool {
 
 spec fn evened(text: Str) -> [Char] { bare(letters_of(text)).map(even) }
 
-// Whether the word is the entry's term or one of its forms.
-pub spec fn Entry.goes_by(self, word: Str) -> Bool {
+// Whether the word is an entry's term or one of its forms.
+pub spec fn is_own_word(word: Str, term: Str, forms: [Text]) -> Bool {
+  opaque
+
   any key in word_keys(word) {
-    word_keys(@term).has(key) or any form in @forms { word_keys(form).has(key) }
+    word_keys(term).has(key) or any form in forms { word_keys(form).has(key) }
   }
 }
 
 pub fn Entry.without_avoiding_itself(self) -> Entry {
   claim result == Entry { ..self, avoid: result.avoid }
-  claim every word in @avoid { result.avoid.has(word) or @goes_by(word) }
-  claim every word in result.avoid { @avoid.has(word) and not @goes_by(word) }
+  claim every word in @avoid { result.avoid.has(word) or is_own_word(word, @term, @forms) }
+  claim every word in result.avoid { @avoid.has(word) and not is_own_word(word, @term, @forms) }
 
   agreed = word_keys(@term) + @forms.flat_map(form => word_keys(form))
+  prove every form in @forms { every key in word_keys(form) { agreed.has(key) } }
   Entry { ..self, avoid: @avoid.filter(word => not word_keys(word).any(key => agreed.has(key))) }
 }
 

@@ -32,21 +32,51 @@ fn importable(entry: Entry) -> Entry {
 
 pub fn Glossary.of(entries: [Entry]) -> Glossary {
   claim every entry in entries {
-    any kept in result.entries { kept.is_twin_of(entry) and has_words_of(kept, entry) }
+    any kept in result.entries { kept.identity() == entry.identity() }
   }
 
   claim every kept in result.entries {
-    any entry in entries { kept.is_twin_of(entry) }
+    any entry in entries { kept.identity() == entry.identity() }
+  }
+
+  claim every kept in result.entries {
+    every entry in entries {
+      if kept.identity() == entry.identity() { has_words_of(kept, entry) }
+    }
   }
 
   // An entry that has no twin is kept just as it is.
   claim every entry in entries {
-    if entries.count(other => other.is_twin_of(entry)) == 1 { result.entries.has(entry) }
+    if entries.count(other => other.identity() == entry.identity()) == 1 {
+      result.entries.has(entry)
+    }
   }
 
-  Glossary {
-    entries: entries.group_by(entry => entry.identity()).map((_, twins) => combined(twins)),
+  groups = entries.group_by(entry => entry.identity())
+  opened = groups.map((_, twins) => combined(twins))
+  prove every identity, twins in groups {
+    twins[0].identity() == identity and entries.has(twins[0])
   }
+
+  prove every identity, twins in groups { combined(twins).identity() == identity }
+  prove every _, twins in groups { opened.has(combined(twins)) }
+  prove every entry in entries {
+    groups.get(entry.identity()) is some(twins) and twins.has(entry)
+  }
+
+  prove every entry in entries {
+    groups.get(entry.identity()) is some(twins)
+      and opened.has(combined(twins))
+      and combined(twins).is_twin_of(entry)
+      and has_words_of(combined(twins), entry)
+  }
+
+  prove every entry in entries {
+    groups.get(entry.identity()) is some(twins)
+      and twins.size == entries.count(other => other.identity() == entry.identity())
+  }
+
+  Glossary { entries: opened }
 }
 
 // Adds each entry, in place of its twin if it has one.
@@ -56,11 +86,18 @@ pub fn Glossary.merge(edit self, incoming: Glossary) {
 
   // An entry that the newcomers don't mention is kept.
   claim every kept in old @entries {
-    incoming.entries.any(entry => kept.is_twin_of(entry)) or @entries.has(kept)
+    @entries.has(kept) or any entry in incoming.entries { kept.is_twin_of(entry) }
   }
 
   newcomers = incoming.by_identity()
+  prove every kept in @entries {
+    if newcomers.has(kept.identity()) {
+      any entry in incoming.entries { kept.is_twin_of(entry) }
+    }
+  }
+
   @entries = @entries.filter(entry => not newcomers.has(entry.identity())) + incoming.entries
+  prove every kept in old @entries { newcomers.has(kept.identity()) or @entries.has(kept) }
 }
 
 // What a merge would do, not counting the entries that are already there just as they are.
@@ -76,6 +113,11 @@ pub fn Glossary.changes_from(self, incoming: Glossary) -> Changes {
 
 // For finding the twins of many entries, without comparing every pair.
 pub fn Glossary.by_identity(self) -> Map<Identity, Entry> {
+  claim every entry in @entries { result.has(entry.identity()) }
+  claim every identity, _ in result {
+    any entry in @entries { entry.identity() == identity }
+  }
+
   Map.of(@entries, entry => (entry.identity(), entry))
 }
 

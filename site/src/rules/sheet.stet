@@ -42,6 +42,7 @@ fn entries_in(rows: [List<Text>], known: Map<Identity, Entry>) -> List<Entry> fa
   var entries = List<Entry>(), seen = Map<Identity, FirstSeen>()
   for index, row in rows {
     invariant entries.size == rows[1..max(index, 1)].count(it => not is_blank(it))
+    invariant every it in entries { seen.has(it.identity()) }
 
     if index == 0 or is_blank(row) { continue }
     if row.size > names.size {

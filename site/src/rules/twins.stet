@@ -1,5 +1,5 @@
 // Makes one entry of several that were saved with the same term and English name.
-import ./entry { Entry, visible }
+import ./entry { Entry, is_own_word, visible }
 
 pub fn combined(twins: [Entry]) -> Entry {
   require not twins.is_empty()
@@ -9,22 +9,54 @@ pub fn combined(twins: [Entry]) -> Entry {
   claim if twins.size == 1 { result == twins[0] }
 
   if twins is [only] { return only }
-  Entry {
+  all = Entry {
     ..twins[0],
     roots: each_once(twins.flat_map(twin => twin.roots)),
     forms: each_once(twins.flat_map(twin => twin.forms)),
-    avoid: each_once(twins.flat_map(twin => twin.avoid)),
+    avoid: twins.flat_map(twin => twin.avoid),
     note: joined(twins.map(twin => twin.note)),
     example: joined(twins.map(twin => twin.example)),
   }.without_avoiding_itself()
+
+  prove every twin in twins {
+    every root in twin.roots { twins.flat_map(it => it.roots).has(root) }
+  }
+
+  prove every twin in twins {
+    every form in twin.forms { twins.flat_map(it => it.forms).has(form) }
+  }
+
+  prove every twin in twins {
+    every word in twin.avoid { twins.flat_map(it => it.avoid).has(word) }
+  }
+
+  prove every twin in twins {
+    every root in twin.roots { shows(all.roots, root) }
+  }
+
+  prove every twin in twins {
+    every form in twin.forms { shows(all.forms, form) }
+  }
+
+  prove every twin in twins {
+    every word in twin.avoid {
+      all.avoid.has(word) or is_own_word(word, all.term, all.forms)
+    }
+  }
+
+  Entry { ..all, avoid: each_once(all.avoid) }
 }
 
 // The entry has each of the other's roots and forms, and avoids what the other does, unless that's
 // its own term or form.
 pub spec fn has_words_of(entry: Entry, other: Entry) -> Bool {
+  opaque
+
   (every root in other.roots { shows(entry.roots, root) })
     and (every form in other.forms { shows(entry.forms, form) })
-    and (every word in other.avoid { shows(entry.avoid, word) or entry.goes_by(word) })
+    and (every word in other.avoid {
+      shows(entry.avoid, word) or is_own_word(word, entry.term, entry.forms)
+    })
 }
 
 spec fn shows(texts: [Text], text: Str) -> Bool {
@@ -41,6 +73,10 @@ fn each_once(texts: [Text]) -> List<Text> {
 
   var kept = List<Text>(), seen = Set<Text>()
   for text in texts {
+    invariant every look in seen {
+      any it in kept { visible(it) == look }
+    }
+
     if seen.add(visible(text)) { kept.push(text) }
   }
 

@@ -34,3 +34,8 @@ test "no invisible character leaves twins avoiding their own form" {
 
   expect combined([Entry { ..file, avoid: [avoided] }, Entry { ..file, forms: [form] }]).avoid == []
 }
+
+test "an avoided word isn't dropped as a repeat of one that's no longer avoided" {
+  avoider = Entry { ..file, avoid: ["مسو\u{200d}\u{654}ول", "مسؤول"] }
+  expect combined([avoider, Entry { ..file, forms: ["مسوول"] }]).avoid == ["مسؤول"]
+}
