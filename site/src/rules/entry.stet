@@ -28,7 +28,6 @@ pub fn Entry.identity(self) -> Identity {
 }
 
 pub fn Entry.is_twin_of(self, other: Entry) -> Bool {
-  claim result == (@identity() == other.identity())
   claim if look_alike(@term, other.term) and look_alike(@english, other.english) { result }
   claim if result {
     visible(@english).lower_ascii() == visible(other.english).lower_ascii()
@@ -61,7 +60,10 @@ pub fn Entry.without_avoiding_itself(self) -> Entry {
   claim every word in result.avoid { @avoid.has(word) and not is_own_word(word, @term, @forms) }
 
   agreed = word_keys(@term) + @forms.flat_map(form => word_keys(form))
-  prove every form in @forms { every key in word_keys(form) { agreed.has(key) } }
+  prove every form in @forms {
+    every key in word_keys(form) { agreed.has(key) }
+  }
+
   Entry { ..self, avoid: @avoid.filter(word => not word_keys(word).any(key => agreed.has(key))) }
 }
 

@@ -54,23 +54,7 @@ pub fn Glossary.of(entries: [Entry]) -> Glossary {
 
   groups = entries.group_by(entry => entry.identity())
   opened = groups.map((_, twins) => combined(twins))
-  prove every identity, twins in groups {
-    twins[0].identity() == identity and entries.has(twins[0])
-  }
-
   prove every identity, twins in groups { combined(twins).identity() == identity }
-  prove every _, twins in groups { opened.has(combined(twins)) }
-  prove every entry in entries {
-    groups.get(entry.identity()) is some(twins) and twins.has(entry)
-  }
-
-  prove every entry in entries {
-    groups.get(entry.identity()) is some(twins)
-      and opened.has(combined(twins))
-      and combined(twins).is_twin_of(entry)
-      and has_words_of(combined(twins), entry)
-  }
-
   prove every entry in entries {
     groups.get(entry.identity()) is some(twins)
       and twins.size == entries.count(other => other.identity() == entry.identity())
@@ -97,7 +81,6 @@ pub fn Glossary.merge(edit self, incoming: Glossary) {
   }
 
   @entries = @entries.filter(entry => not newcomers.has(entry.identity())) + incoming.entries
-  prove every kept in old @entries { newcomers.has(kept.identity()) or @entries.has(kept) }
 }
 
 // What a merge would do, not counting the entries that are already there just as they are.

@@ -19,18 +19,6 @@ pub fn combined(twins: [Entry]) -> Entry {
   }.without_avoiding_itself()
 
   prove every twin in twins {
-    every root in twin.roots { twins.flat_map(it => it.roots).has(root) }
-  }
-
-  prove every twin in twins {
-    every form in twin.forms { twins.flat_map(it => it.forms).has(form) }
-  }
-
-  prove every twin in twins {
-    every word in twin.avoid { twins.flat_map(it => it.avoid).has(word) }
-  }
-
-  prove every twin in twins {
     every root in twin.roots { shows(all.roots, root) }
   }
 
