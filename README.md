@@ -44,9 +44,9 @@ If the saved glossary can't be read, the page warns of that and shows the starte
 what was saved" gives the saved text just as it is. Press it before you save or import anything,
 since that starts a new glossary, and the warning goes.
 
-Two entries are the same if their terms are, once evened out as below, and their English names are
-but for ASCII case. No invisible character (one that Unicode calls default ignorable) tells them
-apart. A saved glossary that has such look-alikes opens with them as one entry:
+Two entries are the same if their terms match once they're evened out as below, and their English
+names match apart from ASCII case. No invisible character (one that Unicode calls default ignorable)
+tells them apart. A saved glossary that has such look-alikes opens with them as one entry:
 
 - It has the first one's term, English name and subject.
 - It has the roots, forms and avoided words of all, in order, and their definitions and examples
@@ -148,13 +148,27 @@ views pass to them, and draw from them, is only tested.
   between ل and ا, they're drawn as two letters and not as لا.
 
 **An edit doesn't cost another entry.**
-- Proved: no two entries have both the same term and the same English name. A save is refused just
-  when it would break that, or when its entry has changed since the form last saw it, and then it
-  changes nothing. Saving, deleting and importing keep every other entry. Loading and importing put
-  in each entry that they're given, unless a later one has its term and English name.
+- Proved: no two entries have both the same term and the same English name, or differ in those only
+  by invisible characters. A save is refused just when another entry is the same one, or when its
+  entry has changed since the form last saw it, and then it changes nothing. Saving, deleting and
+  importing keep every other entry.
 - Only tested: storage, Undo, reading and writing CSV, and editing in two tabs. If another tab has
   changed the entry, Save brings those changes into the form and has to be pressed again. A field
   that both tabs changed then keeps what this form has.
+
+**An import takes in every row of its file, or changes nothing and says why.**
+- Proved: rows that are accepted give as many entries as there are rows that aren't blank, under the
+  first, and no two of those are the same entry. Each of those entries is then put in as it is.
+- Only tested: splitting a file into rows, reading a row's cells into its entry, that a good file is
+  accepted, what a refusal says, and that it changes nothing.
+
+**Opening a saved glossary loses nobody's work.**
+- Proved: each saved entry opens as an entry that has its roots and forms, and its avoided words
+  unless they're that entry's own, all as they look once they're tidied. No other entry is added.
+- Only tested: that look-alikes keep their definitions and examples, the order of what's joined,
+  that nothing is there twice, tidying, which words are an entry's own, that the export can be
+  imported again, and downloading an unreadable glossary. An entry that was written into storage by
+  hand, with a mistake such as a bad root, opens as it is, and an import then refuses its row.
 
 ## Stet's parts
 
