@@ -23,6 +23,11 @@ and it has only been tried in Chromium.
 4. **Only the letters listed below count as one.** قايمة finds قائمة only as a relative, so list
    such a spelling among the entry's other forms. And إلى ("to") is an exact match for an entry آلي
    ("automatic"), so look at the letters that a result says are written differently.
+5. **Nothing is derived from a root.** A verb that changes inside has to be listed in each spelling
+   (أنشأ، أُنشئ), or else it's found only as a relative. So does one that would be left with a
+   single letter, as يرى is in يرون.
+6. **Vowel marks tell no words apart.** حدّث ("update") and حدث ("happen") are one word, so leave
+   out a verb or an adjective that messages mostly use in another sense.
 
 ## Using it
 
@@ -31,14 +36,16 @@ and it has only been tried in Chromium.
   lists each of them. Only the first 200 words are read, and no more than 10,000 bytes.
 - **Narrow** the results by pressing a reading, a subject or a root. Press it again to let go.
 - **Edit** an entry from its card or from the Glossary tab. An entry can list other forms, such as a
-  broken plural, and words to avoid, so that سيرفر points to خادم. The browser asks before it
-  leaves a form that has changes.
+  broken plural, its verbs and adjectives, and words to avoid, so that سيرفر points to خادم. It
+  can't avoid its own term, form, verb or adjective. The browser asks before it leaves a form that
+  has changes.
 - **Share** the glossary as CSV. An import adds to it, asks before it replaces anything, and changes
   nothing if a row is wrong, has more cells than the first, or is the same entry as an earlier row.
   A blank cell clears its field, and a field that has no cell is kept.
 
 The glossary is kept in the browser. A search is kept in the address, unless it's very long. The 127
 starter entries are a sample that no translator has reviewed, so replace them with your team's own.
+A glossary that was saved before there were verbs and adjectives opens with none.
 
 If the saved glossary can't be read, the page warns of that and shows the starter one. "Download
 what was saved" gives the saved text just as it is. Press it before you save or import anything,
@@ -49,9 +56,10 @@ names match apart from ASCII case. No invisible character (one that Unicode call
 tells them apart. A saved glossary that has such look-alikes opens with them as one entry:
 
 - It has the first one's term, English name and subject.
-- It has the roots, forms and avoided words of all, in order, and their definitions and examples
-  joined by " / ". Of two that differ only by invisible characters, the first is kept.
-- It no longer avoids a word that's then its own term or form.
+- It has the roots, forms, verbs, adjectives and avoided words of all, in order, and their
+  definitions and examples joined by " / ". Of two that differ only by invisible characters, the
+  first is kept.
+- It no longer avoids a word that's then its own term, form, verb or adjective.
 
 ## How it searches
 
@@ -62,16 +70,16 @@ then ء ؤ ئ, then ي ى, then ه ة.
 
 | Results come in this order | The entry has |
 |-|-|
-| Exact matches | a term, form, English name or avoided word that's what was typed, once it's evened out |
+| Exact matches | a term, form, English name, avoided word, verb or adjective that's what was typed, once it's evened out |
 | After peeling | one of those, once particles are off the word, or the article is off the name |
 | Sharing a word | a longer or shorter name with that word in it |
 | Relatives by root | the same root |
 
 If the picked word is part of a term of several words, then that term is what's searched for. So for
 نظام التشغيل, "operating system" is above "system", which only shares a word. If a word isn't in the
-glossary, its root is guessed from its pattern, and the page says so. A guess can be wrong. Verbs
-aren't conjugated, and broken plurals aren't derived, so they're found as relatives unless an entry
-lists them.
+glossary, its root is guessed from its pattern, and the page says so. A guess can be wrong. Verbs,
+adjectives and broken plurals aren't derived, so they're found as relatives unless an entry lists
+them.
 
 A message takes the longest name at each word. Among those it takes an exact one, and then the one
 with the least peeled off.
@@ -89,6 +97,30 @@ with the least peeled off.
   article, so الاسم مستخدم isn't "username". A word that may not take one is let off, as in الباك أب
   and التحقق من الهوية. If both words have it, as in الاسم المستخدم, they're still taken for the
   term, since an entry doesn't say whether its second word is an adjective.
+
+### Verbs and adjectives
+
+A **verb** is listed as for "he". One that begins with ي is a present, and any other is a past or a
+command. Either may have و or ف before it, and end in any pronoun except "my".
+
+- A past may take one ending: ت، تا، ا، نا، تم، وا.
+- A present may have ت, ن or أ in place of its ي, and س or ل before that. The أ may be typed ا or إ.
+  This first letter is a piece of its own, except in an exact match. After ي or ت it may take ون, ان
+  or وا, and after ت also ين.
+- Before a pronoun, وا is written و, and تم is written تمو. A final ى or ي may drop before an ending.
+  A final ى or hamza changes as a noun's does.
+- In a verb of several words the first is the verb, and the others match as a term's later words do.
+
+An **adjective** is one word, listed in the masculine. It takes what a noun takes, and also the
+feminine ة, which may be typed ه, and is ت before a dual ending or a pronoun. Before that ending, a
+final ى may be an alef, so ملغى is found from ملغاة.
+
+A verb or an adjective that's as long and as exact as another kind of name, with as many pieces
+peeled off, gives way to it. The other name comes first in the results, even if more of its letters
+had to be evened out, and a message lists it alone. So حدث خطأ lists "event", and not "update".
+
+A reading with a verb's own pieces or the feminine ending is shown only if it finds something, and
+no root is guessed from it.
 
 ## The rules that it keeps
 
