@@ -32,7 +32,7 @@
   }
 }
 
-body { background: var(--paper); }
+body { min-height: 100dvh; background: var(--paper); }
 
 /* A ligature is one shape, so it can't be given two colors. */
 .arabic { font-family: var(--font-arabic); font-variant-ligatures: none; }

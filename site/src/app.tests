@@ -112,6 +112,14 @@ test "no screen is wider than a phone" {
   expect not tab.overflows_horizontally(css("html"))
 }
 
+test "the background fills the window on a short page" {
+  tab = open_tab("/?q=قرص")
+  tab.resize(1100, 1400)
+  expect tab.bounding_box(css("main")).height < 1000.0
+  body = tab.bounding_box(css("body"))
+  expect (body.y, body.height) == (0.0, 1400.0)
+}
+
 test "nothing that's done at random breaks the page" {
   set_time_limit(120s)
   tab = open_tab(each("/", "/?tab=glossary", "/?q=نسختك من الملفات على السيرفر"))
