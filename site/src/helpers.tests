@@ -22,3 +22,35 @@ pub const two_terms = `
     {"term":"قاعدة بيانات","english":"database","subject":"Data","roots":["قعد","بين"]}
   ]
   `
+
+pub fn choose_file(tab: BrowserTab, contents: [u8]) {
+  tab.add_file("terms.csv", "text/csv", contents)
+  tab.type(css("input[type=file]"), "terms.csv")
+}
+
+pub const verb_sheet = """
+  term,english,roots,avoid,verbs,adjectives
+  حذف,deletion,ح ذ ف,,حذف، يحذف,محذوف
+  إلغاء,cancellation,ل غ و,,ألغى، يلغي,
+  تشفير,encryption,ش ف ر,,شفّر، يشفّر,مشفّر
+  تحديث,update,ح د ث,,حدّث، يحدّث,
+  حدث,event,ح د ث,,,
+  سجل,log,س ج ل,,,
+  تسجيل دخول,sign-in,س ج ل، د خ ل,,سجّل دخول، يسجّل دخول,
+  جدول,table,ج د و ل,,,
+  ملف,file,ل ف ف,فايل,,
+  """
+
+// Imports that sheet into an empty glossary.
+pub fn open_verb_sheet() -> BrowserTab {
+  tab = open_glossary("[]")
+  choose_file(tab, verb_sheet.bytes)
+  tab
+}
+
+pub fn search_verb_sheet(query: Str) -> BrowserTab {
+  tab = open_verb_sheet()
+  tab.visit("/")
+  tab.paste("Word or message", query)
+  tab
+}

@@ -15,6 +15,8 @@ pub data Entry {
   avoid: List<Text> = [],  // Words that people use, but that the team has decided against.
   note: Text = "",
   example: Text = "",
+  verbs: List<Text> = [],       // Each is written as for "he".
+  adjectives: List<Text> = [],  // Each is one word, in the masculine.
 }
 
 pub Entry is Json
@@ -45,23 +47,27 @@ spec fn look_alike(one: Str, other: Str) -> Bool {
 
 spec fn evened(text: Str) -> [Char] { bare(letters_of(text)).map(even) }
 
-// Whether the word is an entry's term or one of its forms.
-pub spec fn is_own_word(word: Str, term: Str, forms: [Text]) -> Bool {
+// Whether the word is the entry's term, or one of its forms, verbs or adjectives.
+pub spec fn is_own_word(word: Str, entry: Entry) -> Bool {
   opaque
 
   any key in word_keys(word) {
-    word_keys(term).has(key) or any form in forms { word_keys(form).has(key) }
+    word_keys(entry.term).has(key)
+      or (any form in entry.forms { word_keys(form).has(key) })
+      or (any verb in entry.verbs { word_keys(verb).has(key) })
+      or (any adjective in entry.adjectives { word_keys(adjective).has(key) })
   }
 }
 
 pub fn Entry.without_avoiding_itself(self) -> Entry {
   claim result == Entry { ..self, avoid: result.avoid }
-  claim every word in @avoid { result.avoid.has(word) or is_own_word(word, @term, @forms) }
-  claim every word in result.avoid { @avoid.has(word) and not is_own_word(word, @term, @forms) }
+  claim every word in @avoid { result.avoid.has(word) or is_own_word(word, self) }
+  claim every word in result.avoid { @avoid.has(word) and not is_own_word(word, self) }
 
-  agreed = word_keys(@term) + @forms.flat_map(form => word_keys(form))
-  prove every form in @forms {
-    every key in word_keys(form) { agreed.has(key) }
+  others = @forms + @verbs + @adjectives
+  agreed = word_keys(@term) + others.flat_map(other => word_keys(other))
+  prove every other in others {
+    every key in word_keys(other) { agreed.has(key) }
   }
 
   Entry { ..self, avoid: @avoid.filter(word => not word_keys(word).any(key => agreed.has(key))) }
@@ -79,6 +85,8 @@ pub data Draft {
   avoid: Text = "",
   note: Text = "",
   example: Text = "",
+  verbs: Text = "",
+  adjectives: Text = "",
 }
 
 // Takes in what someone else changed from `before` to `after`, in each field that this draft still
@@ -96,6 +104,8 @@ pub fn Draft.with_changes(self, before: Draft, after: Draft) -> Draft {
     avoid: latest(@avoid, before.avoid, after.avoid),
     note: latest(@note, before.note, after.note),
     example: latest(@example, before.example, after.example),
+    verbs: latest(@verbs, before.verbs, after.verbs),
+    adjectives: latest(@adjectives, before.adjectives, after.adjectives),
   }
 }
 
@@ -108,6 +118,7 @@ pub type Problem =
   | no_english
   | bad_root(Text)
   | avoids_itself(Text)
+  | long_adjective(Text)
   | duplicate
   | outdated(newer: Entry)
 
@@ -117,7 +128,10 @@ pub fn Problem.sentence(self) -> Text {
     :no_english => "Give the term's English name."
     :bad_root(root) =>
       "“{root}” isn't a root. A root is three or four Arabic letters, and commas go between roots."
-    :avoids_itself(word) => "“{word}” is this entry's own term or form, so it can't be avoided."
+    :avoids_itself(word) =>
+      "“{word}” is this entry's own term, form, verb or adjective, so it can't be avoided."
+    :long_adjective(words) =>
+      "“{words}” is more than one word. An adjective is one word, and commas go between adjectives."
     :duplicate => "The glossary already has this term with this English name."
     :outdated(_) => "Another tab has changed this entry. Its changes are now in this form, except "
       + "in any field that you changed too. Check them, and save again."
@@ -134,6 +148,8 @@ pub fn Entry.draft(self) -> Draft {
     avoid: @avoid.join("، "),
     note: @note,
     example: @example,
+    verbs: @verbs.join("، "),
+    adjectives: @adjectives.join("، "),
   }
 }
 
@@ -143,9 +159,14 @@ pub fn Draft.entry(self) -> Entry fails Problem {
   if not has_a_word(english) { fail Problem.no_english }
 
   (forms, avoid) = (items_of(@forms), items_of(@avoid))
-  agreed = (forms + [term]).map(form => key_of_text(form))
+  (verbs, adjectives) = (items_of(@verbs), items_of(@adjectives))
+  agreed = (forms + verbs + adjectives + [term]).map(form => key_of_text(form))
   if avoid.first_where(word => agreed.has(key_of_text(word))) is some(word) {
     fail Problem.avoids_itself(word)
+  }
+
+  if adjectives.first_where(it => word_spans(letters_of(it)).size > 1) is some(words) {
+    fail Problem.long_adjective(words)
   }
 
   Entry {
@@ -157,6 +178,8 @@ pub fn Draft.entry(self) -> Entry fails Problem {
     avoid,
     note: tidy(@note),
     example: tidy(@example),
+    verbs,
+    adjectives,
   }
 }
 

@@ -30,6 +30,23 @@ test "a draft that couldn't be found, or that contradicts itself, is refused" {
   expect Draft { ..server, avoid: "خادِم" }.entry() fails Problem.avoids_itself("خادِم")
 }
 
+test "verbs and adjectives are tidied as forms are, and can't be avoided" {
+  draft = Draft { ..server, verbs: " خدم, يخدم؛ خدم، قدّم  خدمة", adjectives: "مخدوم، ،" }
+  expect draft.entry()
+    == Entry { ..server.entry(), verbs: ["خدم", "يخدم", "قدّم خدمة"], adjectives: ["مخدوم"] }
+  expect draft.entry().draft().entry() == draft.entry()
+
+  avoid = each("يَخدم", "مخدوم", "قدم خدمه")
+  expect Draft { ..draft, avoid }.entry() fails Problem.avoids_itself(avoid)
+}
+
+test "an adjective of several words is refused" {
+  words = each("غير مخدوم", "غير-مخدوم", "مخدوم/خادم")
+  expect Draft { ..server, adjectives: "مخدوم، {words}" }.entry() fails Problem.long_adjective(
+    words
+  )
+}
+
 test "a byte order mark doesn't cut a word in two" {
   expect Draft { term: "خا\u{feff}دم", english: "ser\u{feff}ver" }.entry() == server.entry()
 }

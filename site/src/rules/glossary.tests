@@ -72,6 +72,8 @@ data Saved {
   unseen: Unseen,
   root: Word,
   form: Word?,
+  verb: Word?,
+  adjective: Word?,
   avoided: Word?,
   note: Word?,
   example: Word?,
@@ -84,6 +86,8 @@ fn Saved.entry(self, subject: Str) -> Entry {
     subject,
     roots: [@root.root],
     forms: if @form is some(word) { [@unseen.around(word.plain)] } else { [] },
+    verbs: if @verb is some(word) { [@unseen.around(word.plain)] } else { [] },
+    adjectives: if @adjective is some(word) { [@unseen.around(word.plain)] } else { [] },
     avoid: if @avoided is some(word) { [@unseen.around(word.plain)] } else { [] },
     note: @note.map(word => @unseen.around(word.name)) else "",
     example: @example.map(word => @unseen.around(word.plain)) else "",
@@ -97,9 +101,15 @@ fn expected_entry(twins: [(Saved, Entry)]) -> Entry {
   var notes = List<Text>(), examples = List<Text>()
   for at, (drawn, twin) in twins {
     earlier = twins[..at].map(it => it.0)
-    is_own = twins.any(it => drawn.avoided == it.0.term or drawn.avoided == it.0.form)
+    is_own =
+      twins.any(it => [some(it.0.term), it.0.form, it.0.verb, it.0.adjective].has(drawn.avoided))
     if earlier.all(it => it.root != drawn.root) { entry.roots.extend(twin.roots) }
     if earlier.all(it => it.form != drawn.form) { entry.forms.extend(twin.forms) }
+    if earlier.all(it => it.verb != drawn.verb) { entry.verbs.extend(twin.verbs) }
+    if earlier.all(it => it.adjective != drawn.adjective) {
+      entry.adjectives.extend(twin.adjectives)
+    }
+
     if earlier.all(it => it.avoided != drawn.avoided) and not is_own {
       entry.avoid.extend(twin.avoid)
     }

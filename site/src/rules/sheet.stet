@@ -75,7 +75,7 @@ fn read_rows(text: Str) -> List<List<Text>> {
 }
 
 const columns: List<Text> = [
-  "term", "english", "subject", "roots", "forms", "avoid", "note", "example",
+  "term", "english", "subject", "roots", "forms", "avoid", "note", "example", "verbs", "adjectives",
 ]
 
 fn entry_of(names: [Text], row: [Text], known: Map<Identity, Entry>) -> Entry fails Problem {
@@ -94,6 +94,8 @@ fn draft_of(names: [Text], row: [Text], kept: Draft) -> Draft {
     avoid: cell(names, row, "avoid") else kept.avoid,
     note: cell(names, row, "note") else kept.note,
     example: cell(names, row, "example") else kept.example,
+    verbs: cell(names, row, "verbs") else kept.verbs,
+    adjectives: cell(names, row, "adjectives") else kept.adjectives,
   }
 }
 
@@ -105,8 +107,20 @@ pub fn write(entries: [Entry]) -> Text {
   var writer = csv.Writer.for_people(',')
   writer.write_row(columns)
   for entry in entries {
-    Draft { term, english, subject, roots, forms, avoid, note, example } = entry.draft()
-    writer.write_row([term, english, subject, roots, forms, avoid, note, example])
+    Draft { term, english, subject, roots, forms, avoid, note, example, verbs, adjectives } =
+      entry.draft()
+    writer.write_row([
+      term,
+      english,
+      subject,
+      roots,
+      forms,
+      avoid,
+      note,
+      example,
+      verbs,
+      adjectives,
+    ])
   }
 
   "{byte_order_mark}{writer.take_text()}"

@@ -20,6 +20,12 @@ test "any entry survives a trip through a file" (draft: Draft) {
   expect read(write([entry])) == [entry]
 }
 
+test "a row with an adjective of several words is refused" {
+  expect read("term,english,adjectives\nتشفير,encryption,غير مشفّر") fails Unreadable {
+    reason: "Row 2: “غير مشفّر” is more than one word. An adjective is one word, and commas go between adjectives.",
+  }
+}
+
 test "a spreadsheet can't run a cell as a formula" {
   entry = Entry { term: "ملف", english: "=cmd()", subject: "Files" }
   expect not write([entry]).contains(",=cmd")
@@ -53,7 +59,7 @@ test "a comma that's typed into any cell of an export is refused, wherever it sh
   entry = each(starter[0], Entry { term: "ملف", english: "file", subject: "Files" })
   [names, row] = write([entry]).lines() else panic("there's one row under the names")
   var cells = row.split(',').map(it => "{it}")
-  cells[each(0..8)].add(", more")
+  cells[each(0..10)].add(", more")
   expect read("{names}\n{cells.join(",")}") fails Unreadable { .. }
 }
 

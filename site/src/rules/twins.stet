@@ -16,6 +16,8 @@ pub fn combined(twins: [Entry]) -> Entry {
     avoid: twins.flat_map(twin => twin.avoid),
     note: joined(twins.map(twin => twin.note)),
     example: joined(twins.map(twin => twin.example)),
+    verbs: each_once(twins.flat_map(twin => twin.verbs)),
+    adjectives: each_once(twins.flat_map(twin => twin.adjectives)),
   }.without_avoiding_itself()
 
   prove every twin in twins {
@@ -27,24 +29,22 @@ pub fn combined(twins: [Entry]) -> Entry {
   }
 
   prove every twin in twins {
-    every word in twin.avoid {
-      all.avoid.has(word) or is_own_word(word, all.term, all.forms)
-    }
+    every word in twin.avoid { all.avoid.has(word) or is_own_word(word, all) }
   }
 
   Entry { ..all, avoid: each_once(all.avoid) }
 }
 
-// The entry has each of the other's roots and forms, and avoids what the other does, unless that's
-// its own term or form.
+// The entry has each of the other's roots, forms, verbs and adjectives, and avoids what the other
+// does, unless that's one of its own words.
 pub spec fn has_words_of(entry: Entry, other: Entry) -> Bool {
   opaque
 
   (every root in other.roots { shows(entry.roots, root) })
     and (every form in other.forms { shows(entry.forms, form) })
-    and (every word in other.avoid {
-      shows(entry.avoid, word) or is_own_word(word, entry.term, entry.forms)
-    })
+    and (every verb in other.verbs { shows(entry.verbs, verb) })
+    and (every adjective in other.adjectives { shows(entry.adjectives, adjective) })
+    and (every word in other.avoid { shows(entry.avoid, word) or is_own_word(word, entry) })
 }
 
 spec fn shows(texts: [Text], text: Str) -> Bool {

@@ -132,6 +132,16 @@ view Fields(edit draft: Draft) {
       hint="A search for one points to the agreed term."
       text={edit @draft.avoid}
     />
+    <Field
+      label="Verbs"
+      hint="As for “he”, in the past and the present. Put commas between them."
+      text={edit @draft.verbs}
+    />
+    <Field
+      label="Adjectives"
+      hint="One word each, in the masculine. Put commas between them."
+      text={edit @draft.adjectives}
+    />
     <label class="across">"Definition" <input dir="auto" value={edit @draft.note}/></label>
     <div class="across"><Field label="Example message" text={edit @draft.example}/></div>
   </div>

@@ -1,5 +1,5 @@
 import test_tabs { BrowserTab, css, open_tab, role }
-import ../helpers { open_glossary, results, search_for }
+import ../helpers { open_glossary, open_verb_sheet, results, search_for }
 
 with test_tabs
 
@@ -58,6 +58,36 @@ test "a mistake is explained, and what was typed is kept" {
   tab.click("Save")
   expect tab.has_text(css("dialog [role=alert]"), "isn't a root")
   expect tab.value("English") == "container"
+}
+
+test "the form refuses an adjective of several words, and avoiding the entry's own verb" {
+  (english, field, text, reason) = each(
+    ("encryption", "Adjectives", "غير مشفّر", "is more than one word. An adjective is one word"),
+    ("deletion", "Words to avoid", "يحذف", "is this entry's own term, form, verb or adjective"),
+  )
+
+  tab = open_verb_sheet()
+  before = tab.stored(:local, "glossary")
+  tab.click("Edit {english}")
+  tab.type(field, text)
+  tab.click("Save")
+  expect tab.has_text(css("dialog [role=alert]"), "“{text}” {reason}")
+  expect tab.stored(:local, "glossary") == before
+}
+
+test "verbs and adjectives from two tabs are both kept, and the card lists them" {
+  (one, other) = (search_for("ملف"), search_for("ملف"))
+  one.click("Edit file")
+  other.click("Edit file")
+  one.type("Verbs", "لفّ, يلفّ")
+  other.type("Adjectives", "ملفوف")
+  (first, second) = each((one, other), (other, one))
+  first.click("Save")
+  second.click("Save")
+  second.click("Save")
+  first.reload()
+  expect first.texts(css(".entry .verbs")) == ["Verbs لفّ، يلفّ"]
+  expect first.texts(css(".entry .adjectives")) == ["Adjectives ملفوف"]
 }
 
 test "an edit can't turn an entry into a copy of another" {

@@ -40,5 +40,5 @@ p, h4 { margin: 0; }
 
 footer { display: flex; flex-wrap: wrap; align-items: center; gap: 0.4rem; margin-top: auto; }
 .root { background: var(--root-wash); color: var(--root); font-size: 0.9rem; }
-.forms { margin-inline-start: 0.4rem; color: var(--muted-foreground); }
+.forms, .verbs, .adjectives { margin-inline-start: 0.4rem; color: var(--muted-foreground); }
 .buttons { display: flex; margin-inline-start: auto; }

@@ -34,6 +34,12 @@ pub view EntryCard(found: Match) {
       if is_direct and not entry.forms.is_empty() {
         <span class="forms">"Also " <Phrase text={entry.forms.join("، ")}/></span>
       }
+      if is_direct and not entry.verbs.is_empty() {
+        <span class="verbs">"Verbs " <Phrase text={entry.verbs.join("، ")}/></span>
+      }
+      if is_direct and not entry.adjectives.is_empty() {
+        <span class="adjectives">"Adjectives " <Phrase text={entry.adjectives.join("، ")}/></span>
+      }
       <span class="buttons">
         <button
           class="ghost icon small"

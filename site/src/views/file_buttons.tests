@@ -1,12 +1,7 @@
 import test_tabs { BrowserTab, css, open_tab }
-import ../helpers { open_glossary, results, two_terms }
+import ../helpers { choose_file, open_glossary, open_verb_sheet, results, two_terms }
 
 with test_tabs
-
-fn choose_file(tab: BrowserTab, contents: [u8]) {
-  tab.add_file("terms.csv", "text/csv", contents)
-  tab.type(css("input[type=file]"), "terms.csv")
-}
 
 fn subjects(tab: BrowserTab) -> List<Text> { tab.texts(css("td .badge")) }
 
@@ -15,7 +10,7 @@ test "an exported glossary can be imported into an empty one" {
   tab.click("Export CSV")
   exported = tab.downloads()[0]
   expect exported.text().lines()[1..]
-    == ["قاعدة بيانات,database,Data,ق ع د، ب ي ن,,,,", "ملف,file,Files,ل ف ف,,فايل,,"]
+    == ["قاعدة بيانات,database,Data,ق ع د، ب ي ن,,,,,,", "ملف,file,Files,ل ف ف,,فايل,,,,"]
 
   tab.store(:local, "glossary", "[]")
   choose_file(tab, exported.body)
@@ -23,6 +18,20 @@ test "an exported glossary can be imported into an empty one" {
   choose_file(tab, exported.body)
   expect tab.is_visible("Added 0 terms, and replaced 0.")
   expect subjects(tab) == ["Data", "Files"]
+}
+
+test "verbs and adjectives are exported last, and a file without them keeps them" {
+  tab = open_verb_sheet()
+  tab.click("Export CSV")
+  exported = tab.downloads()[0]
+  lines = exported.text().trim_prefix("\u{feff}").lines()
+  expect lines[0] == "term,english,subject,roots,forms,avoid,note,example,verbs,adjectives"
+  expect lines.has("حذف,deletion,General,ح ذ ف,,,,,حذف، يحذف,محذوف")
+
+  choose_file(tab, each(exported.body, "term,english\nحذف,deletion".bytes.list()))
+  expect tab.is_visible("Added 0 terms, and replaced 0.")
+  tab.click("Export CSV")
+  expect tab.downloads()[1].body == exported.body
 }
 
 test "an import asks before it replaces anything" {
@@ -55,6 +64,8 @@ const cells: List<(Text, Text, Text)> = [
   ("avoid", "فايل", "دوسيه"),
   ("note", "Old.", ""),
   ("example", "افتح الملف", "أغلق الملف"),
+  ("verbs", "لفّ، يلفّ", ""),
+  ("adjectives", "ملفوف", "ملفّف"),
 ]
 
 fn sheet_of(columns: [(Text, Text)]) -> Text {
@@ -63,8 +74,8 @@ fn sheet_of(columns: [(Text, Text)]) -> Text {
 }
 
 test "an import changes just the columns that its file has" {
-  (from, size) = (each(0..6), each(1, 5))
-  given = List.filled_by(size, i => cells[(from + i) % 6])
+  (from, size) = (each(0..8), each(1, 7))
+  given = List.filled_by(size, i => cells[(from + i) % 8])
   tab = open_glossary("[]")
   choose_file(tab, sheet_of(cells.map(((name, kept, _)) => (name, kept))).bytes)
   choose_file(tab, sheet_of(given.map(((name, _, new)) => (name, new))).bytes)
@@ -148,7 +159,7 @@ test "saved look-alikes open as one entry, which can be exported and imported" {
   tab.click("Export CSV")
   exported = tab.downloads()[0]
   expect exported.text().lines()[1..]
-    == ["ملف,file,Files,ل ف ف,إضبارة,فايل، دوسيه,Stored data. / A named document.,افتح الملف"]
+    == ["ملف,file,Files,ل ف ف,إضبارة,فايل، دوسيه,Stored data. / A named document.,افتح الملف,,"]
 
   choose_file(tab, exported.body)
   expect tab.is_visible("Added 0 terms, and replaced 0.")
