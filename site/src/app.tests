@@ -1,5 +1,5 @@
 import test_tabs { css, open_tab }
-import ./helpers { results, search_for }
+import ./helpers { results, search_for, search_verb_sheet }
 
 with test_tabs
 
@@ -20,6 +20,20 @@ test "the tiers come in order, each under its own heading" {
 
 test "a term comes before an entry that only has it as a form" {
   expect results(search_for("بالنسخ")) == ["copying", "copy", "backup"]
+}
+
+test "an adjective is exact as it's listed, and is otherwise peeled" {
+  (word, tier) = each(
+    ("مشفر", "exact"),
+    ("المشفرة", "peeled"),
+    ("مشفره", "peeled"),
+    ("مشفرتان", "peeled"),
+    ("وبالمشفرات", "peeled"),
+  )
+
+  tab = search_verb_sheet(word)
+  expect tab.texts(css(".tier-{tier} .english")) == ["encryption"]
+  expect tab.texts(css(".reason")) == ["Found by its adjective مشفّر."]
 }
 
 test "a word that the team avoids points to the agreed one" {

@@ -1,9 +1,9 @@
-import ./grammar { readings }
+import ./grammar { PartOfSpeech, readings }
 import ./letters { letters_of, typed_text }
 
-// Describes the differences in the reading that peels the most off.
+// Describes the differences in the noun's reading that peels the most off.
 fn differences_in(word: Str) -> List<(Text, Text, List<Reason>)> {
-  all = readings(letters_of(word))
+  all = readings(letters_of(word)).filter(reading => PartOfSpeech.noun.takes(reading))
   reading = all.max_by(reading => reading.peeled_count()) else panic("there's always a reading")
   respelled(reading).map(piece => (typed_text(piece.letters), piece.text(), reasons(piece)))
 }

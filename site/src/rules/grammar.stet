@@ -5,6 +5,14 @@ import ./reading { Piece, Reading, joined }
 
 const shortest_stem = 2
 
+// Every word of a term, a form, an English name or an avoided word counts as a noun.
+pub type PartOfSpeech = noun | adjective
+
+// Whether a word of this kind can have the reading's particles.
+pub fn PartOfSpeech.takes(self, reading: Reading) -> Bool {
+  self == :adjective or not has(reading, :feminine)
+}
+
 // The whole word comes first, and then the readings that peel something off.
 pub fn readings(word: [Letter]) -> List<Reading> {
   claim result.size > 0 and result[0].peeled_count() == 0
@@ -29,7 +37,7 @@ pub fn readings(word: [Letter]) -> List<Reading> {
   }
 
   var cuts = [Reading.whole(word)].list()
-  for role in [Role.conjunction, :preposition, :future, :article, :pronoun, :ending] {
+  for role in [Role.conjunction, :preposition, :future, :article, :pronoun, :ending, :feminine] {
     invariant every cut in cuts { cut.word == word }
 
     cuts.append(cuts.flat_map(cut => peel(cut, role)))
@@ -47,7 +55,7 @@ fn peel(cut: Reading, role: Role) -> List<Reading> {
   for particle in Particle.all {
     if particle.role != role { continue }
     for seam in particle.seams() {
-      next = if role is :pronoun | :ending {
+      next = if role.is_suffix() {
         cut.peel_end(particle, seam)
       } else {
         cut.peel_start(particle, seam)
@@ -73,11 +81,12 @@ fn is_valid_peeling(reading: Reading) -> Bool {
     and article_fits(reading)
     and verb_fits(reading)
     and ending_fits(reading)
+    and feminine_fits(reading)
     and stem_fits(reading)
 }
 
 fn piece_for(reading: Reading, role: Role) -> read Piece? {
-  side = if role is :pronoun | :ending { reading.suffixes } else { reading.prefixes }
+  side = if role.is_suffix() { reading.suffixes } else { reading.prefixes }
   side.first_where(piece => piece.role() == role)
 }
 
@@ -99,8 +108,9 @@ fn article_fits(reading: Reading) -> Bool {
 }
 
 // A present-tense verb starts with a letter that says who does it.
-fn could_be_present_verb(stem: Piece) -> Bool {
-  stem.spelling.size >= 3 and stem.spelling[0] is 'ي' | 'ت' | 'ن' | 'أ' | 'ا'
+fn could_be_present_verb(reading: Reading) -> Bool {
+  stem = reading.stem.spelling
+  stem.size >= 3 and stem[0] is 'ي' | 'ت' | 'ن' | 'أ' | 'ا' and not has(reading, :feminine)
 }
 
 // Only a verb takes "will" or "me", and a verb takes nothing that belongs to a noun.
@@ -108,9 +118,10 @@ fn verb_fits(reading: Reading) -> Bool {
   is_future = has(reading, :future)
   if not is_future and particle_for(reading, :pronoun) != some(:me) { return true }
 
-  (not is_future or could_be_present_verb(reading.stem))
+  (not is_future or could_be_present_verb(reading))
     and not has(reading, :preposition)
     and not has(reading, :article)
+    and not has(reading, :feminine)
     and particle_for(reading, :ending) is not some(:aat | :an)
     and particle_for(reading, :pronoun) != some(:my)
     and reading.stem.seam != :opened_ta
@@ -127,8 +138,19 @@ fn ending_fits(reading: Reading) -> Bool {
     some(:an) => not has(reading, :article) and not has(reading, :pronoun)
     _ if ending.seam == :dropped_nun => not has(reading, :article)
     // A noun drops its ن before a pronoun, but a verb keeps it.
-    else => not has(reading, :pronoun) or could_be_present_verb(reading.stem)
+    else => not has(reading, :pronoun) or could_be_present_verb(reading)
   }
+}
+
+// The ة is a ت before a dual ending or a pronoun, and nothing else can follow it.
+fn feminine_fits(reading: Reading) -> Bool {
+  feminine = piece_for(reading, :feminine) else return true
+  next = reading.suffixes.get(1) else return feminine.seam != :opened_ta
+  feminine.seam == :opened_ta and opens_ta(next) and next.seam != :short_dual
+}
+
+fn opens_ta(next: Piece) -> Bool {
+  next.role() == :pronoun or next.particle is some(:aan | :iin)
 }
 
 // Each change to the end of a stem is caused by the suffix that follows it.
@@ -142,9 +164,10 @@ fn stem_fits(reading: Reading) -> Bool {
   if has_madda != (next.seam is :short_dual | :short_plural) { return false }
 
   match reading.stem.seam {
-    :opened_ta => is_pronoun or next.particle is some(:aan | :iin)
+    :opened_ta => opens_ta(next)
     :dropped_ta => next.particle == some(:aat)
     :tall_alef | :hamza_on_waw | :hamza_on_ya => is_pronoun
+    :alef_before_ta => next.role() == :feminine
     :alef_to_waw | :alef_to_ya => not spelling.ends_with(['ا', 'أ'])
     :hamza_on_alef => is_pronoun or next.particle == some(:iin)
     :madda_for_alef => true

@@ -6,7 +6,7 @@ fn cuts_of(word: Str) -> List<Text> {
 
 test "every reading of a word is found, and the whole word comes first" {
   expect cuts_of("والملف") == ["والملف", "و+الملف", "و+ال+ملف"]
-  expect cuts_of("للغة") == ["للغة", "ل+لغة", "ل+ال+غة", "ل+ال+لغة"]
+  expect cuts_of("للغة") == ["للغة", "ل+لغة", "ل+ال+غة", "ل+ال+لغة", "للغ+ة", "ل+لغ+ة", "ل+ال+لغ+ة"]
   expect cuts_of("خطأ") == ["خطأ"]
   expect cuts_of("server") == ["server"]
   expect cuts_of("") == [""]
@@ -36,6 +36,12 @@ test "a reading that Arabic allows is offered" {
     ("وسيحذفها", "و+س+يحذف+ها"),
     ("يحفظونه", "يحفظ+ون+ه"),
     ("تذكرني", "تذكر+ني"),
+    ("المشفرة", "ال+مشفر+ة"),
+    ("بالمشفره", "ب+ال+مشفر+ة"),
+    ("مشفرتان", "مشفر+ة+ان"),
+    ("مشفرتيها", "مشفر+ة+ين+ها"),
+    ("مشفرتك", "مشفر+ة+ك"),
+    ("ملغاة", "ملغى+ة"),
     ("وَبِالْمِلَفِّ", "و+ب+ال+ملف"),
     ("بالـAPI", "ب+ال+API"),
     ("الـcommitات", "ال+commit+ات"),
@@ -68,6 +74,13 @@ test "a reading that Arabic doesn't allow isn't offered" {
     ("نسختن", "نسخة+ان"),
     ("خطآه", "خطأ+ه"),
     ("وبه", "و+ب+ه"),
+    ("مشفرت", "مشفر+ة"),
+    ("مشفرهك", "مشفر+ة+ك"),
+    ("مشفرتات", "مشفر+ة+ات"),
+    ("مشفرتن", "مشفر+ة+ان"),
+    ("مشفرتني", "مشفر+ة+ني"),
+    ("ستالفة", "س+تالف+ة"),
+    ("تالفتانه", "تالف+ة+ان+ه"),
   )
 
   expect not cuts_of(word).has(cut)

@@ -1,5 +1,6 @@
 // A name that an entry goes by, and the readings that can stand for each of its words.
 import ./article { starts_with_article, takes_article }
+import ./grammar { PartOfSpeech }
 import ./letters { Letter, Span, bare, even, key_of, letters_of, same_letters_same_text }
 import ./passage { word_spans }
 import ./reading { Reading }
@@ -11,6 +12,7 @@ pub type NameWord {
   pub readonly span: Span,
   pub readonly gap_before: List<Char>,
   pub readonly spelling: List<Char>,
+  pub readonly part: PartOfSpeech,
   pub readonly key: Text,
   pub readonly short_key: Text?,
 }
@@ -56,11 +58,16 @@ pub fn NameWord.accepts(self, reading: Reading) -> Bool {
 
   // Only a word's last letter can be a ة that's typed as ه, so وجهها isn't from وجهة.
   is_true_ha = not reading.suffixes.is_empty() and reading.stem.spelling.last() == some('ه')
-  @has_key(key) and not (is_true_ha and @spelling.last() == some('ة'))
+  @has_key(key) and @part.takes(reading) and not (is_true_ha and @spelling.last() == some('ة'))
 }
 
-pub fn words_of(text: Str, roots: [Text] = []) -> List<NameWord> {
+// Any words after the first are nouns.
+pub fn words_of(text: Str, roots: [Text] = [], first: PartOfSpeech = :noun) -> List<NameWord> {
   claim every i in 0..result.size { result[i].is_from(letters_of(text), roots, i == 0) }
+  claim every i in 0..result.size {
+    result[i].part == if i == 0 { first } else { :noun }
+  }
+
   claim result.map(word => word.span) == word_spans(letters_of(text))
 
   letters = letters_of(text)
@@ -68,15 +75,23 @@ pub fn words_of(text: Str, roots: [Text] = []) -> List<NameWord> {
   for span in word_spans(letters) {
     gap_before = bare(letters[(words.last()?.span.end else 0)..span.start])
     spelling = bare(letters[span.start..span.end])
+    part = if words.is_empty() { first } else { PartOfSpeech.noun }
     has_article = starts_with_article(spelling, roots, words.is_empty())
     short_key = if has_article { some(key_of(spelling[2..])) } else { none }
-    words.push(NameWord { span, gap_before, spelling, key: key_of(spelling), short_key })
+    words.push(NameWord { span, gap_before, spelling, part, key: key_of(spelling), short_key })
   }
 
   words
 }
 
-pub type NameKind = term | form | english | avoided
+// The `part` is that of a name's first word.
+pub table NameKind | part: PartOfSpeech {
+  term             | :noun
+  form             | :noun
+  english          | :noun
+  avoided          | :noun
+  adjective        | :adjective
+}
 
 pub type Name {
   pub readonly entry: Size,  // The entry's place in the glossary.
@@ -88,9 +103,12 @@ pub type Name {
   pub readonly closing: List<Char>,  // The star of A*.
 }
   claim every i in 0..@words.size { @words[i].is_from(letters_of(@text), @roots, i == 0) }
+  claim every i in 0..@words.size {
+    @words[i].part == if i == 0 { @kind.part } else { :noun }
+  }
 
 pub fn Name.new(entry: Size, kind: NameKind, text: Str, roots: [Text]) -> Name {
-  words = words_of(text, roots: roots)
+  words = words_of(text, roots: roots, first: kind.part)
   opening = opening_signs(words.first()?.gap_before else [])
   closing = closing_signs(bare(letters_of(text)[(words.last()?.span.end else 0)..]))
   Name { entry, kind, text, roots, opening, words, closing }

@@ -1,7 +1,9 @@
 // The small words that Arabic attaches to a stem, and how spelling changes where they meet it.
 
 // The places in a word, in the order that they're written.
-pub type Role = conjunction | preposition | future | article | stem | ending | pronoun
+pub type Role = conjunction | preposition | future | article | stem | feminine | ending | pronoun
+
+pub fn Role.is_suffix(self) -> Bool { self is :feminine | :ending | :pronoun }
 
 pub table Particle | text: Str | role: Role   | meaning: Str {
   wa               | "و"       | :conjunction | "and"
@@ -11,6 +13,7 @@ pub table Particle | text: Str | role: Role   | meaning: Str {
   ka               | "ك"       | :preposition | "as"
   sa               | "س"       | :future      | "will"
   al               | "ال"      | :article     | "the"
+  feminine         | "ة"       | :feminine    | "feminine"
   aat              | "ات"      | :ending      | "plural"
   uun              | "ون"      | :ending      | "plural"
   iin              | "ين"      | :ending      | "plural or two"
@@ -38,6 +41,7 @@ pub table Seam    | written: Str | restored: Str | reason: Str {
   opened_ta       | "ت"          | "ة"           | "A final ة opens into ت when something follows it."
   dropped_ta      | ""           | "ة"           | "A final ة gives way to the plural ending."
   tall_alef       | "ا"          | "ى"           | "A final ى is written as an alef before a pronoun."
+  alef_before_ta  | "ا"          | "ى"           | "A final ى is written as an alef before the feminine ending."
   hamza_on_waw    | "اؤ"         | "اء"          | "A final hamza takes a seat before a pronoun."
   hamza_on_ya     | "ائ"         | "اء"          | "A final hamza takes a seat before a pronoun."
   alef_to_waw     | "ؤ"          | "أ"           | "A final hamza changes its seat before a suffix."
@@ -50,11 +54,13 @@ pub table Seam    | written: Str | restored: Str | reason: Str {
   short_plural    | "ت"          | "ات"          | "The ending's alef is in the آ before it."
   dropped_nun     | ""           | "ن"           | "The ending loses its ن when an owner follows."
   dotless_ya      | "ى"          | "ي"           | "A final ي is often written without its dots."
+  dotless_ta      | "ه"          | "ة"           | "A final ة is often written without its dots."
 }
 
 // The ways in which a particle can be written.
 pub table Particle.seams(self) -> List<Seam> {
   :al          => [:unchanged, :short_article, :silent_article]
+  :feminine    => [:unchanged, :dotless_ta, :opened_ta]
   :aat         => [:unchanged, :short_plural]
   :aan         => [:unchanged, :dropped_nun, :short_dual]
   :uun or :iin => [:unchanged, :dropped_nun]
@@ -64,5 +70,5 @@ pub table Particle.seams(self) -> List<Seam> {
 
 pub const stem_seams: List<Seam> = [
   :opened_ta, :dropped_ta, :tall_alef, :hamza_on_waw, :hamza_on_ya, :alef_to_waw, :alef_to_ya,
-  :hamza_on_alef, :madda_for_alef, :madda_for_hamza, :madda_for_ta,
+  :hamza_on_alef, :madda_for_alef, :madda_for_hamza, :madda_for_ta, :alef_before_ta,
 ]

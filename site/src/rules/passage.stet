@@ -1,6 +1,6 @@
 // Finds the words in a text that may mix Arabic with Latin letters.
 import unicode
-import ./grammar { readings }
+import ./grammar { PartOfSpeech, readings }
 import ./letters { Letter, Span, bare, even, is_arabic, is_mark, letters_of, typed, typed_text }
 import ./reading { Reading }
 import ./signs { gap_fits }
@@ -188,7 +188,8 @@ fn letter_spans(letters: [Letter]) -> List<Span> {
 }
 
 fn is_borrowed_word(letters: [Letter]) -> Bool {
-  readings(letters).any(reading => not reading.stem.spelling.any(is_arabic))
+  readings(letters)
+    .any(reading => PartOfSpeech.noun.takes(reading) and not reading.stem.spelling.any(is_arabic))
 }
 
 // A browser goes by the first letter alone, which turns an Arabic message round if it starts with a

@@ -13,6 +13,7 @@ test "spaces and the punctuation of both scripts part words" {
 test "particles stay on a foreign word, and a whole Arabic word doesn't" {
   expect words_of("بالـAPI الcommitات") == ["بالـAPI", "الcommitات"]
   expect words_of("ملفJSON APIالخادم خطأ404") == ["ملف", "JSON", "API", "الخادم", "خطأ", "404"]
+  expect words_of("APIة") == ["API", "ة"]
 }
 
 test "a word keeps the plus signs or the hash that end it" {

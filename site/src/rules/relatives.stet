@@ -1,4 +1,5 @@
 // Finds the entries that share a root with the searched word.
+import ./grammar { PartOfSpeech }
 import ./index { Index }
 import ./letters { key_of_text }
 import ./matches { Match }
@@ -47,6 +48,7 @@ const function_words: List<Text> = [
 fn guesses(index: Index, readings: [Reading]) -> List<Kinship> {
   var candidates = List<(Analysis, Size)>()
   for number, reading in readings {
+    if not PartOfSpeech.noun.takes(reading) { continue }
     if reading.stem.spelling.size < 3 or function_words.has(reading.key()) { continue }
     for analysis in analyses(reading.stem.spelling) {
       if analysis.strain <= 1 and index.families.has(analysis.root) {

@@ -262,6 +262,24 @@ test "a noun is found from each of its forms, whatever letter it ends in" {
   expect missed == []
 }
 
+test "the feminine ending leads to no other kind of name, and suggests no root" {
+  plain = Entry { term: "مصفوفة", english: "table", subject: "Data" }
+  index = Index.of([
+    each(
+      Entry { ..plain, term: "جدول" },
+      Entry { ..plain, term: "جدول بيانات" },
+      Entry { ..plain, forms: ["جدول"] },
+      Entry { ..plain, avoid: ["جدول"] },
+    ),
+    Entry { term: "حذف", english: "deletion", subject: "Files", roots: ["حذف"] },
+  ])
+
+  expect search(index, Passage.of(each("جدولة", "الجدوله", "جدولتان", "محذوفتك")), 0).matches
+    .filter(it => it.entry.english == "table" or it.tier != :relative)
+    .is_empty()
+  expect search(index, Passage.of("حذفتة"), 0).kinships.is_empty()
+}
+
 test "every name in the glossary finds its own entry exactly" {
   for name in starter_index.names {
     ranked = rank(look_up(name.text).matches, Filter {})

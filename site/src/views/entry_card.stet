@@ -81,8 +81,8 @@ view WholeReason(entry: Entry, occurrence: Occurrence) {
       </span>
     </p>
   }
-  if name.kind == :form {
-    <p class="reason">"Found by its form " <Phrase text={name.text}/> "."</p>
+  if name.kind is :form | :adjective {
+    <p class="reason">"Found by its {name.kind.name} " <Phrase text={name.text}/> "."</p>
   }
   for i, word in occurrence.missing_articles() key i {
     <p class="reason">"The glossary writes " <Phrase text={word}/> " with the article."</p>

@@ -102,6 +102,7 @@ fn entry_with_name(kind: NameKind, term: Str, english: Str) -> (Entry, Text) {
     :form => (Entry { ..plain, forms: ["ريبو"] }, "{term}|{english}")
     :english => (Entry { ..plain, english: "{english}, ريبو" }, "{term}|{english}, ريبو")
     :avoided => (Entry { ..plain, avoid: ["ريبو"] }, "{term}|{english}|not ريبو")
+    :adjective => (Entry { ..plain, adjectives: ["ريبو"] }, "{term}|{english}")
   }
 }
 

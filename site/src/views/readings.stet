@@ -1,5 +1,6 @@
 // The readings of the searched word. Those that find something are also the facet that picks one.
 import icons { Icon }
+import ../rules/grammar { PartOfSpeech }
 import ../rules/ranking { Choice }
 import ../rules/reading { Reading }
 import ../rules/roots { spaced }
@@ -9,9 +10,11 @@ import ./reading_view { ReadingView }
 import ./text { Phrase }
 
 pub view Readings(found: Search, choices: List<Choice<Size>>, edit chosen: Size?) {
+  // Almost any word could be cut as a verb or an adjective, so only a noun's failures are listed.
   live fruitless = List
     .filled_by(found.readings.size, number => number)
     .filter(number => not choices.any(it => it.value == number))
+    .filter(number => PartOfSpeech.noun.takes(found.readings[number]))
 
   <section class="readings" aria-label="Readings">
     if not choices.is_empty() {
@@ -64,6 +67,8 @@ pub view Readings(found: Search, choices: List<Choice<Size>>, edit chosen: Size?
 view AddButton(reading: Reading) {
   stem = reading.stem.text()
 
+  // The stem is added as a term, which no other kind of reading would find.
+  if not PartOfSpeech.noun.takes(reading) { return }
   <button class="small" aria-label="Add {stem} to the glossary" on.click={add_entry(term: stem)}>
     <Icon name={icons.plus}/>
     <span>"Add " <Phrase text={stem}/></span>

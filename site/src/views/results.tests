@@ -1,5 +1,5 @@
 import test_tabs { BrowserTab, css }
-import ../helpers { results, search_for }
+import ../helpers { results, search_for, search_verb_sheet }
 
 with test_tabs
 
@@ -12,6 +12,21 @@ test "a reading shows its pieces and what each means" {
   expect tab.texts(css(".offered .piece")) == ["و", "ب", "ملف", "ات", "هم"]
   expect tab.texts(css(".offered .meaning")) == ["and", "with", "file", "plural", "their"]
   expect tab.count(css(".offered .difference")) == 0
+}
+
+test "the feminine ending is a piece, and says so if it's typed without its dots" {
+  (word, differences) =
+    each(("المشفرة", ""), ("المشفره", "ه → ة A final ة is often written without its dots."))
+  tab = search_verb_sheet(word)
+  expect tab.texts(css(".offered .piece")) == ["ال", "مشفر", "ة"]
+  expect tab.texts(css(".offered .meaning")) == ["the", "encryption", "feminine"]
+  expect tab.texts(css(".offered .difference")).join("") == differences
+}
+
+test "a noun with the feminine ending is only a relative, and that reading isn't listed" {
+  tab = search_verb_sheet("جدولة")
+  expect results(tab) == ["table"] and tab.texts(css(".tiers h3")) == ["Relatives by root"]
+  expect tab.texts(css(".offered .piece")) == ["جدولة"] and tab.count(css("summary")) == 0
 }
 
 test "the pieces are laid out from the right, as the word is" {
