@@ -1,16 +1,20 @@
 // Finds every way of peeling a word that Arabic allows.
-import ./letters { Letter, bare, tatweel }
-import ./particles { Particle, Role, stem_seams }
+import ./letters { Letter, bare, even, tatweel }
+import ./particles { Particle, Role, Seam, stem_seams, verb_seams }
 import ./reading { Piece, Reading, joined }
 
 const shortest_stem = 2
 
 // Every word of a term, a form, an English name or an avoided word counts as a noun.
-pub type PartOfSpeech = noun | adjective
+pub type PartOfSpeech = noun | adjective | verb
 
 // Whether a word of this kind can have the reading's particles.
 pub fn PartOfSpeech.takes(self, reading: Reading) -> Bool {
-  self == :adjective or not has(reading, :feminine)
+  match self {
+    :noun => not has_verb_piece(reading) and not has(reading, :feminine)
+    :adjective => not has_verb_piece(reading)
+    :verb => reading.peeled_count() == 0 or is_conjugated(reading)
+  }
 }
 
 // The whole word comes first, and then the readings that peel something off.
@@ -36,16 +40,29 @@ pub fn readings(word: [Letter]) -> List<Reading> {
       and reading.suffixes.any(piece => piece.particle?.role == some(:pronoun)))
   }
 
-  var cuts = [Reading.whole(word)].list()
-  for role in [Role.conjunction, :preposition, :future, :article, :pronoun, :ending, :feminine] {
-    invariant every cut in cuts { cut.word == word }
+  nouns = cuts(word, [:conjunction, :preposition, :future, :article, :pronoun, :ending, :feminine])
 
-    cuts.append(cuts.flat_map(cut => peel(cut, role)))
+  // A past with no ending is cut just as a noun is, so it's among those.
+  verbs = cuts(word, [:conjunction, :future, :purpose, :person, :pronoun, :verb_ending])
+    .filter(has_verb_piece)
+
+  [Reading.whole(word)]
+    + with_mended(nouns, stem_seams).filter(is_valid_peeling)
+    + with_mended(verbs, verb_seams).filter(is_valid_verb)
+}
+
+// Takes off at most one particle for each role, from the outside of the word inward.
+fn cuts(word: [Letter], roles: [Role]) -> List<Reading> {
+  claim every cut in result { cut.word == word }
+
+  var found = [Reading.whole(word)].list()
+  for role in roles {
+    invariant every cut in found { cut.word == word }
+
+    found.append(found.flat_map(cut => peel(cut, role)))
   }
 
-  cuts.append(cuts.flat_map(mend))
-  prove every cut in cuts { cut.word == word }
-  [Reading.whole(word)] + cuts.filter(is_valid_peeling)
+  found
 }
 
 fn peel(cut: Reading, role: Role) -> List<Reading> {
@@ -68,10 +85,12 @@ fn peel(cut: Reading, role: Role) -> List<Reading> {
   peeled
 }
 
-fn mend(cut: Reading) -> List<Reading> {
-  claim every reading in result { reading.word == cut.word }
+fn with_mended(found: [Reading], seams: [Seam]) -> List<Reading> {
+  claim every reading in result {
+    any cut in found { reading.word == cut.word }
+  }
 
-  stem_seams.filter_map(seam => cut.mend_stem(seam))
+  found.list() + found.flat_map(cut => seams.filter_map(seam => cut.mend_stem(seam)))
 }
 
 fn is_valid_peeling(reading: Reading) -> Bool {
@@ -83,6 +102,18 @@ fn is_valid_peeling(reading: Reading) -> Bool {
     and ending_fits(reading)
     and feminine_fits(reading)
     and stem_fits(reading)
+}
+
+fn is_valid_verb(reading: Reading) -> Bool {
+  reading.stem.letters.size >= shortest_stem
+    and is_conjugated(reading)
+    and verb_ending_fits(reading)
+    and stem_fits(reading)
+}
+
+fn has_verb_piece(reading: Reading) -> Bool {
+  reading.prefixes.any(piece => piece.role().marks_a_verb())
+    or reading.suffixes.any(piece => piece.role().marks_a_verb())
 }
 
 fn piece_for(reading: Reading, role: Role) -> read Piece? {
@@ -127,6 +158,39 @@ fn verb_fits(reading: Reading) -> Bool {
     and reading.stem.seam != :opened_ta
 }
 
+// A verb that's listed with ي is a present, which has its first letter peeled off. Any other verb
+// is a past.
+fn is_conjugated(reading: Reading) -> Bool {
+  if has_noun_piece(reading) { return false }
+  if has(reading, :person) {
+    return not (has(reading, :future) and has(reading, :purpose))
+  }
+
+  not has(reading, :future) and not has(reading, :purpose) and not is_present(reading.stem.spelling)
+}
+
+pub fn is_present(verb: [Char]) -> Bool { verb.first() is some(letter) and even(letter) == 'ي' }
+
+fn has_noun_piece(reading: Reading) -> Bool {
+  reading.stem.seam is :opened_ta | :dropped_ta | :madda_for_ta or reading.pieces().any(piece => {
+    piece.role() is :preposition | :article | :feminine | :ending or piece.particle == some(:my)
+  })
+}
+
+fn verb_ending_fits(reading: Reading) -> Bool {
+  ending = piece_for(reading, :verb_ending) else return true
+  is_respelled = has(reading, :pronoun) and ending.particle is some(:verb_uu | :past_tum)
+  if is_respelled != (ending.seam is :bare_waw | :added_waw) { return false }
+
+  person = particle_for(reading, :person)
+  match ending.particle {
+    some(:verb_uu) => person is none | some(:he | :she)
+    some(:present_uun | :present_aan) => person is some(:he | :she)
+    some(:present_iin) => person == some(:she)
+    else => person is none
+  }
+}
+
 fn ending_fits(reading: Reading) -> Bool {
   ending = piece_for(reading, :ending) else return true
 
@@ -169,9 +233,10 @@ fn stem_fits(reading: Reading) -> Bool {
     :tall_alef | :hamza_on_waw | :hamza_on_ya => is_pronoun
     :alef_before_ta => next.role() == :feminine
     :alef_to_waw | :alef_to_ya => not spelling.ends_with(['ا', 'أ'])
-    :hamza_on_alef => is_pronoun or next.particle == some(:iin)
+    :hamza_on_alef => is_pronoun or next.particle is some(:iin | :present_iin)
+    :dropped_alef | :dropped_ya => next.role() == :verb_ending
     :madda_for_alef => true
-    :madda_for_hamza => next.particle == some(:aan)
+    :madda_for_hamza => next.particle is some(:aan | :present_aan)
     :madda_for_ta => next.particle == some(:aat)
     else => {
       is_reseated = spelling.ends_with(['ا', 'ؤ']) or spelling.ends_with(['ا', 'ئ'])

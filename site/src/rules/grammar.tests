@@ -5,7 +5,7 @@ fn cuts_of(word: Str) -> List<Text> {
 }
 
 test "every reading of a word is found, and the whole word comes first" {
-  expect cuts_of("والملف") == ["والملف", "و+الملف", "و+ال+ملف"]
+  expect cuts_of("والملف") == ["والملف", "و+الملف", "و+ال+ملف", "و+ا+لملف"]
   expect cuts_of("للغة") == ["للغة", "ل+لغة", "ل+ال+غة", "ل+ال+لغة", "للغ+ة", "ل+لغ+ة", "ل+ال+لغ+ة"]
   expect cuts_of("خطأ") == ["خطأ"]
   expect cuts_of("server") == ["server"]
@@ -101,6 +101,9 @@ table Scrap | text: Str {
   hum       | "هُم"
   hamza     | "ائ"
   madda     | "آ"
+  person    | "ي"
+  tum       | "تم"
+  alef      | "ا"
   stem      | "ملف"
   latin     | "Go"
   stretch   | "ـ"

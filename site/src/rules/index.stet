@@ -34,6 +34,7 @@ pub spec fn is_name_of(name: Name, entry: Entry) -> Bool {
     :form => entry.forms.has(name.text)
     :english => items_of(entry.english).has(name.text)
     :avoided => entry.avoid.has(name.text)
+    :verb => entry.verbs.has(name.text)
     :adjective => entry.adjectives.has(name.text)
   }
 }
@@ -43,6 +44,7 @@ spec fn has_all_names(names: [Name], entry: Entry, position: Int) -> Bool {
     and (every form in entry.forms { has_name(names, position, form) })
     and (every english in items_of(entry.english) { has_name(names, position, english) })
     and (every word in entry.avoid { has_name(names, position, word) })
+    and (every verb in entry.verbs { has_name(names, position, verb) })
     and (every adjective in entry.adjectives { has_name(names, position, adjective) })
 }
 
@@ -153,5 +155,6 @@ fn names_of(entry: Entry, position: Size) -> List<Name> {
     + entry.forms.map(form => Name(position, :form, form, entry.roots))
     + items_of(entry.english).map(english => Name(position, :english, english, entry.roots))
     + entry.avoid.map(word => Name(position, :avoided, word, entry.roots))
+    + entry.verbs.map(verb => Name(position, :verb, verb, entry.roots))
     + entry.adjectives.map(adjective => Name(position, :adjective, adjective, entry.roots))
 }

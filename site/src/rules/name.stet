@@ -25,14 +25,15 @@ pub type NameWord {
 pub spec fn NameWord.is_from(self, letters: [Letter], roots: [Text], is_first: Bool) -> Bool {
   @span.end <= letters.size
     and @spelling == bare(letters[@span.start..@span.end])
-    and (@short_key is not none) == starts_with_article(@spelling, roots, is_first)
+    and (@short_key is not none)
+      == (@part != :verb and starts_with_article(@spelling, roots, is_first))
 }
 
 pub fn NameWord.has_key(self, key: Str) -> Bool { @key == key or @short_key == key }
 
 // The reading's stem is this word once both are evened out, with or without the word's article.
 pub spec fn NameWord.is_stem_of(self, reading: Reading) -> Bool {
-  stem = reading.stem.spelling.map(even)
+  stem = reading.headword().map(even)
   stem == @spelling.map(even) or (@short_key is not none and stem == @spelling[2..].map(even))
 }
 
@@ -42,7 +43,7 @@ pub spec fn NameWord.is_all_of(self, reading: Reading) -> Bool {
 
 // The stem is the whole of this word, with any article that it has.
 pub fn NameWord.equals_stem_of(self, reading: Reading) -> Bool {
-  claim result == (reading.stem.spelling.map(even) == @spelling.map(even))
+  claim result == (reading.headword().map(even) == @spelling.map(even))
 
   key = reading.key()
   proof same_letters_same_text(key, @key)
@@ -58,7 +59,13 @@ pub fn NameWord.accepts(self, reading: Reading) -> Bool {
 
   // Only a word's last letter can be a ة that's typed as ه, so وجهها isn't from وجهة.
   is_true_ha = not reading.suffixes.is_empty() and reading.stem.spelling.last() == some('ه')
-  @has_key(key) and @part.takes(reading) and not (is_true_ha and @spelling.last() == some('ة'))
+  if is_true_ha and @spelling.last() == some('ة') { return false }
+
+  // A dropped letter is put back as the glossary has it, so ألغت isn't read with both ى and ي.
+  is_put_back = reading.stem.seam is :dropped_alef | :dropped_ya and reading.peeled_count() > 0
+  if is_put_back and reading.stem.spelling.last() != @spelling.last() { return false }
+
+  @has_key(key) and @part.takes(reading)
 }
 
 // Any words after the first are nouns.
@@ -76,7 +83,7 @@ pub fn words_of(text: Str, roots: [Text] = [], first: PartOfSpeech = :noun) -> L
     gap_before = bare(letters[(words.last()?.span.end else 0)..span.start])
     spelling = bare(letters[span.start..span.end])
     part = if words.is_empty() { first } else { PartOfSpeech.noun }
-    has_article = starts_with_article(spelling, roots, words.is_empty())
+    has_article = part != :verb and starts_with_article(spelling, roots, words.is_empty())
     short_key = if has_article { some(key_of(spelling[2..])) } else { none }
     words.push(NameWord { span, gap_before, spelling, part, key: key_of(spelling), short_key })
   }
@@ -90,6 +97,7 @@ pub table NameKind | part: PartOfSpeech {
   form             | :noun
   english          | :noun
   avoided          | :noun
+  verb             | :verb
   adjective        | :adjective
 }
 

@@ -1,9 +1,23 @@
 // The small words that Arabic attaches to a stem, and how spelling changes where they meet it.
 
 // The places in a word, in the order that they're written.
-pub type Role = conjunction | preposition | future | article | stem | feminine | ending | pronoun
+pub type Role =
+  | conjunction
+  | preposition
+  | future
+  | purpose
+  | article
+  | person
+  | stem
+  | feminine
+  | ending
+  | verb_ending
+  | pronoun
 
-pub fn Role.is_suffix(self) -> Bool { self is :feminine | :ending | :pronoun }
+pub fn Role.is_suffix(self) -> Bool { self is :feminine | :ending | :verb_ending | :pronoun }
+
+// These are a verb's own. The future isn't, since it's also peeled off a form such as يتعذر.
+pub fn Role.marks_a_verb(self) -> Bool { self is :purpose | :person | :verb_ending }
 
 pub table Particle | text: Str | role: Role   | meaning: Str {
   wa               | "و"       | :conjunction | "and"
@@ -12,13 +26,28 @@ pub table Particle | text: Str | role: Role   | meaning: Str {
   li               | "ل"       | :preposition | "for"
   ka               | "ك"       | :preposition | "as"
   sa               | "س"       | :future      | "will"
+  so_that          | "ل"       | :purpose     | "to, so that"
   al               | "ال"      | :article     | "the"
+  he               | "ي"       | :person      | "he, it, they"
+  she              | "ت"       | :person      | "she, it, you"
+  we               | "ن"       | :person      | "we"
+  i                | "أ"       | :person      | "I"
+  command          | "ا"       | :person      | "a command, or I"
   feminine         | "ة"       | :feminine    | "feminine"
   aat              | "ات"      | :ending      | "plural"
   uun              | "ون"      | :ending      | "plural"
   iin              | "ين"      | :ending      | "plural or two"
   aan              | "ان"      | :ending      | "two"
   an               | "ا"       | :ending      | "object case"
+  past_t           | "ت"       | :verb_ending | "she, it, I, you"
+  past_taa         | "تا"      | :verb_ending | "they (two, feminine)"
+  past_aa          | "ا"       | :verb_ending | "they (two)"
+  past_naa         | "نا"      | :verb_ending | "we"
+  past_tum         | "تم"      | :verb_ending | "you (plural)"
+  verb_uu          | "وا"      | :verb_ending | "they, you (plural)"
+  present_uun      | "ون"      | :verb_ending | "plural"
+  present_aan      | "ان"      | :verb_ending | "two"
+  present_iin      | "ين"      | :verb_ending | "you (feminine)"
   my               | "ي"       | :pronoun     | "my"
   me               | "ني"      | :pronoun     | "me"
   our              | "نا"      | :pronoun     | "our"
@@ -55,6 +84,11 @@ pub table Seam    | written: Str | restored: Str | reason: Str {
   dropped_nun     | ""           | "ن"           | "The ending loses its ن when an owner follows."
   dotless_ya      | "ى"          | "ي"           | "A final ي is often written without its dots."
   dotless_ta      | "ه"          | "ة"           | "A final ة is often written without its dots."
+  dropped_alef    | ""           | "ى"           | "A final ى drops before a verb's ending."
+  dropped_ya      | ""           | "ي"           | "A final ي drops before a verb's ending."
+  bare_waw        | "و"          | "وا"          | "The ending loses its alef before a pronoun."
+  added_waw       | "و"          | ""            | "The ending gains a و before a pronoun."
+  stray_hamza     | "إ"          | "ا"           | "A command's alef is often written with a hamza."
 }
 
 // The ways in which a particle can be written.
@@ -64,6 +98,10 @@ pub table Particle.seams(self) -> List<Seam> {
   :aat         => [:unchanged, :short_plural]
   :aan         => [:unchanged, :dropped_nun, :short_dual]
   :uun or :iin => [:unchanged, :dropped_nun]
+  :command     => [:unchanged, :stray_hamza]
+  :past_tum    => [:unchanged, :added_waw]
+  :verb_uu     => [:unchanged, :bare_waw]
+  :present_aan => [:unchanged, :short_dual]
   :my or :me   => [:unchanged, :dotless_ya]
   else         => [:unchanged]
 }
@@ -71,4 +109,10 @@ pub table Particle.seams(self) -> List<Seam> {
 pub const stem_seams: List<Seam> = [
   :opened_ta, :dropped_ta, :tall_alef, :hamza_on_waw, :hamza_on_ya, :alef_to_waw, :alef_to_ya,
   :hamza_on_alef, :madda_for_alef, :madda_for_hamza, :madda_for_ta, :alef_before_ta,
+]
+
+// A verb has no ة to change, but it may lose a weak letter.
+pub const verb_seams: List<Seam> = [
+  :tall_alef, :hamza_on_waw, :hamza_on_ya, :alef_to_waw, :alef_to_ya, :hamza_on_alef,
+  :madda_for_alef, :madda_for_hamza, :dropped_alef, :dropped_ya,
 ]

@@ -76,11 +76,18 @@ pub fn Reading.has_article(self) -> Bool { @prefixes.any(piece => piece.role() =
 
 pub fn Reading.has_pronoun(self) -> Bool { @suffixes.any(piece => piece.role() == :pronoun) }
 
+pub fn Reading.has_person(self) -> Bool { @prefixes.any(piece => piece.role() == :person) }
+
+// The stem as a glossary would list it. That's as for "he", if it's a present verb's.
+pub fn Reading.headword(self) -> List<Char> {
+  if @has_person() { ['ي'] + @stem.spelling } else { @stem.spelling }
+}
+
 // What the glossary is searched for.
 pub fn Reading.key(self) -> Text {
-  claim result.char_list() == @stem.spelling.map(even)
+  claim result.char_list() == @headword().map(even)
 
-  key_of(@stem.spelling)
+  key_of(@headword())
 }
 
 // Where the stem starts, counted from the start of the word.

@@ -33,7 +33,7 @@ fn roots_behind(direct: Match, reading: Reading) -> List<Text> {
     return direct.entry.roots
   }
 
-  possible = analyses(reading.stem.spelling)
+  possible = analyses(reading.headword())
   direct.entry.roots.filter(root => possible.any(analysis => analysis.root == root))
 }
 

@@ -81,7 +81,7 @@ view WholeReason(entry: Entry, occurrence: Occurrence) {
       </span>
     </p>
   }
-  if name.kind is :form | :adjective {
+  if name.kind is :form | :verb | :adjective {
     <p class="reason">"Found by its {name.kind.name} " <Phrase text={name.text}/> "."</p>
   }
   for i, word in occurrence.missing_articles() key i {

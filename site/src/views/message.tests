@@ -1,6 +1,6 @@
 import json
 import test_tabs { BrowserTab, css }
-import ../helpers { results, search_for }
+import ../helpers { results, search_for, search_verb_sheet }
 import ../rules/entry { Entry }
 import ../rules/name { NameKind }
 
@@ -19,6 +19,26 @@ test "a message is shown unchanged, with its terms listed in order" {
   expect tab.texts(css(".text mark.tone-particle")) == ["ال", "ب", "ال", "ال"]
   expect tab.texts(css(".text mark.tone-stem"))
     == ["تعذّر", "اتصال", "قاعدة", "بيانات", "سيرفر", "connection"]
+}
+
+test "a verb of several words is listed only where the rest of it follows" {
+  (text, listed) = each(
+    ("سجّل الدخول", "sign-in"),
+    ("وسجلت دخولك", "sign-in"),
+    ("سجّل\nالدخول", "log"),
+    ("سجل الملف", "log, file"),
+    ("سجلت والدخول", ""),
+  )
+
+  expect search_verb_sheet(text).texts(css(".gloss")).join(", ") == listed
+}
+
+test "verbs and adjectives are listed and highlighted like any term" {
+  tab = search_verb_sheet("حُذفت فايلاتك المشفرة")
+  expect tab.texts(css(".gloss")) == ["deletion", "file", "encryption"]
+  expect tab.texts(css(".instead")) == ["not فايل"]
+  expect tab.texts(css(".text mark.tone-stem")) == ["حُذف", "فايل", "مشفر"]
+  expect tab.texts(css(".text mark.tone-particle")) == ["ت", "اتك", "ال", "ة"]
 }
 
 test "Arabic words run from the right, and the Latin ones among them from the left" {
@@ -102,6 +122,7 @@ fn entry_with_name(kind: NameKind, term: Str, english: Str) -> (Entry, Text) {
     :form => (Entry { ..plain, forms: ["ريبو"] }, "{term}|{english}")
     :english => (Entry { ..plain, english: "{english}, ريبو" }, "{term}|{english}, ريبو")
     :avoided => (Entry { ..plain, avoid: ["ريبو"] }, "{term}|{english}|not ريبو")
+    :verb => (Entry { ..plain, verbs: ["ريبو"] }, "{term}|{english}")
     :adjective => (Entry { ..plain, adjectives: ["ريبو"] }, "{term}|{english}")
   }
 }

@@ -29,6 +29,62 @@ test "a noun with the feminine ending is only a relative, and that reading isn't
   expect tab.texts(css(".offered .piece")) == ["جدولة"] and tab.count(css("summary")) == 0
 }
 
+// The pieces of each reading that finds something.
+fn offered(tab: BrowserTab) -> List<Text> {
+  List.filled_by(tab.count(css(".offered > button")), at => {
+    tab.texts(css(".offered > button:nth-child({at + 1}) .piece")).join("+")
+  })
+}
+
+test "a conjugated verb is peeled, and says which verb it is" {
+  (word, english, verb, pieces) = each(
+    ("حُذفت", "deletion", "حذف", "حذف+ت"),
+    ("وسيحذفونها", "deletion", "يحذف", "و+س+ي+حذف+ون+ها"),
+    ("لتحذف", "deletion", "يحذف", "ل+ت+حذف"),
+    ("احذفه", "deletion", "يحذف", "ا+حذف+ه"),
+    ("إحذف", "deletion", "يحذف", "ا+حذف"),
+    ("حذفتموها", "deletion", "حذف", "حذف+تم+ها"),
+    ("ألغيت", "cancellation", "ألغى", "ألغي+ت"),
+    ("ألغت", "cancellation", "ألغى", "ألغى+ت"),
+    ("يلغون", "cancellation", "يلغي", "ي+لغي+ون"),
+    ("ألغاها", "cancellation", "ألغى", "ألغى+ها"),
+  )
+
+  tab = search_verb_sheet(word)
+  expect tab.texts(css(".tier-peeled .english")) == [english]
+  expect tab.texts(css(".reason"))[0] == "Found by its verb {verb}."
+  expect offered(tab)[0] == pieces
+}
+
+test "each of a verb's pieces says what it means" {
+  expect search_verb_sheet("وسيحذفونها").texts(css(".offered .meaning"))
+    == ["and", "will", "he, it, they", "deletion", "plural", "its, her, their"]
+}
+
+test "a letter that a verb gains or loses is shown as a difference" {
+  (word, difference) = each(
+    ("حذفتموها", "تمو → تم The ending gains a و before a pronoun."),
+    ("حذفوها", "و → وا The ending loses its alef before a pronoun."),
+    ("ألغت", "ألغ → ألغى A final ى drops before a verb's ending."),
+    ("يلغون", "لغ → لغي A final ي drops before a verb's ending."),
+  )
+
+  expect search_verb_sheet(word).texts(css(".offered .difference")).has(difference)
+}
+
+test "a verb's pieces don't go on a noun, a noun's on a verb, or a past's on a present" {
+  word = each("جدولة", "تجدول", "ملفت", "اليحذف", "كيحذف", "سحذفت", "يحذفت", "نحذفون")
+  tab = search_verb_sheet(word)
+  expect tab.texts(css(".results h2")) == [word]
+  expect tab.count(css(".tier-exact, .tier-peeled")) == 0
+}
+
+test "a verb that only shares a word isn't offered as a term to add" {
+  tab = search_verb_sheet("سجلت")
+  expect tab.texts(css(".tier-partial .reason")) == ["Found in سجّل دخول"]
+  expect offered(tab) == ["سجل+ت"] and tab.count(css(".additions button")) == 0
+}
+
 test "the pieces are laid out from the right, as the word is" {
   edges = search_for("والملف").bounding_boxes(css(".offered .piece")).map(box => box.x)
   expect edges.size == 3 and edges[0] > edges[1] > edges[2]
