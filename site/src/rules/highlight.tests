@@ -37,6 +37,23 @@ test "a Latin stem is marked inside an Arabic word" {
   expect drawn_message("افحص الـServer والـcommitات") == "افحص (الـ)[Server] (والـ)[commit](ات)"
 }
 
+test "a present's first letter is marked as a particle, except in an exact match" {
+  sign_in = Entry { term: "دخول", english: "sign-in", subject: "Security", verbs: ["يسجّل دخول"] }
+  (example, drawing) = each(
+    ("يسجل دخول", "[يسجل] [دخول]"),
+    ("يسجل الدخول", "(ي)[سجل] (ال)[دخول]"),
+    ("وستسجلون دخولكم", "(وست)[سجل](ون) [دخول](كم)"),
+  )
+
+  expect drawn(example, example_marks(Entry { ..sign_in, example })) == drawing
+
+  passage = Passage.of(example)
+  [found, ..] = rank(search(Index.of([sign_in]), passage, each(0, 1)).matches, Filter {})
+    else panic("it's found")
+  :whole(occurrence) = found.basis else panic("all of the verb is there")
+  expect drawn(example, occurrence_marks(passage, occurrence)) == drawing
+}
+
 test "an example marks its own term, and no other" {
   entry = Entry { term: "ملف", english: "file", subject: "Files", example: "ملفك a.txt على الخادم" }
   expect drawn(entry.example, example_marks(entry)) == "[ملف](ك) a.txt على الخادم"

@@ -5,6 +5,7 @@ import ./letters { same_letters_same_text }
 import ./name { Name }
 import ./occurrence { Occurrence, is_written_as_it_stands, occurrence_around, spells_out }
 import ./passage { Passage }
+import ./reading { Reading }
 
 // The closest come first.
 pub type Tier = exact | peeled | partial | relative
@@ -89,7 +90,24 @@ pub fn spelled_matches(index: Index, passage: Passage, at: Int) -> List<Match> {
   }
 
   longest = found.max_by(length_matched) else return []
-  found.map(one => demoted_if_shorter(one, length_matched(longest), at))
+  placed = found.map(one => demoted_if_shorter(one, length_matched(longest), at))
+  placed.filter(one => not is_spare(one, passage.words[at].readings[one.reading], placed))
+}
+
+// يحذف is read both whole and as ي + حذف. An exact match keeps just the first of those, and any
+// other match just the second.
+fn is_spare(found: Match, reading: Reading, all: [Match]) -> Bool {
+  match found.basis {
+    :whole(occurrence) => reading.has_person()
+      and found.tier != :exact
+      and all.any(
+        other => other.tier == :exact
+          and other.basis is :whole(exact)
+          and exact.name == occurrence.name
+      )
+    :shared_word(name, word) => name.is_present_verb() and word == 0 and reading.peeled_count() == 0
+    :shared_root(_) => false
+  }
 }
 
 spec fn has_all_exact(matches: [Match], index: Index, passage: Passage, at: Int) -> Bool {

@@ -1,6 +1,6 @@
 // A name that an entry goes by, and the readings that can stand for each of its words.
 import ./article { starts_with_article, takes_article }
-import ./grammar { PartOfSpeech }
+import ./grammar { PartOfSpeech, is_present }
 import ./letters { Letter, Span, bare, even, key_of, letters_of, same_letters_same_text }
 import ./passage { word_spans }
 import ./reading { Reading }
@@ -120,6 +120,10 @@ pub fn Name.new(entry: Size, kind: NameKind, text: Str, roots: [Text]) -> Name {
   opening = opening_signs(words.first()?.gap_before else [])
   closing = closing_signs(bare(letters_of(text)[(words.last()?.span.end else 0)..]))
   Name { entry, kind, text, roots, opening, words, closing }
+}
+
+pub fn Name.is_present_verb(self) -> Bool {
+  @kind == :verb and @words.first() is some(verb) and is_present(verb.spelling)
 }
 
 // How much of a text the name accounts for: its words, and then the signs around them.

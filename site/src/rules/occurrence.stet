@@ -165,6 +165,10 @@ pub fn occurrence_around(
   if not passage.has_signs_before(first_word, name.opening) { return none }
   if not passage.has_signs_after(first_word + name.words.size - 1, name.closing) { return none }
 
+  // A present verb's first letter is a piece of its own, except in an exact match.
+  must_peel_first = name.is_present_verb()
+    and not (given.peeled_count() == 0 and has_words_as_they_stand(passage, first_word, name))
+
   only_given: List<Reading> = [given]
   var readings = List<Reading>()
   for i, word in name.words {
@@ -176,14 +180,27 @@ pub fn occurrence_around(
 
     if i > 0 and not passage.runs_on_after(first_word + i - 1, word.gap_before) { return none }
     candidates = if i == position { only_given } else { passage.words[first_word + i].readings }
-    readings.push(try next_reading(candidates, name, readings))
+    readings.push(try next_reading(candidates, name, readings, i == 0 and must_peel_first))
   }
 
   Occurrence { name, first_word, readings }
 }
 
+fn has_words_as_they_stand(passage: Passage, first_word: Int, name: Name) -> Bool {
+  for i, word in name.words {
+    if not word.equals_stem_of(passage.words[first_word + i].readings[0]) { return false }
+  }
+
+  true
+}
+
 // Chooses how to read the name's next word, after the `earlier` ones.
-fn next_reading(candidates: [Reading], name: Name, earlier: [Reading]) -> Reading? {
+fn next_reading(
+  candidates: [Reading],
+  name: Name,
+  earlier: [Reading],
+  must_peel: Bool,
+) -> Reading? {
   proved require earlier.size < name.words.size
   spec next = earlier.size
   claim if result is some(reading) {
@@ -194,7 +211,8 @@ fn next_reading(candidates: [Reading], name: Name, earlier: [Reading]) -> Readin
   }
 
   claim every whole in candidates {
-    if name.words[next].is_all_of(whole)
+    if not must_peel
+        and name.words[next].is_all_of(whole)
         and (next == 0 or name.words[next - 1].is_all_of(earlier[next - 1])) {
       result is some(reading) and reading.peeled_count() == 0
     }
@@ -202,7 +220,9 @@ fn next_reading(candidates: [Reading], name: Name, earlier: [Reading]) -> Readin
 
   i = earlier.size
   fitting = candidates.filter(reading => {
-    fits(reading, name.words[i], i == 0) and (i == 0 or agrees(earlier[i - 1], reading, name, i))
+    fits(reading, name.words[i], i == 0)
+      and (i == 0 or agrees(earlier[i - 1], reading, name, i))
+      and (not must_peel or reading.peeled_count() > 0)
   })
 
   // نظامي is "my system" or "two systems of", and only the second lets any word follow.

@@ -56,6 +56,20 @@ test "a conjugated verb is peeled, and says which verb it is" {
   expect offered(tab)[0] == pieces
 }
 
+test "a present's first letter is a piece of its own, except in an exact match" {
+  (text, tier, pieces, verb) = each(
+    ("يحذف", "exact", "يحذف", "Found by its verb يحذف."),
+    ("ويحذف", "peeled", "و+ي+حذف", "Found by its verb يحذف."),
+    ("يسجل دخول", "exact", "يسجل", "Found by its verb يسجّل دخول."),
+    ("يسجل الدخول", "peeled", "ي+سجل", "Found by its verb يسجّل دخول."),
+    ("يسجل", "partial", "ي+سجل", "Found in يسجّل دخول"),
+  )
+
+  tab = search_verb_sheet(text)
+  expect tab.texts(css(".tier-{tier} .reason")) == [verb]
+  expect offered(tab) == [pieces]
+}
+
 test "each of a verb's pieces says what it means" {
   expect search_verb_sheet("وسيحذفونها").texts(css(".offered .meaning"))
     == ["and", "will", "he, it, they", "deletion", "plural", "its, her, their"]
