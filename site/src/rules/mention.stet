@@ -85,14 +85,16 @@ spec fn is_used(mention: Mention, index: Index, passage: Passage) -> Bool {
     }
 }
 
-// A name that's written as it stands gives way only to a longer one. Otherwise its entry is listed,
-// and nothing is drawn as peeled.
+// A name that's written as it stands gives way to a longer one. Otherwise nothing is drawn as
+// peeled, and its entry is listed, unless it's a verb or an adjective and another name is exact
+// too.
 spec fn is_closest(mention: Mention, index: Index, passage: Passage) -> Bool {
   chosen = mention.occurrence
   every name in index.names {
     if spells_out(passage, chosen.first_word, name) {
       chosen.name.is_longer_than(name)
-        or (is_written_as_it_stands(chosen) and mention.names.has(name))
+        or (is_written_as_it_stands(chosen)
+          and mention.names.has(name) != name.gives_way_to(chosen.name))
     }
   }
 }
@@ -128,19 +130,33 @@ fn closest(candidates: [Occurrence]) -> Mention? {
   Mention { occurrence: best, names: ties.map(tie => tie.name) }
 }
 
-// The longer name wins, then the exact one, and then the one with less peeled off.
+// The longer name wins, then the exact one, then the one with less peeled off, and then the one
+// that isn't a verb or an adjective.
 spec fn beats(one: Occurrence, other: Occurrence) -> Bool {
   if one.name.is_longer_than(other.name) { return true }
   if other.name.is_longer_than(one.name) { return false }
-  if is_written_as_it_stands(other) { return false }
-  is_written_as_it_stands(one) or particle_count(one) < particle_count(other)
+  if is_written_as_it_stands(one) != is_written_as_it_stands(other) {
+    return is_written_as_it_stands(one)
+  }
+
+  if particle_count(one) != particle_count(other) {
+    return particle_count(one) < particle_count(other)
+  }
+
+  other.name.gives_way_to(one.name)
 }
 
 spec fn particle_count(occurrence: Occurrence) -> Int {
   occurrence.readings.sum(reading => reading.prefixes.size + reading.suffixes.size)
 }
 
-fn closeness(occurrence: Occurrence) -> (Int, Int, Bool, Int) {
+fn closeness(occurrence: Occurrence) -> (Int, Int, Bool, Int, Bool) {
   (words, signs) = occurrence.name.length()
-  (-words, -signs, not occurrence.is_exact(), occurrence.peeled_count())
+  (
+    -words,
+    -signs,
+    not occurrence.is_exact(),
+    occurrence.peeled_count(),
+    occurrence.name.gives_way(),
+  )
 }

@@ -28,6 +28,11 @@ test "a message takes an exact term over a peeled one, and then the one with les
   expect mentioned(entries, each("وصلهم", "وصلها")) == ["receipt"]
 }
 
+test "a verb that fits better than a term wins" {
+  entries = [named("صل", "link"), Entry { ..named("وصول", "arrival"), verbs: ["وصل"] }]
+  expect mentioned(entries, each("وصل", "وصلها")) == ["arrival"]
+}
+
 test "a term isn't found across punctuation, or with a particle in its middle" {
   expect mentioned(starter, "النظام. التشغيل") == ["system", "running"]
   expect mentioned(starter, "النظام والتشغيل") == ["system", "running"]

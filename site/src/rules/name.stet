@@ -122,6 +122,13 @@ pub fn Name.new(entry: Size, kind: NameKind, text: Str, roots: [Text]) -> Name {
   Name { entry, kind, text, roots, opening, words, closing }
 }
 
+// A verb or an adjective gives way to any other kind of name that fits as well.
+pub fn Name.gives_way(self) -> Bool { @kind.part != :noun }
+
+pub spec fn Name.gives_way_to(self, other: Name) -> Bool {
+  @kind is :verb | :adjective and other.kind is :term | :form | :english | :avoided
+}
+
 pub fn Name.is_present_verb(self) -> Bool {
   @kind == :verb and @words.first() is some(verb) and is_present(verb.spelling)
 }

@@ -73,16 +73,17 @@ fn closest_first(matches: [Match]) -> List<Match> {
   matches.sorted_by(distance).sorted_by(found => Int(found.tier))
 }
 
-// Within a tier, a match is closer if it needs less peeling, then if it needs less respelling, and
-// then if it's on the term itself and not on another of its names.
-fn distance(found: Match) -> (Int, Int, Int) {
+// Within a tier, a match is closer if it needs less peeling, then if it isn't on a verb or an
+// adjective, then if it needs less respelling, and then if it's on the term itself.
+fn distance(found: Match) -> (Int, Bool, Int, Int) {
   match found.basis {
     :whole(occurrence) => {
       seams = occurrence.readings.sum(it => it.pieces().count(piece => piece.seam != :unchanged))
-      (occurrence.peeled_count(), seams + occurrence.respellings().size, Int(occurrence.name.kind))
+      respelled = seams + occurrence.respellings().size
+      (occurrence.peeled_count(), occurrence.name.gives_way(), respelled, Int(occurrence.name.kind))
     }
-    :shared_word(name, _) => (0, 0, Int(name.kind))
-    :shared_root(_) => (0, 0, 0)
+    :shared_word(name, _) => (0, name.gives_way(), 0, Int(name.kind))
+    :shared_root(_) => (0, false, 0, 0)
   }
 }
 

@@ -37,6 +37,17 @@ test "among exact matches, the one that's spelled as typed comes first" {
     == ["secure exact", "security exact"]
 }
 
+test "a verb is below a term that fits as well, even if it's spelled more as typed" {
+  among = [
+    Entry { term: "تأمين", english: "securing", subject: "Security", verbs: ["أمّن"] },
+    Entry { term: "آمن", english: "secure", subject: "Security" },
+  ]
+
+  (word, tier) = each(("أمن", "exact"), ("وأمنها", "peeled"))
+  expect names(rank(matches_for(word, among: among), Filter {}))
+    == ["secure {tier}", "securing {tier}"]
+}
+
 test "under one reading, an entry is ranked by that reading alone" {
   matches = matches_for("كتابه")
   [whole, peeled] = reading_choices(matches, Filter {}) else panic("two readings find something")

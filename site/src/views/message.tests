@@ -136,6 +136,30 @@ test "each entry that a word may mean is listed with its own term, meaning and w
     == "{said_of_one}|{said_of_other}"
 }
 
+test "a verb or an adjective gives way to another kind of name, and not to its own kind" {
+  (kind, other_kind) = (each(NameKind.verb, :adjective), NameKind.all[each(0..6)])
+  (one, said_of_one) = entry_with_name(kind, "مستودع", "repository")
+  (other, said_of_other) = entry_with_name(other_kind, "مخزن", "store")
+  tab = search_for("افتح {each("ريبو", "وريبوها")}")
+  tab.store(:local, "glossary", json.encode([one, other].list()))
+
+  said = tab.texts(css(".terms :is(.agreed, .gloss, .instead)")).join("|")
+  if other_kind is :verb | :adjective {
+    expect said == "{said_of_one}|{said_of_other}"
+  } else {
+    expect said == said_of_other and results(tab) == [other.english, one.english]
+  }
+}
+
+test "a word that's both a term and a verb is the term first" {
+  expect search_verb_sheet("حدث خطأ").texts(css(".gloss")) == ["event"]
+  expect search_verb_sheet("حدث").texts(css(".tier-exact .english")) == ["event", "update"]
+
+  tab = search_verb_sheet("حدثت")
+  expect tab.texts(css(".tier-peeled .english")) == ["update"]
+  expect tab.texts(css(".tier-relative .english")) == ["event"]
+}
+
 test "a huge word isn't read, and the words before it are" {
   tab = search_for("")
   tab.paste("Word or message", "الملف {"x".repeat(50_000)}")
