@@ -91,7 +91,7 @@ test "a search that's too long for the address still works" {
 
 test "a root finds its family when it's typed as the page shows it" {
   tab = search_for("ن ف ذ")
-  expect results(tab) == ["port", "execution", "window"]
+  expect results(tab) == ["execution", "port", "window"]
   expect tab.count(css(".guess")) == 0
 }
 

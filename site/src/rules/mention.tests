@@ -17,6 +17,22 @@ test "a message's terms are found in order, and the longest wins" {
   expect mentioned(starter, "صباح الخير").is_empty()
 }
 
+test "the starter glossary finds a message's verbs and adjectives" {
+  text = "فشلت المزامنة لأن السيرفر غير متصل، وحُذفت فايلاتك المشفرة ولم تُحفظ الإعدادات"
+  expect mentioned(starter, text) == [
+    "failure", "synchronization", "server", "connection", "deletion", "file", "encryption",
+    "saving", "setting",
+  ]
+
+  expect mentioned(starter, "أعد المحاولة") == ["retry"]
+  expect mentioned(starter, "سجّل الدخول") == ["sign-in, login"]
+}
+
+test "the starter glossary leaves out words that messages mostly use in another sense" {
+  expect mentioned(starter, each("حدثت مشكلة في الموقع", "اضغط هنا لمعرفة ما يحدث", "فقد وصلت"))
+    .is_empty()
+}
+
 fn named(term: Str, english: Str, roots: [Text] = []) -> Entry {
   Entry { term, english, subject: "General", roots }
 }

@@ -7,6 +7,7 @@ import ./roots { unspaced }
 import ./sheet { starter }
 
 const starter_index = Index.of(starter)
+const nouns_index = Index.of(starter.map(entry => Entry { ..entry, verbs: [], adjectives: [] }))
 
 fn look_up(text: Str, at: Int = 0) -> Search { search(starter_index, Passage.of(text), at) }
 
@@ -42,6 +43,21 @@ test "a word with particles is peeled, and never exact" {
   expect found.reached(:exact).is_empty()
   expect found.reached(:peeled) == ["user"]
   expect found.reached(:relative).has("server")
+}
+
+test "a starter verb or adjective has its entry first" {
+  (word, english) = each(
+    ("أُرسلت", "sending"),
+    ("مثبتة", "installation"),
+    ("يستجيب", "response"),
+    ("تتعارض", "conflict"),
+    ("أُنشئت", "creation"),
+    ("رُفض", "denied"),
+    ("ملغاة", "cancellation"),
+  )
+
+  first = rank(look_up(word).matches, Filter {})[0]
+  expect first.entry.english == english and first.tier is :exact | :peeled
 }
 
 test "two errors are found, though the hamza and the ending share a letter" {
@@ -82,7 +98,7 @@ test "a word that isn't in the glossary finds its relatives by its pattern" {
   (word, root, pattern) =
     each(("والمحذوفات", "حذف", "مفعول"), ("سيحفظها", "حفظ", "يفعل"), ("متصل", "وصل", "مفتعل"))
 
-  found = look_up(word)
+  found = search(nouns_index, Passage.of(word), 0)
   expect found.kinships.map(it => (it.root, it.guessed_from)) == [(root, some(pattern))]
   expect found.matches.all(it => it.tier == :relative)
 }

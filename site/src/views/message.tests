@@ -50,7 +50,7 @@ test "Arabic words run from the right, and the Latin ones among them from the le
 }
 
 test "a particle's highlight is on the right of its Latin stem's" {
-  tab = search_for("اتصل بالـserver الآن")
+  tab = search_for("استعن بالـserver الآن")
   particle = tab.bounding_box(css(".text mark.tone-particle"))
   stem = tab.bounding_box(css(".text mark.tone-stem"))
   expect (particle.x - stem.x - stem.width).abs() < 1.0
@@ -110,8 +110,8 @@ test "the page says when it reads something other than what was pasted" {
 
 test "a word that two terms share shows each meaning under its own term" {
   tab = search_for("فشلت كل المعاملات")
-  expect tab.texts(css(".agreed")) == ["معامل", "معاملة"]
-  expect tab.texts(css(".gloss")) == ["parameter", "transaction"]
+  expect tab.texts(css(".agreed")) == ["فشل", "معامل", "معاملة"]
+  expect tab.texts(css(".gloss")) == ["failure", "parameter", "transaction"]
 }
 
 // An entry that goes by the word ريبو in this way, and what a message's list should say of it.

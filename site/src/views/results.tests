@@ -175,10 +175,10 @@ test "a new search doesn't inherit the last one's filters" {
 }
 
 test "a guessed root is called a guess" {
-  tab = search_for("المحذوفة")
+  tab = search_for("المخزونة")
   expect tab.texts(css(".guess"))
-    == ["Not in the glossary. The pattern مفعول suggests the root ح ذ ف."]
-  expect results(tab) == ["deletion"]
+    == ["Not in the glossary. The pattern مفعول suggests the root خ ز ن."]
+  expect results(tab) == ["storage", "cache"]
 }
 
 test "each guess is shown under the reading that it came from" {

@@ -12,11 +12,12 @@ const most_families = 12
 
 const examples: List<(Text, Text)> = [
   ("A whole error message", "فشل الاتصال بقاعدة البيانات على السيرفر (timeout)"),
+  ("A message with verbs", "فشلت المزامنة وحُذفت الملفات المشفرة"),
   ("Spelling that changes at the join", "لإلغائها"),
   ("One word with two readings", "نسخه"),
   ("Arabic on a Latin word", "بالـcache"),
   ("Vowel marks and Egyptian spelling", "للمَسْئُولِين"),
-  ("A word that's known only by its root", "المحذوفات"),
+  ("A word that's known only by its root", "المخزونات"),
 ]
 
 pub view Welcome() {
