@@ -85,12 +85,18 @@ fn peel(cut: Reading, role: Role) -> List<Reading> {
   peeled
 }
 
-fn with_mended(found: [Reading], seams: [Seam]) -> List<Reading> {
+fn with_mended(take found: List<Reading>, seams: [Seam]) -> List<Reading> {
   claim every reading in result {
     any cut in found { reading.word == cut.word }
   }
 
-  found.list() + found.flat_map(cut => seams.filter_map(seam => cut.mend_stem(seam)))
+  var mended = List<Reading>()
+  for cut in found {
+    // Only a suffix changes the end of a stem.
+    if not cut.suffixes.is_empty() { mended.append(seams.filter_map(seam => cut.mend_stem(seam))) }
+  }
+
+  found + mended
 }
 
 fn is_valid_peeling(reading: Reading) -> Bool {

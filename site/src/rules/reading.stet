@@ -1,5 +1,5 @@
 // A reading is one way to cut a word into pieces. However it's cut, the pieces join back into it.
-import ./letters { Letter, bare, even, key_of, text_of }
+import ./letters { Letter, bare, even, key_of, standard, text_of }
 import ./particles { Particle, Role, Seam }
 
 // `letters` is the piece as it was typed, and `spelling` is how it's written on its own. The stem
@@ -29,12 +29,21 @@ fn plain_stem(letters: [Letter]) -> Piece {
 fn restore(letters: [Letter], seam: Seam) -> List<Char>? {
   claim if result is some(spelling) { differs_only_by(seam, bare(letters), spelling) }
 
+  if not seam.written.is_empty() and not ends_in_one_of(letters, seam.written) { return none }
   written = bare(letters)
   kept = try written.strip_suffix(seam.written.char_list())
   kept.list() + seam.restored.char_list()
 }
 
+// Nearly every particle and seam that's tried is ruled out by this, before any list is built.
+fn ends_in_one_of(letters: [Letter], text: Str) -> Bool {
+  last = standard(letters.last()?.base else return false)
+  for c in text.chars { if c == last { return true } }
+  false
+}
+
 fn read_particle(letters: [Letter], particle: Particle, seam: Seam) -> Piece? {
+  if seam == :unchanged and not ends_in_one_of(letters, particle.text) { return none }
   spelling = try restore(letters, seam)
   if spelling != particle.text.char_list() { return none }
   Piece { letters, spelling, seam, particle }

@@ -278,6 +278,109 @@ test "a noun is found from each of its forms, whatever letter it ends in" {
   expect missed == []
 }
 
+const pronouns: List<Text> = ["ني", "نا", "ك", "كما", "كم", "كن", "ه", "ها", "هما", "هم", "هن"]
+
+// Each text that's one choice from each of the lists, in order.
+fn products(lists: [List<Text>]) -> List<Text> {
+  var texts: List<Text> = [""]
+  for list in lists {
+    texts = texts.flat_map(text => list.map(next => "{text}{next}"))
+  }
+
+  texts
+}
+
+// This writes out all that a listed verb can become, by the rules in README.md. It shares no code
+// with the peeling.
+fn conjugations(verb: Str) -> List<Text> {
+  stem = verb.strip_prefix("ي")
+    else return products([["", "و", "ف"], with_endings(verb, "ت تا ا نا تم وا")])
+  [("ي", "ون ان وا"), ("ت", "ون ان وا ين"), ("ن", ""), ("أ", ""), ("ا", "")].flat_map(
+    ((person, endings)) => {
+      products([["", "و", "ف"], ["", "س", "ل"], [person], with_endings(stem, endings)])
+    }
+  )
+}
+
+fn with_endings(stem: Str, endings: Str) -> List<Text> {
+  var alone: List<Text> = [stem]
+  var before_ending: List<Text> = [stem]
+  var before_pronoun: List<Text> = [stem]
+  if stem.strip_suffix("ي") is some(rest) {
+    before_ending.push(rest)
+    before_pronoun.push("{rest}ا")
+  }
+
+  last = endings.words().map(ending => "{ending}")
+  inner = last.map(ending => ending.replace("وا", "و").replace("تم", "تمو"))
+  alone
+    + products([before_ending, last])
+    + products([before_pronoun + products([before_ending, inner]), pronouns])
+}
+
+fn is_found(index: Index, word: Str) -> Bool {
+  spelled_matches(index, Passage.of(word), 0).any(found => found.tier is :exact | :peeled)
+}
+
+fn index_of_verb(verb: Str) -> Index {
+  Index.of([Entry { term: "فعل", english: "it", subject: "Words", verbs: [verb] }])
+}
+
+test "a verb is found from each of its conjugations" {
+  verb = each("حذف", "يحذف", "نسي", "يلغي", "تعارض", "يتعارض", "التقط", "وقف")
+  index = index_of_verb(verb)
+  expect conjugations(verb).filter(word => not is_found(index, word)) == []
+}
+
+test "a verb is found from nothing else, whatever is put around it" {
+  (verb, stems) =
+    each(("حذف", "حذف"), ("يحذف", "حذف"), ("نسي", "نسي نس نسا"), ("يلغي", "لغي لغ لغا"))
+  (index, expected) = (index_of_verb(verb), Set.of(conjugations(verb)))
+  words = products([
+    [each("", "و", "س", "ل", "سل", "ب", "ك", "ال")],
+    ["", "ي", "ت", "ن", "أ"],
+    stems.words().map(stem => "{stem}"),
+    ["", "ت", "تا", "ا", "نا", "تم", "تمو", "وا", "و", "ون", "ان", "ين", "ات", "تون"],
+    ["", "ها", "ي"],
+  ])
+
+  expect words.filter(word => is_found(index, word) != expected.has(word)) == []
+}
+
+test "a verb's last hamza changes as a noun's does, and its last ه is never a ة" {
+  (verb, found, missed) = each(
+    ("قرأ", "قرأت قرؤوا قرئت قرآ قرأوه", "قرت قراءة"),
+    ("يقرأ", "يقرآن يقرؤون تقرئين يقرؤه", "نقرآن يقرن"),
+    ("يجيء", "يجيئان يجيئون يجيآن تجيأين", "يجيأون"),
+    ("وجّه", "وجهت وجهه وجهتك", "وجتك وجات"),
+    ("يرى", "نرى يراه يريان", "يرون"),
+  )
+
+  index = index_of_verb(verb)
+  expect found.words().all(word => is_found(index, word))
+  expect not missed.words().any(word => is_found(index, word))
+}
+
+test "a verb that starts with the letters of the article isn't found without them" {
+  expect not is_found(index_of_verb("التقط"), each("تقط", "تقطت", "للتقط"))
+}
+
+test "an adjective takes all that a noun takes, and is a noun again with its ة" {
+  (masculine, feminine) = ("مشفر", "مشفرة")
+  plain = Entry { term: "فعل", english: "it", subject: "Words" }
+  adjective = Index.of([Entry { ..plain, adjectives: [masculine] }])
+  nouns = Index.of([Entry { ..plain, forms: [masculine, feminine] }])
+  words = products([
+    [each("", "و", "ب", "ال", "فلل", "س", "ي")],
+    [masculine],
+    ["", "ة", "ه", "ت"],
+    ["", "ات", "ون", "ين", "ان", "ا", "ي", "و", "وا", "تم"],
+    ["", "ها", "ي", "ني"],
+  ])
+
+  expect words.filter(word => is_found(adjective, word) != is_found(nouns, word)) == []
+}
+
 test "the feminine ending leads to no other kind of name, and suggests no root" {
   plain = Entry { term: "مصفوفة", english: "table", subject: "Data" }
   index = Index.of([
