@@ -10,11 +10,37 @@ pub type PartOfSpeech = noun | adjective | verb
 
 // Whether a word of this kind can have the reading's particles.
 pub fn PartOfSpeech.takes(self, reading: Reading) -> Bool {
+  claim if result { has_only_pieces_of(self, reading) }
+  claim if reading.peeled_count() == 0 { result }
+
   match self {
     :noun => not has_verb_piece(reading) and not has(reading, :feminine)
     :adjective => not has_verb_piece(reading)
     :verb => reading.peeled_count() == 0 or is_conjugated(reading)
   }
+}
+
+// A verb's own pieces go only on a verb, and the feminine ending only on an adjective. A verb never
+// has the article, ب, ك, ات or "my".
+pub spec fn has_only_pieces_of(part: PartOfSpeech, reading: Reading) -> Bool {
+  opaque
+
+  (every piece in reading.prefixes {
+    match piece.particle {
+      some(:so_that | :he | :she | :we | :i | :command) => part == :verb
+      some(:al | :bi | :ka) => part != :verb
+      else => true
+    }
+  })
+    and every piece in reading.suffixes {
+      match piece.particle {
+        some(:past_t | :past_taa | :past_aa | :past_naa | :past_tum | :verb_uu) => part == :verb
+        some(:present_uun | :present_aan | :present_iin) => part == :verb
+        some(:feminine) => part == :adjective
+        some(:aat | :my) => part != :verb
+        else => true
+      }
+    }
 }
 
 // The whole word comes first, and then the readings that peel something off.

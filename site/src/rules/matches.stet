@@ -1,10 +1,11 @@
 // Finds every way in which one word of a passage leads to an entry.
 import ./entry { Entry }
+import ./grammar { has_only_pieces_of }
 import ./index { Index, is_name_of }
 import ./letters { same_letters_same_text }
 import ./name { Name }
 import ./occurrence { Occurrence, is_written_as_it_stands, occurrence_around, spells_out }
-import ./passage { Passage }
+import ./passage { Passage, Word }
 import ./reading { Reading }
 
 // The closest come first.
@@ -57,6 +58,29 @@ pub spec fn Match.is_reached(self, index: Index, passage: Passage, at: Int) -> B
   }
 }
 
+// Whatever the tier, a verb's own pieces lead only to a verb that the entry lists, and the feminine
+// ending only to an adjective. Those are a name's first word, and any other is read as a noun.
+pub proof fn pieces_lead_to_their_own_kind(found: Match, index: Index, passage: Passage, at: Size) {
+  require at < passage.words.size and found.is_reached(index, passage, at)
+  claim match found.basis {
+    :whole(occurrence) =>
+      is_read_as_listed(found, passage.words[at], occurrence.name, at - occurrence.first_word)
+    :shared_word(name, word) => is_read_as_listed(found, passage.words[at], name, word)
+    :shared_root(_) => true
+  }
+}
+
+spec fn is_read_as_listed(found: Match, word: Word, name: Name, position: Int) -> Bool {
+  reading = word.readings[found.reading]
+  match name.kind {
+    :verb if position == 0 =>
+      found.entry.verbs.has(name.text) and has_only_pieces_of(:verb, reading)
+    :adjective if position == 0 =>
+      found.entry.adjectives.has(name.text) and has_only_pieces_of(:adjective, reading)
+    else => has_only_pieces_of(:noun, reading)
+  }
+}
+
 // A name that starts at the word, as it stands, is an exact match unless a longer name is matched.
 pub spec fn misses_no_name(matches: [Match], index: Index, passage: Passage, at: Int) -> Bool {
   every name in index.names {
@@ -81,6 +105,7 @@ spec fn is_exact_for(found: Match, name: Name) -> Bool {
 pub fn spelled_matches(index: Index, passage: Passage, at: Int) -> List<Match> {
   claim every found in result { found.is_reached(index, passage, at) }
   claim misses_no_name(result, index, passage, at)
+  claim every found in result { found.tier != :relative }
 
   var found = List<Match>()
   for number in 0..passage.words[at].readings.size {
@@ -120,6 +145,7 @@ spec fn has_all_exact(matches: [Match], index: Index, passage: Passage, at: Int)
 
 fn matches_by_reading(index: Index, passage: Passage, at: Int, number: Size) -> List<Match> {
   claim every found in result { found.is_reached(index, passage, at) }
+  claim every found in result { found.tier != :relative }
   claim if number == 0 { has_all_exact(result, index, passage, at) }
 
   reading = passage.words[at].readings[number]

@@ -1,6 +1,6 @@
 // A name that an entry goes by, and the readings that can stand for each of its words.
 import ./article { starts_with_article, takes_article }
-import ./grammar { PartOfSpeech, is_present }
+import ./grammar { PartOfSpeech, has_only_pieces_of, is_present }
 import ./letters { Letter, Span, bare, even, key_of, letters_of, same_letters_same_text }
 import ./passage { word_spans }
 import ./reading { Reading }
@@ -53,6 +53,7 @@ pub fn NameWord.equals_stem_of(self, reading: Reading) -> Bool {
 pub fn NameWord.accepts(self, reading: Reading) -> Bool {
   claim if result { @is_stem_of(reading) }
   claim if @is_all_of(reading) { result }
+  claim if result { has_only_pieces_of(@part, reading) }
 
   key = reading.key()
   proof same_letters_same_text(key, @key)

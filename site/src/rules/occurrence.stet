@@ -1,4 +1,5 @@
 // Finds the places where a text uses one of the glossary's names, in whole.
+import ./grammar { has_only_pieces_of }
 import ./index { Index }
 import ./letters { Span, bare, even, is_arabic, same_letters_same_text, text_of }
 import ./name { Name, NameWord }
@@ -155,6 +156,13 @@ pub fn occurrence_around(
       and found.readings[position] == given
   }
 
+  // A present verb is left whole only in an exact match.
+  claim if result is some(found)
+      and name.is_present_verb()
+      and found.readings[0].peeled_count() == 0 {
+    is_written_as_it_stands(found)
+  }
+
   // A name that's written as it stands is never missed.
   claim if spells_out(passage, at - position, name) and given.peeled_count() == 0 {
     result is some(found) and is_written_as_it_stands(found)
@@ -165,6 +173,10 @@ pub fn occurrence_around(
   if not passage.has_signs_before(first_word, name.opening) { return none }
   if not passage.has_signs_after(first_word + name.words.size - 1, name.closing) { return none }
 
+  spec is_as_listed = given.peeled_count() == 0 and every i in 0..name.words.size {
+    passage.evened_word(first_word + i) == name.words[i].spelling.map(even)
+  }
+
   // A present verb's first letter is a piece of its own, except in an exact match.
   must_peel_first = name.is_present_verb()
     and not (given.peeled_count() == 0 and has_words_as_they_stand(passage, first_word, name))
@@ -174,9 +186,11 @@ pub fn occurrence_around(
   for i, word in name.words {
     invariant readings.size == i and (i <= position or readings[position] == given)
     invariant every done in 0..i { is_read_from(passage, first_word, name, readings, done) }
-    invariant if spells_out(passage, first_word, name) and given.peeled_count() == 0 {
+    invariant if is_as_listed {
       every done in 0..i { name.words[done].is_all_of(readings[done]) }
     }
+
+    invariant i == 0 or not must_peel_first or readings[0].peeled_count() > 0
 
     if i > 0 and not passage.runs_on_after(first_word + i - 1, word.gap_before) { return none }
     candidates = if i == position { only_given } else { passage.words[first_word + i].readings }
@@ -187,6 +201,11 @@ pub fn occurrence_around(
 }
 
 fn has_words_as_they_stand(passage: Passage, first_word: Int, name: Name) -> Bool {
+  proved require 0 <= first_word and first_word + name.words.size <= passage.words.size
+  claim result == every i in 0..name.words.size {
+    passage.evened_word(first_word + i) == name.words[i].spelling.map(even)
+  }
+
   for i, word in name.words {
     if not word.equals_stem_of(passage.words[first_word + i].readings[0]) { return false }
   }
@@ -207,6 +226,7 @@ fn next_reading(
     candidates.has(reading)
       and name.words[next].is_stem_of(reading)
       and fits(reading, name.words[next], next == 0)
+      and (not must_peel or reading.peeled_count() > 0)
       and (next == 0 or agrees(earlier[next - 1], reading, name, next))
   }
 
@@ -307,6 +327,18 @@ pub proof fn exact_is_what_was_typed(found: Occurrence, passage: Passage) {
 
   claim bare(passage.gap(found.first_word)).ends_with(found.name.opening)
   claim bare(passage.gap(found.first_word + found.size())).starts_with(found.name.closing)
+}
+
+// Only the first word of a verb or an adjective is one, and every other word is read as a noun.
+pub proof fn each_word_has_its_own_pieces(found: Occurrence, passage: Passage, i: Size) {
+  require found.is_in(passage) and i < found.size()
+  claim if i == 0 and found.name.kind == :verb {
+    has_only_pieces_of(:verb, found.readings[i])
+  } else if i == 0 and found.name.kind == :adjective {
+    has_only_pieces_of(:adjective, found.readings[i])
+  } else {
+    has_only_pieces_of(:noun, found.readings[i])
+  }
 }
 
 pub proof fn no_term_spans_two_lines(found: Occurrence, passage: Passage, word: Size) {

@@ -23,6 +23,11 @@ pub fn rank(matches: [Match], filter: Filter) -> List<Match> {
     }
   }
 
+  // A verb or an adjective is never above another kind of name that fits as well.
+  claim every later in 0..result.size {
+    every earlier in 0..later { not should_give_way(result[earlier], result[later]) }
+  }
+
   // Each entry is listed once, and only if the facets allow it.
   claim every later in 0..result.size {
     every earlier in 0..later { result[earlier].position != result[later].position }
@@ -40,6 +45,10 @@ pub fn rank(matches: [Match], filter: Filter) -> List<Match> {
   for at, found in ordered {
     invariant every shown in ranked {
       every i in at..ordered.size { Int(shown.tier) <= Int(ordered[i].tier) }
+    }
+
+    invariant every shown in ranked {
+      every i in at..ordered.size { not should_give_way(shown, ordered[i]) }
     }
 
     invariant every seen in ordered[..at] {
@@ -60,6 +69,14 @@ spec fn is_in_tier_order(matches: [Match]) -> Bool {
   }
 }
 
+spec fn should_give_way(found: Match, other: Match) -> Bool {
+  found.tier == other.tier
+    and found.basis is :whole(own)
+    and other.basis is :whole(rival)
+    and own.name.gives_way_to(rival.name)
+    and rival.peeled_count() <= own.peeled_count()
+}
+
 spec fn is_listed(found: Match, ranked: [Match]) -> Bool {
   any shown in ranked {
     shown.position == found.position and Int(shown.tier) <= Int(found.tier)
@@ -69,6 +86,9 @@ spec fn is_listed(found: Match, ranked: [Match]) -> Bool {
 // The second sort keeps the first one's order within each tier.
 fn closest_first(matches: [Match]) -> List<Match> {
   claim is_permutation(result, matches) and is_in_tier_order(result)
+  claim every later in 0..result.size {
+    every earlier in 0..later { not should_give_way(result[earlier], result[later]) }
+  }
 
   matches.sorted_by(distance).sorted_by(found => Int(found.tier))
 }

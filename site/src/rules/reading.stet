@@ -38,7 +38,10 @@ fn restore(letters: [Letter], seam: Seam) -> List<Char>? {
 // Nearly every particle and seam that's tried is ruled out by this, before any list is built.
 fn ends_in_one_of(letters: [Letter], text: Str) -> Bool {
   last = standard(letters.last()?.base else return false)
-  for c in text.chars { if c == last { return true } }
+  for c in text.chars {
+    if c == last { return true }
+  }
+
   false
 }
 

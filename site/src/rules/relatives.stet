@@ -1,5 +1,5 @@
 // Finds the entries that share a root with the searched word.
-import ./grammar { PartOfSpeech }
+import ./grammar { PartOfSpeech, has_only_pieces_of }
 import ./index { Index }
 import ./letters { key_of_text }
 import ./matches { Match }
@@ -12,6 +12,13 @@ import ./roots { Analysis, analyses, parse_root }
 pub data Kinship { root: Text, reading: Size, guessed_from: Text? = none }
 
 pub fn kinships(index: Index, readings: [Reading], spelled: [Match]) -> List<Kinship> {
+  // A reading as a verb or an adjective leads to no root, unless it has found an entry.
+  claim every kinship in result {
+    kinship.reading == 0
+      or is_noun_reading(readings, kinship.reading)
+      or any direct in spelled { direct.reading == kinship.reading }
+  }
+
   var found = List<Kinship>()
   for direct in spelled {
     for root in roots_behind(direct, readings[direct.reading]) {
@@ -25,6 +32,10 @@ pub fn kinships(index: Index, readings: [Reading], spelled: [Match]) -> List<Kin
   }
 
   if spelled.is_empty() and found.is_empty() { guesses(index, readings) } else { found }
+}
+
+spec fn is_noun_reading(readings: [Reading], number: Int) -> Bool {
+  number < readings.size and has_only_pieces_of(:noun, readings[number])
 }
 
 // A term of several words has several roots, and only the searched word's own root counts.
@@ -46,8 +57,12 @@ const function_words: List<Text> = [
 // Gives the glossary's roots that fit the word with the least strain, each by the reading that
 // leaves the shortest stem.
 fn guesses(index: Index, readings: [Reading]) -> List<Kinship> {
+  claim every kinship in result { is_noun_reading(readings, kinship.reading) }
+
   var candidates = List<(Analysis, Size)>()
   for number, reading in readings {
+    invariant every candidate in candidates { is_noun_reading(readings, candidate.1) }
+
     if not PartOfSpeech.noun.takes(reading) { continue }
     if reading.stem.spelling.size < 3 or function_words.has(reading.key()) { continue }
     for analysis in analyses(reading.stem.spelling) {
@@ -75,6 +90,7 @@ pub fn relatives(index: Index, kinships: [Kinship]) -> List<Match> {
     index.entries.get(found.position) == found.entry
       and found.basis is :shared_root(root)
       and found.entry.roots.has(root)
+      and any kinship in kinships { kinship.reading == found.reading }
   }
 
   // No entry with one of the roots is missed.

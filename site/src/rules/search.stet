@@ -1,7 +1,8 @@
 // Looks up one word of a passage.
+import ./grammar { PartOfSpeech, has_only_pieces_of }
 import ./index { Index }
 import ./letters { Span }
-import ./matches { Match, misses_no_name, spelled_matches }
+import ./matches { Match, misses_no_name, pieces_lead_to_their_own_kind, spelled_matches }
 import ./passage { Passage }
 import ./reading { Reading }
 import ./relatives { Kinship, kinships, relatives }
@@ -20,9 +21,23 @@ pub fn search(index: Index, passage: Passage, at: Int) -> Search {
   claim misses_no_name(result.matches, index, passage, at)
   claim result.readings == passage.words[at].readings
 
+  // With no verbs or adjectives in the glossary, their readings find nothing, not even a relative.
+  claim if index.entries.all(entry => entry.verbs.is_empty() and entry.adjectives.is_empty()) {
+    every found in result.matches { has_only_pieces_of(:noun, result.readings[found.reading]) }
+  }
+
   readings = passage.words[at].readings
   spelled = spelled_matches(index, passage, at)
   found = kinships(index, readings, spelled)
+  prove PartOfSpeech.noun.takes(readings[0])
+  prove every one in spelled {
+    if one.entry.verbs.is_empty() and one.entry.adjectives.is_empty() {
+      has_only_pieces_of(:noun, readings[one.reading])
+    }
+  } by {
+    pieces_lead_to_their_own_kind(one, index, passage, at)
+  }
+
   Search {
     span: searched_span(passage, at, spelled),
     readings,

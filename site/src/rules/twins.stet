@@ -29,6 +29,14 @@ pub fn combined(twins: [Entry]) -> Entry {
   }
 
   prove every twin in twins {
+    every verb in twin.verbs { shows(all.verbs, verb) }
+  }
+
+  prove every twin in twins {
+    every adjective in twin.adjectives { shows(all.adjectives, adjective) }
+  }
+
+  prove every twin in twins {
     every word in twin.avoid { all.avoid.has(word) or is_own_word(word, all) }
   }
 
