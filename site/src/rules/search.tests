@@ -54,6 +54,7 @@ test "a starter verb or adjective has its entry first" {
     ("أُنشئت", "creation"),
     ("رُفض", "denied"),
     ("ملغاة", "cancellation"),
+    ("ألغِ", "cancellation"),
   )
 
   first = rank(look_up(word).matches, Filter {})[0]

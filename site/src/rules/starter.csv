@@ -110,7 +110,7 @@ term,english,subject,roots,forms,avoid,note,example,verbs,adjectives
 إعداد,setting,System,ع د د,,,A choice that changes how a program works.,تعذّر حفظ اعداداتك.,,
 أمر,command,System,ء م ر,أوامر,كوماند,An instruction typed at a prompt.,الأمر git غير موجود.,,
 إنشاء,creation,System,ن ش ء,,,Making something new.,المجلد غير موجود وتعذّر إنشاؤه.,أنشأ، أُنشئ، ينشئ، يُنشأ,
-إلغاء,cancellation,System,ل غ و,,كنسلة,Stopping something before it ends.,بدأت العملية ولا يمكن إلغاؤها.,ألغى، ألغِ، يلغي، يلغِ,ملغى
+إلغاء,cancellation,System,ل غ و,,كنسلة,Stopping something before it ends.,بدأت العملية ولا يمكن إلغاؤها.,ألغى، يلغي، يلغِ,ملغى
 إضافة,plugin,System,ض ي ف,,بلجن,Code that extends a program.,عطّل الإضافات ثم حاول مرة أخرى.,,
 نافذة,window,System,ن ف ذ,نوافذ,,A program's area on the screen.,يمكنك إغلاق هذه النافذة الآن.,,
 استخدام,usage,System,خ د م,,,How or how much something is used.,الاسم محجوز ولا يمكن استخدامه.,استخدم، يستخدم,

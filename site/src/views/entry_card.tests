@@ -11,6 +11,10 @@ test "a result shows all that the glossary has on it" {
   expect tab.texts(css(".tier-exact .forms")) == ["Also قواعد بيانات"]
 }
 
+test "the starter doesn't take a past for a command with an ending" {
+  expect search_for("ألغت").texts(css(".reason")) == ["Found by its verb ألغى."]
+}
+
 test "a shared word is highlighted in the name that has it" {
   tab = search_for("سر")
   expect tab.texts(css(".reason")) == ["Found in كلمة سر, which isn't the agreed term"]
