@@ -45,7 +45,8 @@ and it has only been tried in Chromium.
 
 The glossary is kept in the browser. A search is kept in the address, unless it's very long. The 127
 starter entries are a sample that no translator has reviewed, so replace them with your team's own.
-A glossary that was saved before there were verbs and adjectives opens with none.
+A glossary that was saved before there were verbs and adjectives opens with none, not even the
+starter's.
 
 If the saved glossary can't be read, the page warns of that and shows the starter one. "Download
 what was saved" gives the saved text just as it is. Press it before you save or import anything,
@@ -107,8 +108,8 @@ command. Either may have و or ف before it, and end in any pronoun except "my".
 - A present may have ت, ن or أ in place of its ي, and س or ل before that. The أ may be typed ا or إ.
   This first letter is a piece of its own, except in an exact match. After ي or ت it may take ون, ان
   or وا, and after ت also ين.
-- Before a pronoun, وا is written و, and تم is written تمو. A final ى or ي may drop before an ending.
-  A final ى or hamza changes as a noun's does.
+- Before a pronoun, وا is written و, and تم is written تمو. A final ى or ي may drop before an
+  ending. A final ى or hamza changes as a noun's does.
 - In a verb of several words the first is the verb, and the others match as a term's later words do.
 
 An **adjective** is one word, listed in the masculine. It takes what a noun takes, and also the
@@ -139,26 +140,40 @@ views pass to them, and draw from them, is only tested.
   signs and rare invisible controls are dropped, all with a notice. A root that's typed with its
   letters apart is closed up. Those steps are only tested too.
 
+**A verb's own pieces lead only to a listed verb, and the feminine ending only to an adjective.**
+- Proved: in every result but a relative, and in a message's list, a reading with a present's first
+  letter, the ل before it or a verb's ending matches only the first word of a verb. One with the
+  feminine ending matches only an adjective. A verb's first word is never matched with the article,
+  ب, ك, ات or "my". In a match on a whole name, a present is left in one piece only if it's exact.
+- Proved: with no verbs or adjectives in the glossary, no result comes from such a reading, not even
+  a relative. The future س and the pronoun "me" don't count here, since they come off any name.
+- Only tested: which endings go with which verb, and that none is missed. One test writes out a
+  verb's conjugations by code of its own, and expects those to find it, and no others of the
+  thousands of words that it tries.
+
 **Exact matches rank above peeled ones, and those above relatives.**
 - Proved: the ranked list is in the order of the table above. It has each entry that the facets
   allow just once, in the best tier that it was found in, and has nothing else. A match on a whole
-  name is exact just when nothing was peeled and each word, evened out, is the glossary's.
+  name is exact just when nothing was peeled and each word, evened out, is the glossary's. Among
+  exact or peeled matches, a verb or an adjective is never above another kind of name that has no
+  more peeled off.
 - Proved: a name that's written as it stands, from the picked word on, is an exact match unless a
   longer name matches. In a message, such a name has its entry listed and nothing peeled, unless a
-  longer name starts there or an earlier term runs over its first word. A message's terms are in
-  order, and never overlap. The relatives of a root are all of the entries that have it.
+  longer name starts there or an earlier term runs over its first word. But a verb or an adjective
+  is left out where another kind of name fits as well. A message's terms are in order, and never
+  overlap. The relatives of a root are all of the entries that have it.
 - Only tested: that no peeled match or shared word is missed, that a search lists the relatives of
   each of its word's roots, that a term is found from its later words, and that a shorter name then
   only shares a word. One test attaches particles to every one-word starter term, by code of its
   own, and expects to find each. Evening out letters, guessing roots, what each facet lets through
-  and counts, and the order within a tier are only tested too.
+  and counts, and the rest of the order within a tier are only tested too.
 
 **An entry is reached only by a reading of what was typed.**
 - Proved: every result is an entry of the glossary. Unless it's a relative, one of its own names has
   a word that's the stem of an offered reading, once both are evened out, with or without that
-  word's article. A relative has the root that it's listed for. A word shaped like التزام keeps its
-  ال unless a root of its entry fits the rest. A match under "After peeling" has a particle peeled
-  off, or a missing article to report.
+  word's article, and with ي in place of a present's first letter. A relative has the root that it's
+  listed for. A word shaped like التزام keeps its ال unless a root of its entry fits the rest. A
+  match under "After peeling" has a particle peeled off, or a missing article to report.
 - Proved: in a match on a whole name, and for each entry in a message's list, that holds for every
   word of the name, in order. The text has the signs that were found around the name, and no line
   break inside it. A word that has to agree has the article if that was peeled off the word before.
@@ -195,8 +210,9 @@ views pass to them, and draw from them, is only tested.
   accepted, what a refusal says, and that it changes nothing.
 
 **Opening a saved glossary loses nobody's work.**
-- Proved: each saved entry opens as an entry that has its roots and forms, and its avoided words
-  unless they're that entry's own, all as they look once they're tidied. No other entry is added.
+- Proved: each saved entry opens as an entry that has its roots, forms, verbs and adjectives, and
+  its avoided words unless they're that entry's own, all as they look once they're tidied. No other
+  entry is added.
 - Only tested: that look-alikes keep their definitions and examples, the order of what's joined,
   that nothing is there twice, tidying, which words are an entry's own, that the export can be
   imported again, and downloading an unreadable glossary. An entry that was written into storage by

@@ -32,6 +32,8 @@ test "verbs and adjectives are exported last, and a file without them keeps them
   expect tab.is_visible("Added 0 terms, and replaced 0.")
   tab.click("Export CSV")
   expect tab.downloads()[1].body == exported.body
+  tab.visit("/?q=يحذف")
+  expect tab.texts(css(".tier-exact .english")) == ["deletion"]
 }
 
 test "an import asks before it replaces anything" {

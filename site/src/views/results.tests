@@ -118,7 +118,26 @@ test "a piece that's spelled differently says how and why" {
 }
 
 test "every reading on the page joins back into the word, given its differences" {
-  word = each("وللغاتِهم", "للغة", "بالـAPI", "إنشاؤه", "مستخدموها", "فمحتواهُ", "حسابى", "خطآن")
+  word = each(
+    "وللغاتِهم",
+    "للغة",
+    "بالـAPI",
+    "إنشاؤه",
+    "مستخدموها",
+    "فمحتواهُ",
+    "حسابى",
+    "خطآن",
+    "وسيحذفونها",
+    "حذفتموها",
+    "حُذِفوه",
+    "ألغت",
+    "يلغون",
+    "يقرآن",
+    "إحذفه",
+    "المشفره",
+    "مشفرتيها",
+    "ملغاة",
+  )
   tab = search_for(word)
   tab.click(css("summary"))
   for list in [".offered > button", ".fruitless > li"] {
