@@ -28,6 +28,10 @@ and it has only been tried in Chromium.
    single letter, as يرى is in يرون.
 6. **Vowel marks tell no words apart.** حدّث ("update") and حدث ("happen") are one word, so leave
    out a verb or an adjective that messages mostly use in another sense.
+7. **The page knows no English but the regular plural.** A plural in capitals, such as SERVERS,
+   isn't found. An irregular one, such as "indices", has to be listed among the entry's other forms.
+   So does one that would be left with a single letter, as in I/Os. A word that only looks plural,
+   such as "https", is taken for one, so it needs an entry of its own.
 
 ## Using it
 
@@ -112,9 +116,9 @@ command. Either may have و or ف before it, and end in any pronoun except "my".
   ending. A final ى or hamza changes as a noun's does.
 - In a verb of several words the first is the verb, and the others match as a term's later words do.
 
-An **adjective** is one word, listed in the masculine. It takes what a noun takes, and also the
-feminine ة, which may be typed ه, and is ت before a dual ending or a pronoun. Before that ending, a
-final ى may be an alef, so ملغى is found from ملغاة.
+An **adjective** is one word, listed in the masculine. It takes the Arabic pieces that a noun
+takes, and also the feminine ة, which may be typed ه, and is ت before a dual ending or a pronoun.
+Before that ending, a final ى may be an alef, so ملغى is found from ملغاة.
 
 A verb or an adjective that's as long and as exact as another kind of name, with as many pieces
 peeled off, gives way to it. The other name comes first in the results, even if more of its letters
@@ -122,6 +126,19 @@ had to be evened out, and a message lists it alone. So حدث خطأ lists "even
 
 A reading with a verb's own pieces or the feminine ending is shown only if it finds something, and
 no root is guessed from it.
+
+### English plurals
+
+A word in Latin letters may end in **s**, in **es** after s, x, z, ch or sh, or in **ies** in place
+of a final y. The ending has to be in small letters, so HTTPS isn't taken for HTTP. The rest of the
+word may be in either case.
+
+- It's an ending like the others, so a word has just one: serverss and serversات aren't "server".
+  Particles may still come before the word, as in بالـservers, and a pronoun after it.
+- Any word of a term, a form, an English name or an avoided word may take it, as in "points of
+  failure". A listed verb or adjective doesn't, though a verb's later words do.
+- The word may have accents or digits, as in cafés and MP3s, but no letter of another script. A
+  number alone takes no ending, so 30s isn't the plural of 30.
 
 ## The rules that it keeps
 
