@@ -1,9 +1,8 @@
-// Finds every way of peeling a word that Arabic allows.
+// Finds every way of peeling a word that Arabic allows, and adds those with an English plural.
 import ./letters { Letter, bare, even, tatweel }
 import ./particles { Particle, Role, Seam, stem_seams, verb_seams }
-import ./reading { Piece, Reading, joined }
-
-const shortest_stem = 2
+import ./plural { english_plurals }
+import ./reading { Piece, Reading, joined, shortest_stem }
 
 // Every word of a term, a form, an English name or an avoided word counts as a noun.
 pub type PartOfSpeech = noun | adjective | verb
@@ -15,13 +14,13 @@ pub fn PartOfSpeech.takes(self, reading: Reading) -> Bool {
 
   match self {
     :noun => not has_verb_piece(reading) and not has(reading, :feminine)
-    :adjective => not has_verb_piece(reading)
+    :adjective => not has_verb_piece(reading) and not has(reading, :english_ending)
     :verb => reading.peeled_count() == 0 or is_conjugated(reading)
   }
 }
 
-// A verb's own pieces go only on a verb, and the feminine ending only on an adjective. A verb never
-// has the article, ب, ك, ات or "my".
+// A verb's own pieces go only on a verb, the feminine ending only on an adjective, and the English
+// plural only on a noun. A verb never has the article, ب, ك, ات or "my".
 pub spec fn has_only_pieces_of(part: PartOfSpeech, reading: Reading) -> Bool {
   opaque
 
@@ -37,6 +36,7 @@ pub spec fn has_only_pieces_of(part: PartOfSpeech, reading: Reading) -> Bool {
         some(:past_t | :past_taa | :past_aa | :past_naa | :past_tum | :verb_uu) => part == :verb
         some(:present_uun | :present_aan | :present_iin) => part == :verb
         some(:feminine) => part == :adjective
+        some(:s | :es | :ies) => part == :noun
         some(:aat | :my) => part != :verb
         else => true
       }
@@ -66,6 +66,16 @@ pub fn readings(word: [Letter]) -> List<Reading> {
       and reading.suffixes.any(piece => piece.particle?.role == some(:pronoun)))
   }
 
+  found = arabic_readings(word)
+  if not word.any(letter => letter.base == 's') { return found }
+  found + found.filter(has_room_for_ending).flat_map(english_plurals)
+}
+
+fn has_room_for_ending(reading: Reading) -> Bool {
+  PartOfSpeech.noun.takes(reading) and not has(reading, :ending)
+}
+
+pub fn arabic_readings(word: [Letter]) -> List<Reading> {
   nouns = cuts(word, [:conjunction, :preposition, :future, :article, :pronoun, :ending, :feminine])
 
   // A past with no ending is cut just as a noun is, so it's among those.
@@ -205,7 +215,8 @@ pub fn is_present(verb: [Char]) -> Bool { verb.first() is some(letter) and even(
 
 fn has_noun_piece(reading: Reading) -> Bool {
   reading.stem.seam is :opened_ta | :dropped_ta | :madda_for_ta or reading.pieces().any(piece => {
-    piece.role() is :preposition | :article | :feminine | :ending or piece.particle == some(:my)
+    piece.role() is :preposition | :article | :feminine | :ending | :english_ending
+      or piece.particle == some(:my)
   })
 }
 

@@ -106,6 +106,8 @@ table Scrap | text: Str {
   alef      | "ا"
   stem      | "ملف"
   latin     | "Go"
+  s         | "s"
+  ies       | "ies"
   stretch   | "ـ"
   mark      | "\u{200f}"
 }

@@ -176,3 +176,22 @@ test "a word isn't warned of if the entry's own term fits as well" {
   (text, avoided) = each(("المعاملات", none), ("المعاملة", some("معاملة")))
   expect mentions(index, Passage.of(text)).map(it => it.avoided_for(0)) == [avoided]
 }
+
+test "a message's English plurals are listed, and the longest name still wins" {
+  expect mentioned(starter, "3 files on 2 operating systems") == ["file", "operating system"]
+  expect mentioned(starter, "file extensions") == ["file extension"]
+  expect mentioned(starter, "فشلت الـqueries على الـservers") == ["failure", "query", "server"]
+}
+
+test "any word of a name may be an English plural, whatever is around it" {
+  (name, text) = each(
+    ("point of failure", "points of failure"),
+    ("point of failure", "Points-of-failures"),
+    ("ملف log", "ملفات الـlogs"),
+    ("الـAPI", "APIs"),
+    ("اتصال بالـserver", "الاتصال بالـservers"),
+    (".dll", "ملفات .DLLs"),
+  )
+
+  expect mentioned([named(name, "it")], text) == ["it"]
+}

@@ -1,4 +1,5 @@
-// The small words that Arabic attaches to a stem, and how spelling changes where they meet it.
+// The small words that Arabic attaches to a stem, the English plural, and how spelling changes
+// where they meet it.
 
 // The places in a word, in the order that they're written.
 pub type Role =
@@ -12,54 +13,60 @@ pub type Role =
   | feminine
   | ending
   | verb_ending
+  | english_ending
   | pronoun
 
-pub fn Role.is_suffix(self) -> Bool { self is :feminine | :ending | :verb_ending | :pronoun }
+pub fn Role.is_suffix(self) -> Bool {
+  self is :feminine | :ending | :verb_ending | :english_ending | :pronoun
+}
 
 // These are a verb's own. The future isn't, since it's also peeled off a form such as يتعذر.
 pub fn Role.marks_a_verb(self) -> Bool { self is :purpose | :person | :verb_ending }
 
-pub table Particle | text: Str | role: Role   | meaning: Str {
-  wa               | "و"       | :conjunction | "and"
-  fa               | "ف"       | :conjunction | "so"
-  bi               | "ب"       | :preposition | "with"
-  li               | "ل"       | :preposition | "for"
-  ka               | "ك"       | :preposition | "as"
-  sa               | "س"       | :future      | "will"
-  so_that          | "ل"       | :purpose     | "to, so that"
-  al               | "ال"      | :article     | "the"
-  he               | "ي"       | :person      | "he, it, they"
-  she              | "ت"       | :person      | "she, it, you"
-  we               | "ن"       | :person      | "we"
-  i                | "أ"       | :person      | "I"
-  command          | "ا"       | :person      | "a command, or I"
-  feminine         | "ة"       | :feminine    | "feminine"
-  aat              | "ات"      | :ending      | "plural"
-  uun              | "ون"      | :ending      | "plural"
-  iin              | "ين"      | :ending      | "plural or two"
-  aan              | "ان"      | :ending      | "two"
-  an               | "ا"       | :ending      | "object case"
-  past_t           | "ت"       | :verb_ending | "she, it, I, you"
-  past_taa         | "تا"      | :verb_ending | "they (two, feminine)"
-  past_aa          | "ا"       | :verb_ending | "they (two)"
-  past_naa         | "نا"      | :verb_ending | "we"
-  past_tum         | "تم"      | :verb_ending | "you (plural)"
-  verb_uu          | "وا"      | :verb_ending | "they, you (plural)"
-  present_uun      | "ون"      | :verb_ending | "plural"
-  present_aan      | "ان"      | :verb_ending | "two"
-  present_iin      | "ين"      | :verb_ending | "you (feminine)"
-  my               | "ي"       | :pronoun     | "my"
-  me               | "ني"      | :pronoun     | "me"
-  our              | "نا"      | :pronoun     | "our"
-  your             | "ك"       | :pronoun     | "your"
-  your_two         | "كما"     | :pronoun     | "your (two)"
-  your_plural      | "كم"      | :pronoun     | "your (plural)"
-  your_feminine    | "كن"      | :pronoun     | "your (feminine)"
-  his              | "ه"       | :pronoun     | "its, his"
-  her              | "ها"      | :pronoun     | "its, her, their"
-  their_two        | "هما"     | :pronoun     | "their (two)"
-  their            | "هم"      | :pronoun     | "their"
-  their_feminine   | "هن"      | :pronoun     | "their (feminine)"
+pub table Particle | text: Str | role: Role      | meaning: Str {
+  wa               | "و"       | :conjunction    | "and"
+  fa               | "ف"       | :conjunction    | "so"
+  bi               | "ب"       | :preposition    | "with"
+  li               | "ل"       | :preposition    | "for"
+  ka               | "ك"       | :preposition    | "as"
+  sa               | "س"       | :future         | "will"
+  so_that          | "ل"       | :purpose        | "to, so that"
+  al               | "ال"      | :article        | "the"
+  he               | "ي"       | :person         | "he, it, they"
+  she              | "ت"       | :person         | "she, it, you"
+  we               | "ن"       | :person         | "we"
+  i                | "أ"       | :person         | "I"
+  command          | "ا"       | :person         | "a command, or I"
+  feminine         | "ة"       | :feminine       | "feminine"
+  aat              | "ات"      | :ending         | "plural"
+  uun              | "ون"      | :ending         | "plural"
+  iin              | "ين"      | :ending         | "plural or two"
+  aan              | "ان"      | :ending         | "two"
+  an               | "ا"       | :ending         | "object case"
+  past_t           | "ت"       | :verb_ending    | "she, it, I, you"
+  past_taa         | "تا"      | :verb_ending    | "they (two, feminine)"
+  past_aa          | "ا"       | :verb_ending    | "they (two)"
+  past_naa         | "نا"      | :verb_ending    | "we"
+  past_tum         | "تم"      | :verb_ending    | "you (plural)"
+  verb_uu          | "وا"      | :verb_ending    | "they, you (plural)"
+  present_uun      | "ون"      | :verb_ending    | "plural"
+  present_aan      | "ان"      | :verb_ending    | "two"
+  present_iin      | "ين"      | :verb_ending    | "you (feminine)"
+  s                | "s"       | :english_ending | "plural"
+  es               | "es"      | :english_ending | "plural"
+  ies              | "ies"     | :english_ending | "plural"
+  my               | "ي"       | :pronoun        | "my"
+  me               | "ني"      | :pronoun        | "me"
+  our              | "نا"      | :pronoun        | "our"
+  your             | "ك"       | :pronoun        | "your"
+  your_two         | "كما"     | :pronoun        | "your (two)"
+  your_plural      | "كم"      | :pronoun        | "your (plural)"
+  your_feminine    | "كن"      | :pronoun        | "your (feminine)"
+  his              | "ه"       | :pronoun        | "its, his"
+  her              | "ها"      | :pronoun        | "its, her, their"
+  their_two        | "هما"     | :pronoun        | "their (two)"
+  their            | "هم"      | :pronoun        | "their"
+  their_feminine   | "هن"      | :pronoun        | "their (feminine)"
 }
 
 // A change to the end of a piece. It's `written` in the word, and `restored` when it stands alone.
@@ -89,6 +96,7 @@ pub table Seam    | written: Str | restored: Str | reason: Str {
   bare_waw        | "و"          | "وا"          | "The ending loses its alef before a pronoun."
   added_waw       | "و"          | ""            | "The ending gains a و before a pronoun."
   stray_hamza     | "إ"          | "ا"           | "A command's alef is often written with a hamza."
+  dropped_y       | ""           | "y"           | "A final y gives way to the plural ending."
 }
 
 // The ways in which a particle can be written.

@@ -1,6 +1,6 @@
 // Finds the words in a text that may mix Arabic with Latin letters.
 import unicode
-import ./grammar { PartOfSpeech, readings }
+import ./grammar { PartOfSpeech, arabic_readings, readings }
 import ./letters { Letter, Span, bare, even, is_arabic, is_mark, letters_of, typed, typed_text }
 import ./reading { Reading }
 import ./signs { gap_fits }
@@ -188,7 +188,7 @@ fn letter_spans(letters: [Letter]) -> List<Span> {
 }
 
 fn is_borrowed_word(letters: [Letter]) -> Bool {
-  readings(letters)
+  arabic_readings(letters)
     .any(reading => PartOfSpeech.noun.takes(reading) and not reading.stem.spelling.any(is_arabic))
 }
 

@@ -2,6 +2,8 @@
 import ./letters { Letter, bare, even, key_of, standard, text_of }
 import ./particles { Particle, Role, Seam }
 
+pub const shortest_stem = 2
+
 // `letters` is the piece as it was typed, and `spelling` is how it's written on its own. The stem
 // has no `particle`.
 pub type Piece {

@@ -400,6 +400,61 @@ test "the feminine ending leads to no other kind of name, and suggests no root" 
   expect search(index, Passage.of("حذفتة"), 0).kinships.is_empty()
 }
 
+test "an English plural is peeled, and never exact" {
+  (word, english) = each(
+    ("servers", "server"),
+    ("Servers", "server"),
+    ("keys", "key"),
+    ("caches", "cache"),
+    ("APIs", "API"),
+    ("indexes", "index"),
+    ("branches", "branch"),
+    ("addresses", "address"),
+    ("processes", "process, operation"),
+    ("directories", "folder, directory"),
+    ("بالـservers", "server"),
+  )
+
+  expect look_up(word).reached(:exact) == [] and look_up(word).reached(:peeled) == [english]
+}
+
+test "a name that ends in s is still exact" {
+  word = each("address", "access")
+  expect look_up(word).reached(:exact) == [word] and look_up(word).reached(:peeled) == []
+}
+
+test "a wrong, doubled, capital or irregular plural finds nothing" {
+  expect look_up(each("keyes", "portes", "serveries", "serverss", "SERVERS", "indices")).matches
+    .is_empty()
+}
+
+test "an irregular plural is exact once it's listed" {
+  entries = starter.map(entry => {
+    if entry.english == "index" {
+      Entry { ..entry, forms: entry.forms + ["indices"] }
+    } else {
+      entry
+    }
+  })
+
+  expect search(Index.of(entries), Passage.of("indices"), 0).reached(:exact) == ["index"]
+}
+
+test "an English plural leads to any kind of name but a verb or an adjective" {
+  plain = Entry { term: "مستودع", english: "it", subject: "Code" }
+  (entry, is_expected) = each(
+    (Entry { ..plain, term: "repo" }, true),
+    (Entry { ..plain, forms: ["repo"] }, true),
+    (Entry { ..plain, english: "it, repo" }, true),
+    (Entry { ..plain, avoid: ["repo"] }, true),
+    (Entry { ..plain, verbs: ["repo"] }, false),
+    (Entry { ..plain, adjectives: ["repo"] }, false),
+  )
+
+  expect is_found(Index.of([entry]), "repo")
+  expect is_found(Index.of([entry]), "repos") == is_expected
+}
+
 test "every name in the glossary finds its own entry exactly" {
   for name in starter_index.names {
     ranked = rank(look_up(name.text).matches, Filter {})
