@@ -1,6 +1,6 @@
 import json
 import test_tabs { BrowserTab, css }
-import ../helpers { results, search_for, search_verb_sheet }
+import ../helpers { choose_file, open_glossary, results, search_for, search_verb_sheet }
 import ../rules/entry { Entry }
 import ../rules/name { NameKind }
 
@@ -39,6 +39,43 @@ test "verbs and adjectives are listed and highlighted like any term" {
   expect tab.texts(css(".instead")) == ["not فايل"]
   expect tab.texts(css(".text mark.tone-stem")) == ["حُذف", "فايل", "مشفر"]
   expect tab.texts(css(".text mark.tone-particle")) == ["ت", "اتك", "ال", "ة"]
+}
+
+test "English plurals are listed and highlighted like any term" {
+  tab = search_for("3 files on 2 operating systems, فشلت الـqueries")
+  expect tab.texts(css(".gloss")) == ["file", "operating system", "failure", "query"]
+  expect tab.texts(css(".text mark.tone-stem")) == ["file", "operating", "system", "فشل", "quer"]
+  expect tab.texts(css(".text mark.tone-particle")) == ["s", "s", "ت", "الـ", "ies"]
+}
+
+const plural_sheet = """
+  term,english
+  جديد,new
+  أخبار,news
+  بروتوكول نقل,HTTP
+  نقطة فشل,point of failure
+  """
+
+test "a word that looks plural is taken for one, unless it's in capitals or has an entry" {
+  tab = open_glossary("[]")
+  choose_file(tab, plural_sheet.bytes)
+  tab.visit("/")
+
+  tab.type("Word or message", "HTTPS")
+  expect tab.is_visible("Nothing in the glossary matches this word.")
+  tab.type("Word or message", "https")
+  expect tab.texts(css(".tier-peeled .english")) == ["HTTP"]
+  tab.type("Word or message", "no news")
+  expect tab.texts(css(".gloss")) == ["news"]
+  tab.type("Word or message", "points of failure")
+  expect tab.texts(css(".gloss")) == ["point of failure"]
+}
+
+test "the plural of an avoided word is warned of" {
+  tab = search_for("two repos")
+  entry = Entry { term: "مستودع", english: "repository", subject: "Code", avoid: ["repo"] }
+  tab.store(:local, "glossary", json.encode([entry].list()))
+  expect tab.texts(css(".terms :is(.gloss, .instead)")) == ["repository", "not repo"]
 }
 
 test "Arabic words run from the right, and the Latin ones among them from the left" {

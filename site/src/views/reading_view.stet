@@ -8,14 +8,28 @@ import ./text { Phrase }
 pub view ReadingView(reading: Reading, meaning: Str) {
   <span class="reading">
     <span class="tiles" dir="rtl">
-      for i, piece in reading.pieces() key i {
-        <span class="tile" class.stem={piece.particle is none}>
-          <span class="piece"><Phrase text={piece.text()}/></span>
-          <span class="meaning" dir="ltr">{piece.particle?.meaning else meaning}</span>
-        </span>
-      }
+      <Particles pieces={reading.prefixes}/>
+      // An English ending is on the right of its stem, even with Arabic pieces around the two.
+      <span class="tiles" dir="ltr">
+        <Tile piece={reading.stem} meaning={meaning}/>
+        <Particles pieces={reading.suffixes.filter(piece => piece.role() == :english_ending)}/>
+      </span>
+      <Particles pieces={reading.suffixes.filter(piece => piece.role() != :english_ending)}/>
     </span>
     for i, piece in respelled(reading) key i { <Difference piece={piece}/> }
+  </span>
+}
+
+view Particles(pieces: [Piece]) {
+  for i, piece in pieces key i {
+    if piece.particle is some(particle) { <Tile piece={piece} meaning={particle.meaning}/> }
+  }
+}
+
+view Tile(piece: Piece, meaning: Str) {
+  <span class="tile" class.stem={piece.particle is none}>
+    <span class="piece"><Phrase text={piece.text()}/></span>
+    <span class="meaning" dir="ltr">{meaning}</span>
   </span>
 }
 

@@ -104,6 +104,32 @@ test "the pieces are laid out from the right, as the word is" {
   expect edges.size == 3 and edges[0] > edges[1] > edges[2]
 }
 
+test "an English plural is peeled, and its ending is a piece" {
+  (word, english, pieces, difference) = each(
+    ("servers", "server", "server+s", ""),
+    ("Servers", "server", "Server+s", ""),
+    ("indexes", "index", "index+es", ""),
+    ("queries", "query", "query+ies", "quer → query A final y gives way to the plural ending."),
+  )
+
+  tab = search_for(word)
+  expect tab.texts(css(".tiers h3"))[0] == "After peeling"
+  expect tab.texts(css(".tier-peeled .english")) == [english]
+  expect offered(tab) == [pieces]
+  expect tab.texts(css(".offered .meaning")) == [english, "plural"]
+  expect tab.texts(css(".offered .difference")).join("") == difference
+}
+
+test "an English ending is on the right of its stem, and Arabic pieces still run from the right" {
+  (word, from_the_left) =
+    each(("servers", "server s"), ("بالـservers", "server s ال ب"), ("وserversهم", "هم server s و"))
+
+  tab = search_for(word)
+  edges =
+    from_the_left.words().map(piece => tab.bounding_box(css(".offered .piece", text: piece)).x)
+  for i in 1..edges.size { expect edges[i - 1] < edges[i] }
+}
+
 test "the readings that find nothing are counted" {
   expect search_for("والملف").texts(css("summary")) == ["2 other readings find nothing"]
 }
@@ -137,6 +163,9 @@ test "every reading on the page joins back into the word, given its differences"
     "المشفره",
     "مشفرتيها",
     "ملغاة",
+    "indexes",
+    "بالـqueries",
+    "وserversهم",
   )
   tab = search_for(word)
   tab.click(css("summary"))
