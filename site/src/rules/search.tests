@@ -455,6 +455,46 @@ test "an English plural leads to any kind of name but a verb or an adjective" {
   expect is_found(Index.of([entry]), "repos") == is_expected
 }
 
+// This writes out a word's plurals, by the rules in README.md. It shares no code with the peeling.
+fn plurals(word: Str) -> List<Text> {
+  small = word.lower_ascii()
+  var written: List<Text> = ["{word}s"]
+  if "s x z ch sh".words().any(end => small.ends_with(end)) { written.push("{word}es") }
+  if small.ends_with("y") { written.push("{word.first_bytes(word.size - 1)}ies") }
+  written
+}
+
+test "every English name in the starter is found with a plural on any of its words" {
+  before = each("", "وبالـ")
+  for name in starter_index.names {
+    if name.kind != :english { continue }
+    words = name.text.replace("-", " ").split_text(" ").map(word => "{word}")
+    for at, word in words {
+      for plural in plurals(word) {
+        text = "{before}{(words[..at].list() + [plural] + words[at + 1..]).join(" ")}"
+        tier =
+          rank(look_up(text).matches, Filter {}).first_where(it => it.position == name.entry)?.tier
+        expect (text, tier) == (text, some(:peeled))
+      }
+    }
+  }
+}
+
+test "a name is found from its plurals, and from no other ending" {
+  name = each("port", "cache", "path", "bus", "index", "quiz", "branch", "hash", "key", "query")
+  index = Index.of([Entry { term: "اسم", english: name, subject: "Words" }])
+  start = each(name, name.upper_ascii())
+  endings: List<Text> = ["", "s", "es", "ies", "S", "ES", "Es", "IES", "Ies", "e", "i"]
+  stems: List<Text> = [start, start.first_bytes(start.size - 1)]
+  for word in products([stems, endings, ["", "s", "es"]]) {
+    // Only the ending's case counts, so the word is compared with a plural of its own letters.
+    singular = word.first_bytes(name.size)
+    is_plural = plurals(start).has(word)
+      or (singular.equals_no_case_ascii(name) and plurals(singular).has(word))
+    expect (word, is_found(index, word)) == (word, is_plural or word.equals_no_case_ascii(name))
+  }
+}
+
 test "every name in the glossary finds its own entry exactly" {
   for name in starter_index.names {
     ranked = rank(look_up(name.text).matches, Filter {})
@@ -481,7 +521,7 @@ test "a facet's count is the number of results that choosing it leaves" (term: u
 
 // Texts that are made of these are dense with particles, signs and changes of script.
 const scraps =
-  "و|بِ|ل|ال|ة|ات|ه|ي|اء|آ|ملف|Go|C|4|ـ| | |+|#|.|-|*|(|\u{200f}|\u{fe70}|\u{fefb}|\u{654}"
+  "و|بِ|ل|ال|ة|ات|ه|ي|اء|آ|ملف|Go|C|s|ies|4|ـ| | |+|#|.|-|*|(|\u{200f}|\u{fe70}|\u{fefb}|\u{654}"
 
 type Scraps = List<u8> where it.size <= 7
 
