@@ -1,7 +1,7 @@
 // Finds every way of peeling a word that Arabic allows, and adds those with an English plural.
 import ./letters { Letter, bare, even, tatweel }
 import ./particles { Particle, Role, Seam, stem_seams, verb_seams }
-import ./plural { english_plurals }
+import ./plural { english_plurals, has_no_english_ending, keeps_english_ending_in_place }
 import ./reading { Piece, Reading, joined, shortest_stem }
 
 // Every word of a term, a form, an English name or an avoided word counts as a noun.
@@ -61,14 +61,34 @@ pub fn readings(word: [Letter]) -> List<Reading> {
   }
 
   // A noun can be "the file" or "their file", and never both.
-  claim every reading in result {
-    not (reading.prefixes.any(piece => piece.particle == some(:al))
-      and reading.suffixes.any(piece => piece.particle?.role == some(:pronoun)))
-  }
+  claim every reading in result { lacks_article_or_pronoun(reading) }
+
+  claim every reading in result { keeps_english_ending_in_place(reading) }
+
+  // English takes no reading away, and adds none to a word with no Latin letters.
+  claim result.starts_with(arabic_readings(word))
+  claim if not word.any(letter => letter.base is 'a'..='z') { result == arabic_readings(word) }
 
   found = arabic_readings(word)
+  prove every reading in found { lacks_article_or_pronoun(reading) } by {
+    article_or_pronoun(reading)
+  }
+
   if not word.any(letter => letter.base == 's') { return found }
-  found + found.filter(has_room_for_ending).flat_map(english_plurals)
+  plurals = found.filter(has_room_for_ending).flat_map(english_plurals)
+  prove every cut in plurals { not (cut.has_article() and cut.has_pronoun()) }
+  prove every cut in plurals { lacks_article_or_pronoun(cut) } by { article_or_pronoun(cut) }
+  prove every cut in plurals { keeps_english_ending_in_place(cut) }
+  found + plurals
+}
+
+spec fn lacks_article_or_pronoun(reading: Reading) -> Bool {
+  not (reading.prefixes.any(piece => piece.particle == some(:al))
+    and reading.suffixes.any(piece => piece.particle?.role == some(:pronoun)))
+}
+
+proof fn article_or_pronoun(reading: Reading) {
+  claim lacks_article_or_pronoun(reading) or (reading.has_article() and reading.has_pronoun())
 }
 
 fn has_room_for_ending(reading: Reading) -> Bool {
@@ -76,6 +96,19 @@ fn has_room_for_ending(reading: Reading) -> Bool {
 }
 
 pub fn arabic_readings(word: [Letter]) -> List<Reading> {
+  claim result.size > 0 and result[0].peeled_count() == 0
+  claim every reading in result { reading.word == word }
+  claim every reading in result {
+    if reading.peeled_count() == 0 {
+      reading.stem.spelling == bare(word)
+    } else {
+      reading.stem.letters.size >= 2
+    }
+  }
+
+  claim every reading in result { not (reading.has_article() and reading.has_pronoun()) }
+  claim every reading in result { has_no_english_ending(reading) }
+
   nouns = cuts(word, [:conjunction, :preposition, :future, :article, :pronoun, :ending, :feminine])
 
   // A past with no ending is cut just as a noun is, so it's among those.
@@ -90,10 +123,16 @@ pub fn arabic_readings(word: [Letter]) -> List<Reading> {
 // Takes off at most one particle for each role, from the outside of the word inward.
 fn cuts(word: [Letter], roles: [Role]) -> List<Reading> {
   claim every cut in result { cut.word == word }
+  claim every cut in result {
+    every piece in cut.suffixes { roles.has(piece.role()) }
+  }
 
   var found = [Reading.whole(word)].list()
   for role in roles {
     invariant every cut in found { cut.word == word }
+    invariant every cut in found {
+      every piece in cut.suffixes { roles.has(piece.role()) }
+    }
 
     found.append(found.flat_map(cut => peel(cut, role)))
   }
@@ -103,6 +142,9 @@ fn cuts(word: [Letter], roles: [Role]) -> List<Reading> {
 
 fn peel(cut: Reading, role: Role) -> List<Reading> {
   claim every reading in result { reading.word == cut.word }
+  claim every reading in result {
+    every piece in reading.suffixes { piece.role() == role or cut.suffixes.has(piece) }
+  }
 
   var peeled = List<Reading>()
   for particle in Particle.all {
@@ -123,7 +165,9 @@ fn peel(cut: Reading, role: Role) -> List<Reading> {
 
 fn with_mended(take found: List<Reading>, seams: [Seam]) -> List<Reading> {
   claim every reading in result {
-    any cut in found { reading.word == cut.word }
+    any cut in found {
+      reading.word == cut.word and reading.suffixes == cut.suffixes
+    }
   }
 
   var mended = List<Reading>()

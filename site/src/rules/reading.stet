@@ -123,6 +123,7 @@ pub fn Reading.peel_start(self, particle: Particle, seam: Seam) -> Reading? {
 // Takes a particle off the end of the stem, if it's there.
 pub fn Reading.peel_end(self, particle: Particle, seam: Seam) -> Reading? {
   claim if result is some(peeled) { peeled.word == @word }
+  claim if result is some(peeled) { peeled.suffixes.first()?.particle == particle }
 
   cut = @stem.letters.size - written_size(particle, seam)
   piece = try read_particle(try @stem.letters.slice(cut, @stem.letters.size), particle, seam)
