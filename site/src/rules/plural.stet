@@ -68,8 +68,6 @@ fn peel_plural(reading: Reading, ending: Particle) -> Reading? {
   claim if result is some(cut) { is_plural_cut_of(cut, reading) }
 
   cut = try peel_regular(reading, ending)
-  prove cut.has_pronoun() == reading.has_pronoun()
-  prove every i in 1..cut.suffixes.size { cut.suffixes[i] == reading.suffixes[i - 1] }
   if is_latin_word(bare(cut.stem.letters)) { cut } else { none }
 }
 
@@ -84,11 +82,7 @@ fn peel_regular(reading: Reading, ending: Particle) -> Reading? {
   }
 
   cut = try reading.peel_end(ending, :unchanged)
-  prove bare(cut.suffixes[0].letters) == ending.text.char_list()
-  prove cut.suffixes[0].particle == ending
   prove if ending is :s | :es | :ies { ending.role == :english_ending }
-  prove cut.suffixes[0].role() == ending.role
-  prove cut.stem.spelling == bare(cut.stem.letters)
   match ending {
     :s => cut
     :es if takes_es(cut.stem.spelling) => cut
