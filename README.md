@@ -134,7 +134,8 @@ of a final y. The ending has to be in small letters, so HTTPS isn't taken for HT
 word may be in either case.
 
 - It's an ending like the others, so a word has just one: serverss and serversات aren't "server".
-  Particles may still come before the word, as in بالـservers, and a pronoun after it.
+  Particles may still come before the word, as in بالـservers, and a pronoun after it. A name may
+  have such particles itself, so اتصال بالـserver is found from its plural too.
 - Any word of a term, a form, an English name or an avoided word may take it, as in "points of
   failure". A listed verb or adjective doesn't, though a verb's later words do.
 - The word may have accents or digits, as in cafés and MP3s, but no letter of another script. A
@@ -167,6 +168,18 @@ views pass to them, and draw from them, is only tested.
 - Only tested: which endings go with which verb, and that none is missed. One test writes out a
   verb's conjugations by code of its own, and expects those to find it, and no others of the
   thousands of words that it tries.
+
+**The English ending comes off only a word in Latin letters, and only once.**
+- Proved: a reading has at most one English ending, right after its stem. It was typed in small
+  letters, as s, as es after s, x, z, ch or sh, or as ies with a y put back. Before it, and after
+  any Arabic, are two or more Latin letters or digits and nothing else, and not digits alone. In
+  every result but a relative, and in a message's list, it's never on the first word of a verb or an
+  adjective.
+- Proved: a word keeps all of its Arabic readings, in order, and one with no Latin letters has no
+  others.
+- Only tested: that no plural is missed, that none has an Arabic ending too, and, in Chromium, that
+  the ending is drawn on the right of its stem. One test writes out plurals by code of its own, and
+  expects each of the starter's English names to be found with one on any word.
 
 **Exact matches rank above peeled ones, and those above relatives.**
 - Proved: the ranked list is in the order of the table above. It has each entry that the facets
