@@ -63,6 +63,7 @@ pub fn readings(word: [Letter]) -> List<Reading> {
   // A noun can be "the file" or "their file", and never both.
   claim every reading in result { lacks_article_or_pronoun(reading) }
 
+  // An English ending comes off only a word in Latin letters, and only once.
   claim every reading in result { keeps_english_ending_in_place(reading) }
 
   // English takes no reading away, and adds none to a word with no Latin letters.
@@ -95,6 +96,7 @@ fn has_room_for_ending(reading: Reading) -> Bool {
   PartOfSpeech.noun.takes(reading) and not has(reading, :ending)
 }
 
+// The readings with no English ending, which alone decide where a word begins and ends.
 pub fn arabic_readings(word: [Letter]) -> List<Reading> {
   claim result.size > 0 and result[0].peeled_count() == 0
   claim every reading in result { reading.word == word }
