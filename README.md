@@ -143,26 +143,32 @@ word may be in either case.
 
 ## The rules that it keeps
 
-The rules are in site/src/rules, which has no state or views. The proofs are about those functions,
-for calls that return, and they suppose that the helpers which a claim calls return too. What the
-views pass to them, and draw from them, is only tested.
+The proofs are about the functions in site/src/rules. They cover the answers that those give, and
+don't rule out a crash or a hang. The rules below also rest on three things that are only tested:
+
+- what the page hands to those functions, and what it draws and stores
+- where a text's words begin and end, and how a list is split at its commas
+- which characters are marks, and which letters count as one
+
+Below, a *name* is an entry's term, English name, form, verb, adjective or avoided word. A *reading*
+is one way to cut a word into a stem and particles. REVIEWS.md has the known bugs.
 
 **The pieces of every reading join back into the searched word, apart from the differences shown.**
 - Proved: a reading's pieces, as typed, are exactly the word. A piece's spelling differs from what
   was typed only by its marks, by look-alike letters and by one listed change at its end. Every
   piece that differs at all is among those listed with a reason. The whole word is always a
   reading. No peeling leaves a stem of one letter, or has both the article and a pronoun.
-- Only tested: that the readings are the ones Arabic allows, that each reason is the right one, and
-  where a message's words begin and end. One test rebuilds words from what the page shows. Letter
-  shapes from a PDF are replaced before any of this, a loose hamza is put on its seat, and Quranic
-  signs and rare invisible controls are dropped, all with a notice. A root that's typed with its
-  letters apart is closed up. Those steps are only tested too.
+- Only tested: that the readings are the ones Arabic allows, and that each reason is the right one.
+  One test rebuilds words from what the page shows.
+- Only tested: the cleaning that comes first. Letter shapes from a PDF are replaced (so far only
+  Arabic ones), a loose hamza is put on its seat, and Quranic signs and rare invisible controls are
+  dropped, all with a notice. A root that's typed with its letters apart is closed up.
 
 **A verb's own pieces lead only to a listed verb, and the feminine ending only to an adjective.**
 - Proved: in every result but a relative, and in a message's list, a reading with a present's first
   letter, the ل before it or a verb's ending matches only the first word of a verb. One with the
   feminine ending matches only an adjective. A verb's first word is never matched with the article,
-  ب, ك, ات or "my". In a match on a whole name, a present is left in one piece only if it's exact.
+  ب, ك, ات or "my". Under "After peeling", a present verb always has something peeled off.
 - Proved: with no verbs or adjectives in the glossary, no result comes from such a reading, not even
   a relative. The future س and the pronoun "me" don't count here, since they come off any name.
 - Only tested: which endings go with which verb, and that none is missed. One test writes out a
@@ -171,10 +177,10 @@ views pass to them, and draw from them, is only tested.
 
 **The English ending comes off only a word in Latin letters, and only once.**
 - Proved: a reading has at most one English ending, right after its stem. It was typed in small
-  letters, as s, as es after s, x, z, ch or sh, or as ies with a y put back. Before it, and after
-  any Arabic, are two or more Latin letters or digits and nothing else, and not digits alone. In
-  every result but a relative, and in a message's list, it's never on the first word of a verb or an
-  adjective.
+  letters, as s, as es after s, x, z, ch or sh, or as ies with a y put back. Apart from any Arabic
+  at its start, the stem is two or more Latin letters or digits, and isn't just a number. In every
+  result but a relative, and in a message's list, the ending is never on the first word of a verb or
+  an adjective.
 - Proved: a word keeps all of its Arabic readings, in order, and one with no Latin letters has no
   others.
 - Only tested: that no plural is missed, that none has an Arabic ending too, and, in Chromium, that
@@ -184,33 +190,35 @@ views pass to them, and draw from them, is only tested.
 **Exact matches rank above peeled ones, and those above relatives.**
 - Proved: the ranked list is in the order of the table above. It has each entry that the facets
   allow just once, in the best tier that it was found in, and has nothing else. A match on a whole
-  name is exact just when nothing was peeled and each word, evened out, is the glossary's. Among
-  exact or peeled matches, a verb or an adjective is never above another kind of name that has no
-  more peeled off.
-- Proved: a name that's written as it stands, from the picked word on, is an exact match unless a
-  longer name matches. In a message, such a name has its entry listed and nothing peeled, unless a
-  longer name starts there or an earlier term runs over its first word. But a verb or an adjective
-  is left out where another kind of name fits as well. A message's terms are in order, and never
-  overlap. The relatives of a root are all of the entries that have it.
+  name is exact just when nothing was peeled and each word, evened out, is the glossary's. Within
+  "Exact matches", and within "After peeling", a verb or an adjective is never above another kind of
+  name that needed no more peeling.
+- Proved: a name that starts at the picked word, and is written as the glossary has it, is an exact
+  match unless a longer name matches. A message lists such a name's entry, with nothing peeled,
+  unless a longer name starts there or an earlier term runs over its first word. But a verb or an
+  adjective is left out where another kind of name fits as well.
+- Proved: a message's terms are in order, and never overlap. The relatives of a root are all of the
+  entries that have it.
 - Only tested: that no peeled match or shared word is missed, that a search lists the relatives of
   each of its word's roots, that a term is found from its later words, and that a shorter name then
   only shares a word. One test attaches particles to every one-word starter term, by code of its
-  own, and expects to find each. Evening out letters, guessing roots, what each facet lets through
-  and counts, and the rest of the order within a tier are only tested too.
+  own, and expects to find each. Guessing roots, what each facet lets through and counts, and the
+  rest of the order within a tier are only tested too.
 
 **An entry is reached only by a reading of what was typed.**
-- Proved: every result is an entry of the glossary. Unless it's a relative, one of its own names has
-  a word that's the stem of an offered reading, once both are evened out, with or without that
-  word's article, and with ي in place of a present's first letter. A relative has the root that it's
-  listed for. A word shaped like التزام keeps its ال unless a root of its entry fits the rest. A
-  match under "After peeling" has a particle peeled off, or a missing article to report.
-- Proved: in a match on a whole name, and for each entry in a message's list, that holds for every
-  word of the name, in order. The text has the signs that were found around the name, and no line
-  break inside it. A word that has to agree has the article if that was peeled off the word before.
-  No word stops just before a ++, or before a + or # that ends the text, unless it ends in a digit.
+- Proved: every result is an entry of the glossary. A relative has the root that it's listed for.
+  Any other result has a name with a word that's the stem of an offered reading. The two are
+  compared evened out, with or without that word's article, and with ي as a present's first letter.
+- Proved: in an exact or peeled match, and in a message's list, every word of the name is matched
+  like that, in order. The text has the name's opening and closing signs, as in .NET, and no line
+  break inside it. If the article came off one word, the next has it too, unless that word is let
+  off (see "A sentence isn't a term").
+- Proved: a match under "After peeling" has a particle peeled off, or a missing article to report. A
+  word shaped like التزام keeps its ال unless a root of its entry fits the rest. A word keeps a ++
+  after it, and a + or # that ends the text, unless it ends in a digit.
 - Only tested: which of a name's signs count, the other gaps that a term can run over, telling the
-  article from a word's own letters in other shapes, which words have to agree, which root a
-  searched word has, and which entries in a message's list get a warning.
+  article from a word's own letters in other shapes, which words are let off the article, which root
+  a searched word has, and which entries in a message's list get a warning.
 
 **Highlights land on the right letters, even when Arabic and Latin text are mixed.**
 - Proved: splitting a text into letters loses nothing, and keeps each vowel mark with its letter.
@@ -226,27 +234,33 @@ views pass to them, and draw from them, is only tested.
 
 **An edit doesn't cost another entry.**
 - Proved: no two entries have both the same term and the same English name, or differ in those only
-  by invisible characters. A save is refused just when another entry is the same one, or when its
-  entry has changed since the form last saw it, and then it changes nothing. Saving, deleting and
-  importing keep every other entry.
-- Only tested: storage, Undo, reading and writing CSV, and editing in two tabs. If another tab has
-  changed the entry, Save brings those changes into the form and has to be pressed again. A field
-  that both tabs changed then keeps what this form has.
+  by invisible characters. Saving, deleting and importing keep every other entry.
+- Proved: a form with no mistakes is refused just when it would repeat another entry, or when its
+  entry has been changed elsewhere and still has the same term and English name. A refused save
+  changes nothing.
+- Only tested: checking a form for mistakes, Undo, reading and writing CSV, and editing in two tabs.
+  If another tab has changed the entry, Save brings those changes into the form and has to be
+  pressed again. A field that both tabs changed then keeps what this form has.
+- Not kept yet: if the other tab changed the term or the English name, Save gives no warning, and
+  adds this form's version as a second entry.
 
 **An import takes in every row of its file, or changes nothing and says why.**
-- Proved: rows that are accepted give as many entries as there are rows that aren't blank, under the
-  first, and no two of those are the same entry. Each of those entries is then put in as it is.
+- Proved: an accepted file gives as many entries as it has rows, not counting the headings or blank
+  rows. No two are the same entry, and each goes into the glossary as it was read.
 - Only tested: splitting a file into rows, reading a row's cells into its entry, that a good file is
   accepted, what a refusal says, and that it changes nothing.
+- This is about rows, and not cells. A column is skipped without a word if its heading isn't one of
+  the export's, or repeats an earlier one.
 
 **Opening a saved glossary loses nobody's work.**
-- Proved: each saved entry opens as an entry that has its roots, forms, verbs and adjectives, and
-  its avoided words unless they're that entry's own, all as they look once they're tidied. No other
-  entry is added.
-- Only tested: that look-alikes keep their definitions and examples, the order of what's joined,
-  that nothing is there twice, tidying, which words are an entry's own, that the export can be
-  imported again, and downloading an unreadable glossary. An entry that was written into storage by
-  hand, with a mistake such as a bad root, opens as it is, and an import then refuses its row.
+- Proved: joining look-alikes loses no entry, and adds none. Each keeps its roots, forms, verbs and
+  adjectives, apart from spacing and other differences that can't be seen. It keeps its avoided
+  words too, unless they've become its own words.
+- Only tested: reading the saved text into entries, that look-alikes keep their definitions and
+  examples, the order of what's joined, that nothing is there twice, which differences can't be
+  seen, which words are an entry's own, that the export can be imported again, and downloading an
+  unreadable glossary. An entry that was written into storage by hand, with a mistake such as a bad
+  root, opens as it is, and an import then refuses its row.
 
 ## Stet's parts
 
