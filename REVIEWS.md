@@ -77,3 +77,85 @@ Each of these was seen, and may be deliberate.
   entry "don't disturb", so a message doesn't list it.
 - **Limits 1 to 4 are as README.md says.** The one that misleads most is 4: with an entry آلي, both
   إلى and إليه find "automatic", and a message's list doesn't say that letters differ.
+
+## 2027-01-09, at 73bfa73
+
+A second look at the same code, where the review above didn't go. Its bugs aren't repeated, and these
+are numbered on from them. I drove the released site in Chromium, with real key presses and clicks
+for the forms.
+
+I respelled the starter's examples in about 700 ways (dots, hamzas, Persian and PDF letters), and
+compared what each listed. I also tried some 350 other searches, the root highlights on the starter's
+relatives, 20 hand-written CSV files, the table's search, filter and links, Escape, double clicks,
+several Undos at once, an input method, odd addresses, plain HTTP, blocked storage, and a phone's
+width in dark mode. With 15,000 entries, a word that 1,500 of them share took under a second. No
+proved claim failed, and nothing panicked.
+
+### Bugs, worst first
+
+**6. A dual or plural that ends in a dotless ى is read only as "my", so a message lists other terms.**
+- Input: with the starter glossary, paste بين نظامى تشغيل, and then لا يمكن دمج قاعدتى بيانات.
+- Right: "operating system", and then "merge" and "database", which is what both list when they're
+  spelled with ي. README.md says that ي and ى count as one, and ى is the usual spelling in Egypt.
+- Seen: the first lists "system" and "running", and the second "merge" and "data". كلمتى مرور lists
+  nothing, while كلمتي مرور lists "password". لمستخدمى النظام ("for the system's users") does find
+  "user", but the only reading offered is "for, user, my".
+
+**7. Arabic from a PDF finds nothing if its ه is in the ھ shape.**
+- Input: with the starter glossary, paste اﻟﺠﮭﺎز, which is U+0627 U+FEDF U+FEA0 U+FBAD U+FE8E U+0632.
+- Right: "device", as with U+FEEC in place of U+FBAD, which looks the same. README.md says that
+  Arabic letter shapes from a PDF are replaced, and the Persian shape of ي in ﺗﺤﺪﯾﺚ is.
+- Seen: the page says that the letters "are read as ordinary ones", and finds nothing. The same
+  letter as U+06BE is missed with no notice: جدّد الشھادة قبل انتھاء صلاحيتھا lists no term at all.
+
+**8. An import drops the opening quote of some cells.**
+- Input: import this file, which was written by hand.
+
+      term,english,note,example
+      خيار,option,'007' is text,'-f' خيار غير معروف
+
+- Right: both cells are kept as written, as `'%s' غير موجود` is. Error messages often begin with a
+  quoted option, and an export writes these two cells another way, with two quotes at the start.
+- Seen: "Added 1 term", with the definition `007' is text` and the example `-f' خيار غير معروف`.
+  A cell that begins with `'='` or `'1'` loses its quote too.
+
+**9. A notice covers the form's buttons, and on a phone Undo takes the place of Save.**
+- Input: in a window of 390 by 750, delete "access" from the Glossary tab. Within ten seconds, press
+  Edit on "account" and scroll to the form's end.
+- Right: Delete, Cancel and Save can be seen and pressed.
+- Seen: "Deleted “access”" hides all three, and its Undo is just where Save is. At 1200 by 813, two
+  "Saved" notices cover Save, and a refused import's notice covers it until that's closed.
+
+**10. A name that starts with # isn't found after a particle of one letter.**
+- Input: import `تضمين,#include` under `term,english`, and paste استخدم #define و#include.
+- Right: it lists "#include". README.md lets a Latin stem have particles, and الـ#include is found.
+- Seen: nothing is listed, and likewise for بـ#include. With a space after the و, it's found.
+
+### For the owner to decide
+
+Each of these was seen, and may be deliberate.
+
+- **Should a term's adjective follow its noun into the plural?** With an entry ملف مؤقت ("temporary
+  file"), الملفات المؤقتة lists "file" in its place, and الإعدادات الافتراضية misses إعداد افتراضي.
+  That's the regular plural of most such terms. Each needs a listed form, and no limit says so.
+- **Is "A sentence isn't a term" too strict?** As README.md words it, it rules out المصادقة متعددة
+  العوامل for مصادقة متعددة العوامل, and البرنامج مفتوح المصدر for برنامج مفتوح المصدر, which are
+  common ways to write them. It also rules out يمنحك صلاحية for the verb يمنح صلاحية.
+- **Does bug 2 cover ب as well as و?** الاتصال بالخادم misses an entry اتصال بخادم in the same way.
+- **How does a team get rid of the starter?** README.md says to replace its 127 entries. An import
+  only adds, and "Start over" brings them back, so they have to be deleted one at a time.
+- **Should ة count as ه in the pronoun?** README.md says that the two count as one, but أعد تشغيلة
+  doesn't list "running", and ملفاتة finds nothing. It's a common slip, but it looks like a feminine.
+- **Should a final ا or و change before an ending?** كاميرات misses كاميرا, and فيديوهات misses
+  فيديو. محت and يمحون miss the verbs محا and يمحو, though a verb that ends in ى or ي is found.
+- **Should a stretching line between spaces end a term, as a dash does?** خطأ في النظام ـ التشغيل
+  متوقف lists "operating system". With a hyphen in its place, it lists "system" and "running".
+- **Should a menu's shortcut sign be ignored?** إ_عدادات and ات&صال, as translation files have
+  them, list nothing.
+- **Should the table's search box even out letters, as the main one does?** There, مسئول, نسخه and
+  the form خوادم find no row.
+- **Should an import look harder at a file?** It accepts one whose Arabic is garbled (Ù…Ø¬Ù„Ø¯), or
+  whose two columns are swapped, and there's no Undo. It skips the column `avoid` without a word if
+  a direction mark, which can't be seen, is in its heading.
+- **Should Save say that another tab has deleted the entry?** It says "Saved", and the entry is back.
+- **Should /index.html open the page?** It says "There's nothing at this address."
