@@ -195,3 +195,10 @@ test "any word of a name may be an English plural, whatever is around it" {
 
   expect mentioned([named(name, "it")], text) == ["it"]
 }
+
+test "a dual or a plural starts a longer term, with or without the dots of its ي" {
+  ya = each("ي", "ى")
+  expect mentioned(starter, "بين نظام{ya} تشغيل") == ["operating system"]
+  expect mentioned(starter, "لا يمكن دمج قاعدت{ya} بيانات") == ["merge", "database"]
+  expect mentioned(starter, "كلمت{ya} مرور") == ["password"]
+}

@@ -36,6 +36,16 @@ fn offered(tab: BrowserTab) -> List<Text> {
   })
 }
 
+test "a final ى is offered both as a pronoun and as an ending" {
+  tab = search_for(each("لمستخدمي", "لمستخدمى"))
+  expect tab.texts(css(".tier-peeled .english")) == ["user"]
+  expect offered(tab) == ["ل+مستخدم+ي", "ل+مستخدم+ين"]
+}
+
+test "a final ى that's the term's own is still exact" {
+  expect search_for("محتوى").texts(css(".tier-exact .english")) == ["content"]
+}
+
 test "a conjugated verb is peeled, and says which verb it is" {
   (word, english, verb, pieces) = each(
     ("حُذفت", "deletion", "حذف", "حذف+ت"),
