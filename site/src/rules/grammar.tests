@@ -120,3 +120,17 @@ test "the pieces are the word as typed, and no reading comes twice" (scraps: Lis
     expect found.find(reading) == i
   }
 }
+
+// Each reading's particles, and what it looks up.
+fn senses_of(word: Str) -> List<(List<Particle?>, Text)> {
+  readings(letters_of(word)).map(it => (it.pieces().map(piece => piece.particle), it.key()))
+}
+
+test "a word has the same readings whether it ends in ي or ى" (scraps: List<Scrap>) {
+  start = scraps.map(scrap => "{scrap.text}").join("")
+  for inner in ["", "ت", "ن", "ي", "أ", "ات"] {
+    for mark in ["", "\u{652}"] {
+      expect senses_of("{start}{inner}ى{mark}") == senses_of("{start}{inner}ي{mark}")
+    }
+  }
+}

@@ -202,3 +202,23 @@ test "a dual or a plural starts a longer term, with or without the dots of its �
   expect mentioned(starter, "لا يمكن دمج قاعدت{ya} بيانات") == ["merge", "database"]
   expect mentioned(starter, "كلمت{ya} مرور") == ["password"]
 }
+
+const starter_index = Index.of(starter)
+
+// Where each of a message's terms starts, and the starter entries that are listed for it.
+fn listed(text: Str) -> List<(Size, List<Size>)> {
+  mentions(starter_index, Passage.of(unshaped(text)))
+    .map(mention => (mention.occurrence.first_word, mention.entries()))
+}
+
+test "a message lists the same terms whether any word of any name ends in ي or ى" {
+  before = each("", "ول", "بال")
+  for name in starter_index.names {
+    words = name.text.split_text(" ").map(word => "{word}")
+    for at, word in words {
+      start = before + (words[..at].list() + [word.replace("ة", "ت")]).join(" ")
+      rest = words[at + 1..].join(" ")
+      expect (start, listed("{start}ى {rest}")) == (start, listed("{start}ي {rest}"))
+    }
+  }
+}
