@@ -71,7 +71,8 @@ tells them apart. A saved glossary that has such look-alikes opens with them as 
 A word may have a conjunction, a preposition or the future س, and the article before its stem, and
 an ending and a pronoun after it. That holds for a Latin stem too, as in بالـAPI. Vowel marks, the
 stretching line, direction marks and Latin case are ignored. These letters count as one: ا أ إ آ,
-then ء ؤ ئ, then ي ى, then ه ة.
+then ء ؤ ئ, then ي ى, then ه ة. A word that ends in ى has every reading that it has with ي, so
+نظامى is both "my system" and "two systems of".
 
 | Results come in this order | The entry has |
 |-|-|

@@ -290,6 +290,8 @@ fn ending_fits(reading: Reading) -> Bool {
     some(:aat) => true
     some(:an) => not has(reading, :article) and not has(reading, :pronoun)
     _ if ending.seam == :dropped_nun => not has(reading, :article)
+    // Only a word's last letter goes without its dots.
+    _ if ending.seam == :dotless_iin => not has(reading, :article) and not has(reading, :pronoun)
     // A noun drops its ن before a pronoun, but a verb keeps it.
     else => not has(reading, :pronoun) or could_be_present_verb(reading)
   }

@@ -63,6 +63,8 @@ test "a reading that Arabic doesn't allow isn't offered" {
     ("بسيحذف", "ب+س+يحذف"),
     ("بالمستخدمون", "ب+ال+مستخدم+ون"),
     ("المستخدمي", "ال+مستخدم+ين"),
+    ("المستخدمى", "ال+مستخدم+ين"),
+    ("مستخدمىه", "مستخدم+ين+ه"),
     ("مستخدمونه", "مستخدم+ون+ه"),
     ("الملفا", "ال+ملف+ا"),
     ("نسخة", "نسخ+ه"),

@@ -89,6 +89,7 @@ pub table Seam    | written: Str | restored: Str | reason: Str {
   short_dual      | "ن"          | "ان"          | "The ending's alef is in the آ before it."
   short_plural    | "ت"          | "ات"          | "The ending's alef is in the آ before it."
   dropped_nun     | ""           | "ن"           | "The ending loses its ن when an owner follows."
+  dotless_iin     | "ى"          | "ين"          | "The ending loses its ن when an owner follows, and often its dots."
   dotless_ya      | "ى"          | "ي"           | "A final ي is often written without its dots."
   dotless_ta      | "ه"          | "ة"           | "A final ة is often written without its dots."
   dropped_alef    | ""           | "ى"           | "A final ى drops before a verb's ending."
@@ -105,7 +106,8 @@ pub table Particle.seams(self) -> List<Seam> {
   :feminine    => [:unchanged, :dotless_ta, :opened_ta]
   :aat         => [:unchanged, :short_plural]
   :aan         => [:unchanged, :dropped_nun, :short_dual]
-  :uun or :iin => [:unchanged, :dropped_nun]
+  :uun         => [:unchanged, :dropped_nun]
+  :iin         => [:unchanged, :dropped_nun, :dotless_iin]
   :command     => [:unchanged, :stray_hamza]
   :past_tum    => [:unchanged, :added_waw]
   :verb_uu     => [:unchanged, :bare_waw]

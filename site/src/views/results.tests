@@ -42,6 +42,12 @@ test "a final ى is offered both as a pronoun and as an ending" {
   expect offered(tab) == ["ل+مستخدم+ي", "ل+مستخدم+ين"]
 }
 
+test "an ending that has lost its ن and its dots says so" {
+  expect search_for("كلمتى مرور")
+    .texts(css(".offered .difference"))
+    .has("ى → ين The ending loses its ن when an owner follows, and often its dots.")
+}
+
 test "a final ى that's the term's own is still exact" {
   expect search_for("محتوى").texts(css(".tier-exact .english")) == ["content"]
 }
