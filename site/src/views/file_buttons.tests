@@ -104,6 +104,36 @@ test "a file with a mistake changes nothing" {
   expect subjects(tab) == ["Data", "Files"]
 }
 
+const usable_headings = "The headings that can be used, once each, are term, english, subject, "
+  + "roots, forms, avoid, note, example, verbs, adjectives."
+
+test "a file with text in a column that can't be read is refused" {
+  (text, reason) = each(
+    (
+      "term,english,avoid,avoid\nمجلد,folder,فولدر,دايركتوري",
+      "Column 4, “avoid”, repeats an earlier heading.",
+    ),
+    (
+      "term,english,definition,words to avoid\nمجلد,folder,Holds files.,فولدر",
+      "Column 3, “definition”, has an unknown heading.",
+    ),
+    ("term,english,\nمجلد,folder,فولدر", "Column 3 has text but no heading."),
+  )
+
+  tab = open_glossary("[]")
+  choose_file(tab, text.bytes)
+  expect tab.stored(:local, "glossary") == "[]"
+  expect tab.is_visible("Nothing was imported. {reason} {usable_headings}")
+}
+
+test "an empty column is ignored, and a heading may have capitals, spaces or a direction mark" {
+  mark = each("", "\u{200f}")
+  tab = open_glossary("[]")
+  choose_file(tab, "Term, English ,{mark}AVOID,reviewer,\nمجلد,folder,فولدر,,".bytes)
+  expect tab.is_visible("Added 1 term, and replaced 0.")
+  expect tab.texts(css("td .muted")).join("") == "فولدر"
+}
+
 test "a file with one entry on two rows is refused" {
   tab = open_tab("/?tab=glossary")
   rows = ["term,english,avoid", "طابعة,printer,برنتر", "شاشة,screen,", "طابعه,Printer,برينتر"]
