@@ -1,6 +1,6 @@
 // Reads and writes the glossary as CSV, so that a team can share it or edit it in a spreadsheet.
 import csv
-import ./entry { Draft, Entry, Identity, Problem }
+import ./entry { Draft, Entry, Identity, Problem, visible }
 import ./glossary { Glossary }
 
 pub data Unreadable { reason: Text }
@@ -34,7 +34,16 @@ fn entries_in(rows: [List<Text>], known: Map<Identity, Entry>) -> List<Entry> fa
     }
   }
 
-  names = (rows.first() else []).map(name => name.trim().lower_ascii())
+  // No text is in a column that isn't read.
+  claim if succeeds {
+    every row in rows[1..] {
+      every at in 0..row.size {
+        if has_text(row[at]) { is_read(rows[0], at) }
+      }
+    }
+  }
+
+  names = (rows.first() else []).map(name => name_of(name))
   if not names.has("term") or not names.has("english") {
     fail Unreadable { reason: "Its first row has to name the columns “term” and “english”." }
   }
@@ -66,6 +75,17 @@ fn entries_in(rows: [List<Text>], known: Map<Identity, Entry>) -> List<Entry> fa
 
   entries
 }
+
+// The column has one of the export's headings, and is the first that has it.
+spec fn is_read(headings: [Text], at: Int) -> Bool {
+  at < headings.size
+    and columns.has(name_of(headings[at]))
+    and every earlier in 0..at { name_of(headings[earlier]) != name_of(headings[at]) }
+}
+
+fn name_of(heading: Str) -> Text { heading.trim().lower_ascii() }
+
+fn has_text(cell: Str) -> Bool { not visible(cell).is_empty() }
 
 fn is_blank(row: [Text]) -> Bool { row.all(cell => cell.is_blank()) }
 

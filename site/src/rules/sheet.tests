@@ -108,6 +108,82 @@ test "an import takes in every row, or names the first that repeats another" (ro
   }
 }
 
+table Heading | text: Str        | is_known: Bool {
+  english     | "english"        | true
+  subject     | "subject"        | true
+  roots       | "roots"          | true
+  avoid       | "avoid"          | true
+  note        | "note"           | true
+  verbs       | "verbs"          | true
+  unknown     | "words to avoid" | false
+  blank       | ""               | false
+}
+
+table Padding | text: Str {
+  nothing     | ""
+  space       | " "
+  no_break    | "\u{a0}"
+  unseen      | "\u{200f}\u{2060}"
+}
+
+type Filling = nothing | word | signs
+
+data Column { heading: Heading, padding: Padding, is_upper: Bool, upper: Filling, lower: Filling }
+
+fn Column.title(self) -> Text {
+  text = if @is_upper { @heading.text.upper_ascii() } else { "{@heading.text}" }
+  "{@padding.text}{text}{@padding.text}"
+}
+
+// The word is a root too, and no other column has it.
+fn Filling.text(self, at: Int) -> Text {
+  match self {
+    :nothing => ""
+    :word => "ح ذ {"بتجدرز".char_list()[at]}"
+    :signs => "?".repeat(at + 1)
+  }
+}
+
+type Columns = List<Column> where it.size <= 6
+
+test "an import keeps the text of every cell, or says which it can't" (drawn: Columns) {
+  var lines: List<Text> = ["term,english", "ملف,file", "قرص,disk"]
+  var used: List<Heading> = [:english]
+  var stray: Int? = none, has_wordless_list = false
+  for at, column in drawn {
+    lines[0].add(",{column.title()}")
+    lines[1].add(",{column.padding.text}{column.upper.text(at)}")
+    lines[2].add(",{column.lower.text(at)}")
+    fillings = [column.upper, column.lower]
+    is_usable = column.heading.is_known and not used.has(column.heading)
+    if not is_usable and fillings != [:nothing, :nothing] and stray is none { stray = at + 3 }
+    if column.heading is :roots | :avoid | :verbs and fillings.has(:signs) {
+      has_wordless_list = true
+    }
+
+    used.push(column.heading)
+  }
+
+  entries = read(lines.join("\n")) catch refusal {
+    match stray {
+      some(number) => expect refusal.reason.starts_with("Column {number}")
+      none => expect has_wordless_list and refusal.reason.contains("has no word")
+    }
+
+    return
+  }
+
+  expect stray is none
+  exported = write(entries).lines().map(line => line.split(',').map(it => "{it}"))
+  for at, column in drawn {
+    for row, filling in [column.upper, column.lower] {
+      if filling == :nothing { continue }
+      place = columns.find("{column.heading.text}") else panic("there's no stray column")
+      expect exported[row + 1][place].ends_with(filling.text(at))
+    }
+  }
+}
+
 test "the patterns explain every root in the starter glossary" {
   var unexplained = List<Text>()
   for entry in starter {
