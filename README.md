@@ -47,6 +47,13 @@ and it has only been tried in Chromium.
   nothing if a row is wrong, has more cells than the first, or is the same entry as an earlier row.
   A blank cell clears its field, and a field that has no cell is kept.
 
+A file's **headings** are term, english, subject, roots, forms, avoid, note (the definition),
+example, verbs and adjectives, in any order. Only term and english are needed. Case, outer spaces
+and invisible characters don't matter in them. A file is refused if it has text under a heading
+that's blank, isn't one of these or repeats an earlier one. Such a column is ignored if it's empty,
+or has only spaces and invisible characters. A list keeps only the items that have a letter or a
+digit, so a file is also refused if a list's cell has nothing but signs, such as a dash.
+
 The glossary is kept in the browser. A search is kept in the address, unless it's very long. The 127
 starter entries are a sample that no translator has reviewed, so replace them with your team's own.
 A glossary that was saved before there were verbs and adjectives opens with none, not even the
@@ -245,13 +252,14 @@ is one way to cut a word into a stem and particles. REVIEWS.md has the known bug
 - Not kept yet: if the other tab changed the term or the English name, Save gives no warning, and
   adds this form's version as a second entry.
 
-**An import takes in every row of its file, or changes nothing and says why.**
+**An import takes in every row and every cell of its file, or changes nothing and says why.**
 - Proved: an accepted file gives as many entries as it has rows, not counting the headings or blank
   rows. No two are the same entry, and each goes into the glossary as it was read.
-- Only tested: splitting a file into rows, reading a row's cells into its entry, that a good file is
-  accepted, what a refusal says, and that it changes nothing.
-- This is about rows, and not cells. A column is skipped without a word if its heading isn't one of
-  the export's, or repeats an earlier one.
+- Proved: in an accepted file, each cell that has text is under one of the export's headings, in
+  the first column that has it.
+- Only tested: splitting a file into rows, what counts as text and as the same heading, reading a
+  row's cells into its entry, that a good file is accepted, what a refusal says, and that it changes
+  nothing. One test draws headings and cells, and looks for each cell's text in the export.
 
 **Opening a saved glossary loses nobody's work.**
 - Proved: joining look-alikes loses no entry, and adds none. Each keeps its roots, forms, verbs and

@@ -44,14 +44,19 @@ fn entries_in(rows: [List<Text>], known: Map<Identity, Entry>) -> List<Entry> fa
   }
 
   names = (rows.first() else []).map(name => name_of(name))
+  var mistakes = List<Text>()
   if not names.has("term") or not names.has("english") {
-    fail Unreadable { reason: "Its first row has to name the columns “term” and “english”." }
+    mistakes.push("Its first row has to name the columns “term” and “english”.")
   }
+
+  if first_stray_column(names, rows) is some(at) { mistakes.push(why_stray(at, rows[0][at])) }
+  if not mistakes.is_empty() { fail Unreadable { reason: mistakes.join(" ") } }
 
   var entries = List<Entry>(), seen = Map<Identity, FirstSeen>()
   for index, row in rows {
     invariant entries.size == rows[1..max(index, 1)].count(it => not is_blank(it))
     invariant every it in entries { seen.has(it.identity()) }
+    invariant every it in rows[1..max(index, 1)] { is_blank(it) or it.size <= names.size }
 
     if index == 0 or is_blank(row) { continue }
     if row.size > names.size {
@@ -61,6 +66,11 @@ fn entries_in(rows: [List<Text>], known: Map<Identity, Entry>) -> List<Entry> fa
 
     entry = entry_of(names, row, known) catch problem {
       fail Unreadable { reason: "Row {index + 1}: {problem.sentence()}" }
+    }
+
+    if wordless_column(names, row, entry) is some(column) {
+      advice = "Write a word there, or leave it empty."
+      fail Unreadable { reason: "Row {index + 1} has no word in its “{column}” cell. {advice}" }
     }
 
     identity = entry.identity()
@@ -83,9 +93,54 @@ spec fn is_read(headings: [Text], at: Int) -> Bool {
     and every earlier in 0..at { name_of(headings[earlier]) != name_of(headings[at]) }
 }
 
-fn name_of(heading: Str) -> Text { heading.trim().lower_ascii() }
+fn name_of(heading: Str) -> Text { visible(heading).lower_ascii() }
 
-fn has_text(cell: Str) -> Bool { not visible(cell).is_empty() }
+fn has_text(cell: Str) -> Bool { not cell.is_blank() and not visible(cell).is_empty() }
+
+// A stray column has text in it, under a heading that isn't read.
+fn first_stray_column(names: [Text], rows: [List<Text>]) -> Size? {
+  claim if result is none and not rows.is_empty() {
+    every row in rows[1..] {
+      every at in 0..min(row.size, names.size) {
+        if has_text(row[at]) { is_usable(names, at) }
+      }
+    }
+  }
+
+  for at in 0..names.size {
+    if is_usable(names, at) { continue }
+    if rows[1..].any(row => row.get(at) is some(text) and has_text(text)) { return at }
+  }
+
+  none
+}
+
+fn is_usable(names: [Text], at: Int) -> Bool {
+  columns.has(names[at]) and not names[..at].has(names[at])
+}
+
+fn why_stray(at: Size, heading: Str) -> Text {
+  fault = if not has_text(heading) {
+    " has text but no heading"
+  } else if columns.has(name_of(heading)) {
+    ", “{visible(heading)}”, repeats an earlier heading"
+  } else {
+    ", “{visible(heading)}”, has an unknown heading"
+  }
+
+  "Column {at + 1}{fault}. The headings that can be used, once each, are {columns.join(", ")}."
+}
+
+// A list keeps only the items that have a word, so a cell such as "?" would leave nothing behind.
+fn wordless_column(names: [Text], row: [Text], entry: Entry) -> Text? {
+  for at, field in row_of(entry) {
+    if field.is_empty() and cell(names, row, columns[at]) is some(text) and has_text(text) {
+      return columns[at]
+    }
+  }
+
+  none
+}
 
 fn is_blank(row: [Text]) -> Bool { row.all(cell => cell.is_blank()) }
 
@@ -126,22 +181,13 @@ fn cell(names: [Text], row: [Text], column: Text) -> Text? {
 pub fn write(entries: [Entry]) -> Text {
   var writer = csv.Writer.for_people(',')
   writer.write_row(columns)
-  for entry in entries {
-    Draft { term, english, subject, roots, forms, avoid, note, example, verbs, adjectives } =
-      entry.draft()
-    writer.write_row([
-      term,
-      english,
-      subject,
-      roots,
-      forms,
-      avoid,
-      note,
-      example,
-      verbs,
-      adjectives,
-    ])
-  }
-
+  for entry in entries { writer.write_row(row_of(entry)) }
   "{byte_order_mark}{writer.take_text()}"
+}
+
+// The entry's cells, in the order of `columns`.
+fn row_of(entry: Entry) -> List<Text> {
+  Draft { term, english, subject, roots, forms, avoid, note, example, verbs, adjectives } =
+    entry.draft()
+  [term, english, subject, roots, forms, avoid, note, example, verbs, adjectives]
 }

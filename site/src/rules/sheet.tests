@@ -32,9 +32,28 @@ test "a spreadsheet can't run a cell as a formula" {
   expect read(write([entry])) == [entry]
 }
 
-test "columns can be missing, extra or in any order" {
-  expect read("English;Owner; Term\r\nfile;Mona;ملف\r\n;;\r\n")
+test "columns can be missing, empty or in any order" {
+  expect read("English;Owner; Term\r\nfile;;ملف\r\n;;\r\n")
     == [Entry { term: "ملف", english: "file", subject: "General" }]
+}
+
+fn refusal_of(text: Str) -> Text {
+  _ = read(text) catch unreadable { return unreadable.reason }
+  panic("it was accepted")
+}
+
+test "a refusal names the first stray column that has text, on whichever row" {
+  expect refusal_of("English;Owner; Term\r\nfile;Mona;ملف").starts_with("Column 2, “Owner”, has an")
+  expect refusal_of("term,english,a,b,c\nملف,file,,,x\nقرص,disk\n,,,y").starts_with("Column 4, “b”")
+  expect refusal_of("term,english,note, NOTE\nملف,file,,x").starts_with("Column 4, “NOTE”, repeats")
+  expect refusal_of("term,meaning\nملف,file")
+    .starts_with("Its first row has to name the columns “term” and “english”. Column 2, “meaning”")
+}
+
+test "a list's cell that has only signs is refused" {
+  column = each("roots", "forms", "avoid", "verbs", "adjectives")
+  expect refusal_of("term,english,{column}\nملف,file,{each("-", "&", "؟، ؟")}")
+    == "Row 2 has no word in its “{column}” cell. Write a word there, or leave it empty."
 }
 
 test "a sheet that can't be read says why" {
@@ -174,12 +193,12 @@ test "an import keeps the text of every cell, or says which it can't" (drawn: Co
   }
 
   expect stray is none
-  exported = write(entries).lines().map(line => line.split(',').map(it => "{it}"))
+  exported = read_rows(write(entries))
   for at, column in drawn {
     for row, filling in [column.upper, column.lower] {
       if filling == :nothing { continue }
       place = columns.find("{column.heading.text}") else panic("there's no stray column")
-      expect exported[row + 1][place].ends_with(filling.text(at))
+      expect exported[row + 1][place] == filling.text(at)
     }
   }
 }
