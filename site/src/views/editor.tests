@@ -1,5 +1,7 @@
+import json
 import test_tabs { BrowserTab, css, open_tab, role }
 import ../helpers { open_glossary, open_verb_sheet, results, search_for }
+import ../rules/entry { Entry }
 
 with test_tabs
 
@@ -208,6 +210,43 @@ test "a field that both tabs changed keeps what was typed, and is only saved whe
 
   other.click("Save")
   expect one.texts(css(".entry .note")) == ["Mine."]
+}
+
+const gone_warning = "This entry was renamed or deleted elsewhere. Saving now adds a new one."
+
+fn alerts(tab: BrowserTab) -> List<Text> { tab.texts(css("dialog [role=alert]")) }
+
+fn saved_entries(tab: BrowserTab) -> List<Entry> {
+  json.decode<List<Entry>>(tab.stored(:local, "glossary") else panic("something was saved"))
+}
+
+fn edit_server() -> BrowserTab {
+  tab = search_for("server")
+  tab.click("Edit server")
+  tab
+}
+
+test "an older form warns before it brings back a term that's been replaced" {
+  (one, other) = (edit_server(), edit_server())
+  other.type("Agreed term", "ملقم")
+  other.type("Words to avoid", "سيرفر، خادم")
+  other.click("Save")
+  one.type("Definition", "Mine.")
+  one.click(each("Save", "Delete"))
+  expect alerts(one) == [gone_warning] and one.value("Definition") == "Mine."
+  expect saved_entries(one).size == 127 and saved_entries(one).any(it => it.term == "ملقم")
+
+  one.click("Save")
+  expect not is_editing(one) and saved_entries(one).size == 128
+}
+
+test "an older form warns before it brings back an entry that's been deleted" {
+  (one, other) = (edit_server(), edit_server())
+  other.click("Delete")
+  one.click("Save")
+  expect alerts(one) == [gone_warning] and saved_entries(one).size == 126
+  one.click("Save")
+  expect not is_editing(one) and saved_entries(one).size == 127
 }
 
 test "the page doesn't say Saved when the browser wouldn't save" {
