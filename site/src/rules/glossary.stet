@@ -138,6 +138,9 @@ pub fn Glossary.save(edit self, entry: Entry, original: Entry?) fails Problem {
     }
   }
 
+  // Only a new entry makes the glossary longer.
+  claim if original is not none { @entries.size <= (old @entries).size }
+
   // A save only ever costs the very entry that the person was looking at.
   claim every other in old @entries { original == other or @entries.has(other) }
 

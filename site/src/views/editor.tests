@@ -1,6 +1,6 @@
 import json
 import test_tabs { BrowserTab, css, open_tab, role }
-import ../helpers { open_glossary, open_verb_sheet, results, search_for }
+import ../helpers { open_glossary, open_verb_sheet, results, search_for, two_terms }
 import ../rules/entry { Entry }
 
 with test_tabs
@@ -247,6 +247,41 @@ test "an older form warns before it brings back an entry that's been deleted" {
   expect alerts(one) == [gone_warning] and saved_entries(one).size == 126
   one.click("Save")
   expect not is_editing(one) and saved_entries(one).size == 127
+}
+
+type Typing = nothing | term | english | definition
+
+data Turn { is_first_tab: Bool, typing: Typing, is_delete: Bool }
+
+type Turns = List<Turn> where it.size <= 6
+
+test "whatever two tabs do, an edit adds only after a warning, and no press is lost" (
+  turns: Turns,
+) {
+  tabs = [open_glossary(two_terms), open_tab("/?tab=glossary")]
+  for number, turn in turns {
+    first = saved_entries(tabs[0]).min_by(it => it.english[..]) else return
+    for tab in tabs {
+      if not is_editing(tab) { tab.click("Edit {first.english}") }
+    }
+
+    tab = tabs[if turn.is_first_tab { 0 } else { 1 }]
+    match turn.typing {
+      :term => tab.type("Agreed term", "مصطلح {number}")
+      :english => tab.type("English", "a name {number}")
+      :definition => tab.type("Definition", "Note {number}.")
+      :nothing => {}
+    }
+
+    (before, was_warned) = (saved_entries(tab), alerts(tab).has(gone_warning))
+    tab.click(if turn.is_delete { "Delete" } else { "Save" })
+    if is_editing(tab) {
+      expect saved_entries(tab) == before and not alerts(tab).is_empty()
+    } else {
+      growth = if turn.is_delete { -1 } else if was_warned { 1 } else { 0 }
+      expect saved_entries(tab).size == before.size + growth
+    }
+  }
 }
 
 test "the page doesn't say Saved when the browser wouldn't save" {
