@@ -198,7 +198,7 @@ test "an import keeps the text of every cell, or says which it can't" (drawn: Co
     for row, filling in [column.upper, column.lower] {
       if filling == :nothing { continue }
       place = columns.find("{column.heading.text}") else panic("there's no stray column")
-      expect exported[row + 1][place] == filling.text(at)
+      expect visible(exported[row + 1][place]) == filling.text(at)
     }
   }
 }
