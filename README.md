@@ -42,7 +42,8 @@ and it has only been tried in Chromium.
 - **Edit** an entry from its card or from the Glossary tab. An entry can list other forms, such as a
   broken plural, its verbs and adjectives, and words to avoid, so that سيرفر points to خادم. It
   can't avoid its own term, form, verb or adjective. The browser asks before it leaves a form that
-  has changes.
+  has changes. If the entry was renamed or deleted in another tab, Save and Delete change nothing,
+  and the form says so. The next Save adds what's in the form as a new entry.
 - **Share** the glossary as CSV. An import adds to it, asks before it replaces anything, and changes
   nothing if a row is wrong, has more cells than the first, or is the same entry as an earlier row.
   A blank cell clears its field, and a field that has no cell is kept.
@@ -244,13 +245,13 @@ is one way to cut a word into a stem and particles. REVIEWS.md has the known bug
 - Proved: no two entries have both the same term and the same English name, or differ in those only
   by invisible characters. Saving, deleting and importing keep every other entry.
 - Proved: a form with no mistakes is refused just when it would repeat another entry, or when its
-  entry has been changed elsewhere and still has the same term and English name. A refused save
-  changes nothing.
+  entry has been changed, renamed or deleted elsewhere. A refused save changes nothing, and saving
+  an edit never makes the glossary longer. Deleting is refused just when the entry is gone.
 - Only tested: checking a form for mistakes, Undo, reading and writing CSV, and editing in two tabs.
   If another tab has changed the entry, Save brings those changes into the form and has to be
   pressed again. A field that both tabs changed then keeps what this form has.
-- Not kept yet: if the other tab changed the term or the English name, Save gives no warning, and
-  adds this form's version as a second entry.
+- Only tested: that a form which was opened to edit adds an entry only while it warns of that. One
+  test draws what two tabs type and press.
 
 **An import takes in every row and every cell of its file, or changes nothing and says why.**
 - Proved: an accepted file gives as many entries as it has rows, not counting the headings or blank

@@ -22,12 +22,14 @@ pub fn save(entry: Entry, original: Entry?) fails Problem {
   report("Saved “{entry.english}”.")
 }
 
-pub action delete(entry: Entry) {
+pub fn delete(entry: Entry) fails Problem {
+  // Another tab may have edited it, and it's that version that Undo should bring back.
+  offer_undo(@saved.change(it => it.delete(entry)))
+}
+
+action offer_undo(removed: Entry) {
   overlap if running
 
-  // Another tab may have edited it, and it's that version that Undo should bring back.
-  removed = copy (@current.twin_of(entry) else return)
-  @saved.change(it => it.remove(removed))
   if await toasts.show_with_button("Deleted “{removed.english}”.", "Undo") {
     @saved.change(it => it.save(removed, none)) catch _ {
       toasts.show("“{removed.english}” has been added again since, so it was left as it is.")

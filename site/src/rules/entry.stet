@@ -121,6 +121,7 @@ pub type Problem =
   | long_adjective(Text)
   | duplicate
   | outdated(newer: Entry)
+  | gone
 
 pub fn Problem.sentence(self) -> Text {
   match self {
@@ -135,6 +136,7 @@ pub fn Problem.sentence(self) -> Text {
     :duplicate => "The glossary already has this term with this English name."
     :outdated(_) => "Another tab has changed this entry. Its changes are now in this form, except "
       + "in any field that you changed too. Check them, and save again."
+    :gone => "This entry was renamed or deleted elsewhere. Saving now adds a new one."
   }
 }
 

@@ -104,7 +104,7 @@ pub fn Glossary.by_identity(self) -> Map<Identity, Entry> {
   Map.of(@entries, entry => (entry.identity(), entry))
 }
 
-pub fn Glossary.twin_of(self, entry: Entry) -> read Entry? {
+fn Glossary.twin_of(self, entry: Entry) -> read Entry? {
   @entries.first_where(other => other.is_twin_of(entry))
 }
 
@@ -112,6 +112,17 @@ pub fn Glossary.remove(edit self, entry: Entry) {
   claim @entries == (old @entries).filter(other => not other.is_twin_of(entry))
 
   @entries.retain(other => not other.is_twin_of(entry))
+}
+
+// Removes an entry that may have changed since it was shown, and returns it as it last was.
+pub fn Glossary.delete(edit self, entry: Entry) -> Entry fails Problem {
+  claim succeeds == (old @entries).any(other => other.is_twin_of(entry))
+  claim @entries == (old @entries).filter(other => not other.is_twin_of(entry))
+  claim if succeeds { (old @entries).has(result) and result.is_twin_of(entry) }
+
+  removed = copy (@twin_of(entry) else fail Problem.gone)
+  @remove(entry)
+  removed
 }
 
 // Adds an entry, in place of its twin if it has one.
@@ -125,9 +136,11 @@ pub fn Glossary.put(edit self, entry: Entry) {
 // Saves a new entry, or an edit of `original`. That may have changed or gone since the form was
 // opened.
 pub fn Glossary.save(edit self, entry: Entry, original: Entry?) fails Problem {
-  claim fails == (old @entries).any(other => {
-    original != other and (other.is_twin_of(entry) or is_edited(other, original))
-  })
+  spec is_gone = original is some(edited) and not (old @entries).any(it => it.is_twin_of(edited))
+  claim fails
+    == (is_gone or (old @entries).any(other => {
+      original != other and (other.is_twin_of(entry) or is_edited(other, original))
+    }))
 
   claim if fails { identical(self, old self) } else { @entries.has(entry) }
 
@@ -143,6 +156,8 @@ pub fn Glossary.save(edit self, entry: Entry, original: Entry?) fails Problem {
 
   // A save only ever costs the very entry that the person was looking at.
   claim every other in old @entries { original == other or @entries.has(other) }
+
+  if original is some(edited) and @twin_of(edited) is none { fail Problem.gone }
 
   if @entries.any(other => other.is_twin_of(entry) and not is_edited(other, original)) {
     fail Problem.duplicate

@@ -17,10 +17,12 @@ test "neither a new entry nor an edit can take the place of another" {
   expect glossary.entries == [file, server]
 }
 
-test "an edit is kept even if its original has been deleted" {
+test "an edit of an entry that's gone is refused, and can then be added" {
   var glossary = Glossary.of([file, server])
-  glossary.remove(file)
-  glossary.save(Entry { ..file, note: "Kept." }, file)
+  expect glossary.delete(Entry { ..file, note: "Older." }) == file
+  expect glossary.delete(file) fails Problem.gone
+  expect glossary.save(each(Entry { ..file, note: "Kept." }, server), file) fails Problem.gone
+  glossary.save(Entry { ..file, note: "Kept." }, none)
   expect glossary.entries.map(entry => entry.note) == ["", "Kept."]
 }
 

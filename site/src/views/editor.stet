@@ -44,22 +44,27 @@ pub view Editor() {
 
 view EntryForm(original: Entry?, first_draft: Draft) {
   var draft = copy first_draft
-  var replaced = copy original  // The latest version whose changes are in the draft.
+  var replaced = copy original  // The latest version that's in the draft, until the entry is gone.
   var problem: Problem? = none
   live title = if original is none { "Add a term" } else { "Edit the term" }
 
   fn save() {
-    store.save(@draft.entry(), @replaced) catch refusal {
-      if refusal is :outdated(newer) and @replaced is some(older) {
-        @draft = @draft.with_changes(older.draft(), newer.draft())
-        @replaced = newer
-      }
+    store.save(@draft.entry(), @replaced) catch refusal { return stay_open(refusal) }
+    @editing = none
+  }
 
-      @problem = refusal
-      return
+  fn delete(entry: Entry) {
+    store.delete(entry) catch refusal { return stay_open(refusal) }
+    @editing = none
+  }
+
+  fn stay_open(refusal: Problem) {
+    if refusal is :outdated(newer) and @replaced is some(older) {
+      @draft = @draft.with_changes(older.draft(), newer.draft())
+      @replaced = newer
     }
 
-    @editing = none
+    if refusal is :gone { (@replaced, @problem) = (none, none) } else { @problem = refusal }
   }
 
   task guard_the_draft {
@@ -85,19 +90,16 @@ view EntryForm(original: Entry?, first_draft: Draft) {
     <form on.submit={save()} on.input={@problem = none}>
       <h2>{@title}</h2>
       <Fields draft={edit @draft}/>
+      // This stays for as long as Save would add. Its focus brings it into view on a small screen.
+      if original is not none and @replaced is none {
+        <p class="alert warning" role="alert" tabindex="-1" autofocus>{Problem.gone.sentence()}</p>
+      }
       if @problem is some(refusal) {
         <p class="alert danger" role="alert">{refusal.sentence()}</p>
       }
       <footer>
         if original is some(entry) {
-          <button
-            type="button"
-            class="ghost danger delete"
-            on.click={
-              store.delete(entry)
-              @editing = none
-            }
-          >
+          <button type="button" class="ghost danger delete" on.click={delete(entry)}>
             "Delete"
           </button>
         }

@@ -249,6 +249,23 @@ test "an older form warns before it brings back an entry that's been deleted" {
   expect not is_editing(one) and saved_entries(one).size == 127
 }
 
+test "the warning stays while the form is corrected, and the usual rules for adding apply" {
+  (one, other) = (edit_server(), edit_server())
+  other.type("English", "host server")
+  other.click("Save")
+  one.type("English", "host server")
+  one.click("Save")
+  expect alerts(one) == [gone_warning] and one.is_focused(css("dialog [role=alert]"))
+  one.click("Save")
+  expect alerts(one) == [gone_warning, "The glossary already has this term with this English name."]
+  one.type("English", "web server")
+  expect alerts(one) == [gone_warning]
+  one.click("Delete")
+  expect alerts(one) == [gone_warning] and saved_entries(one).size == 127
+  one.click("Save")
+  expect saved_entries(one).size == 128
+}
+
 type Typing = nothing | term | english | definition
 
 data Turn { is_first_tab: Bool, typing: Typing, is_delete: Bool }
@@ -258,11 +275,12 @@ type Turns = List<Turn> where it.size <= 6
 test "whatever two tabs do, an edit adds only after a warning, and no press is lost" (
   turns: Turns,
 ) {
+  set_time_limit(120s)
   tabs = [open_glossary(two_terms), open_tab("/?tab=glossary")]
   for number, turn in turns {
-    first = saved_entries(tabs[0]).min_by(it => it.english[..]) else return
+    if saved_entries(tabs[0]).is_empty() { return }
     for tab in tabs {
-      if not is_editing(tab) { tab.click("Edit {first.english}") }
+      if not is_editing(tab) { tab.click(css("tbody tr:first-child [data-tip=Edit]")) }
     }
 
     tab = tabs[if turn.is_first_tab { 0 } else { 1 }]
