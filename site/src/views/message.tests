@@ -71,6 +71,46 @@ test "a word that looks plural is taken for one, unless it's in capitals or has 
   expect tab.texts(css(".gloss")) == ["point of failure"]
 }
 
+const joined_sheet = """
+  term,english
+  سحب وإفلات,drag and drop
+  اتصال بخادم,server connection
+  اسم مستخدم,username
+  """
+
+fn search_joined_sheet(query: Str) -> BrowserTab {
+  tab = open_glossary("[]")
+  choose_file(tab, joined_sheet.bytes)
+  tab.visit("/")
+  tab.type("Word or message", query)
+  tab
+}
+
+test "a term may have the article after its own و, whichever word is picked" {
+  (text, first, particles) =
+    each(("استخدم السحب والإفلات", "السحب", "ال وال"), ("بالسحب والإفلات", "بالسحب", "بال وال"))
+  tab = search_joined_sheet(text)
+  expect tab.texts(css(".gloss")) == ["drag and drop"]
+  expect tab.texts(css(".text mark.tone-stem")) == ["سحب", "إفلات"]
+  expect tab.texts(css(".text mark.tone-particle")).join(" ") == particles
+  for word in ["والإفلات", first] {
+    tab.click(css(".word", text: word))
+    expect tab.texts(css(".tier-peeled .english")) == ["drag and drop"]
+    expect tab.texts(css(".results h2")) == ["{first} والإفلات"] and tab.count(css(".reason")) == 0
+  }
+}
+
+test "a term may have the article after its own ب, and is still exact without it" {
+  expect search_joined_sheet("تعذر الاتصال بالخادم").texts(css(".gloss")) == ["server connection"]
+  expect search_joined_sheet("سحب وإفلات").texts(css(".tier-exact .english")) == ["drag and drop"]
+}
+
+test "a و or ب that a term lacks still ends it" {
+  text = each("الاسم والمستخدم", "السحب بالإفلات", "الاسم مستخدم")
+  tab = search_joined_sheet(text)
+  expect tab.texts(css(".message .text")) == [text] and tab.count(css(".gloss")) == 0
+}
+
 test "the plural of an avoided word is warned of" {
   tab = search_for("two repos")
   entry = Entry { term: "مستودع", english: "repository", subject: "Code", avoid: ["repo"] }
