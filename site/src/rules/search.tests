@@ -90,6 +90,47 @@ test "a word isn't taken for part of a term that the text doesn't use" {
   expect look_up("نظامي تشغيل", at: each(0, 1)).reached(:peeled) == ["operating system"]
 }
 
+table Joiner | text: Str {
+  nothing    | ""
+  wa         | "و"
+  bi         | "ب"
+}
+
+// Two of these start with a joiner's letter themselves.
+table Noun | text: Str {
+  server   | "خادم"
+  drop     | "إفلات"
+  receipt  | "وصل"
+  search   | "بحث"
+  latin    | "ـhost"
+}
+
+// A later word of a name, and what a text has before its article.
+data Joined { noun: Noun, listed: Joiner, typed: Joiner?, has_ending: Bool }
+
+type LaterWords = List<Joined> where 1 <= it.size <= 3
+
+test "a name with the article on each word is found just when its own و and ب are there" (
+  later: LaterWords,
+  is_avoided: Bool,
+) {
+  var name = "سحب", text = "بالسحب"
+  for word in later {
+    name.add(" {word.listed.text}{word.noun.text}")
+    text.add(" {(word.typed else word.listed).text}ال{word.noun.text}")
+    if word.has_ending { text.add("ات") }
+  }
+
+  plain = Entry { term: name, english: "it", subject: "Words" }
+  index = Index.of([if is_avoided { Entry { ..plain, term: "آخر", avoid: [name] } } else { plain }])
+  is_used = later.all(word => (word.typed else word.listed) == word.listed)
+  passage = Passage.of(text)
+  expect (text, mentions(index, passage).size) == (text, Int(is_used))
+  for at in 0..passage.words.size {
+    expect search(index, passage, at).reached(:peeled).size == Int(is_used)
+  }
+}
+
 test "a longer term lends only the root of the searched word" {
   expect look_up("اسم المستخدم", at: 0).kinships.map(it => it.root) == ["سمو"]
   expect look_up("file").kinships.map(it => it.root) == ["لفف"]
