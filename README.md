@@ -32,6 +32,10 @@ and it has only been tried in Chromium.
    isn't found. An irregular one, such as "indices", has to be listed among the entry's other forms.
    So does one that would be left with a single letter, as in I/Os. A word that only looks plural,
    such as "https", is taken for one, so it needs an entry of its own.
+8. **An entry doesn't say whether a later word's و or ب is a particle.** The article may follow
+   either in any such word, so قاعدة باليانات, which isn't Arabic, finds قاعدة بيانات. At least two
+   letters have to follow that article. It isn't found after ل or ك, or after two particles, so
+   an entry قابل لتنفيذ has to list قابل للتنفيذ among its other forms.
 
 ## Using it
 
@@ -107,6 +111,9 @@ with the least peeled off.
   entry's roots, so give the root if the page gets one wrong.
 - **Terms of several words** run over any spaces, or one hyphen or underscore. They don't run over a
   line break, even in a wrapped sentence, nor over a tab or punctuation that the term lacks.
+- **A و or ب inside a name.** Where a later word starts with one, the text may have the article
+  right after it, so السحب والإفلات finds سحب وإفلات. One that the name lacks ends the term, so
+  الاسم والمستخدم isn't "username".
 - **A sentence isn't a term.** After a word with the article or a pronoun, the next needs the
   article, so الاسم مستخدم isn't "username". A word that may not take one is let off, as in الباك أب
   and التحقق من الهوية. If both words have it, as in الاسم المستخدم, they're still taken for the
@@ -211,17 +218,20 @@ is one way to cut a word into a stem and particles. REVIEWS.md has the known bug
 - Only tested: that no peeled match or shared word is missed, that a search lists the relatives of
   each of its word's roots, that a term is found from its later words, and that a shorter name then
   only shares a word. One test attaches particles to every one-word starter term, by code of its
-  own, and expects to find each. Guessing roots, what each facet lets through and counts, and the
+  own, and expects to find each. Another draws names with و and ب inside, and gives each word the
+  article. Guessing roots, what each facet lets through and counts, and the
   rest of the order within a tier are only tested too.
 
 **An entry is reached only by a reading of what was typed.**
 - Proved: every result is an entry of the glossary. A relative has the root that it's listed for.
   Any other result has a name with a word that's the stem of an offered reading. The two are
   compared evened out, with or without that word's article, and with ي as a present's first letter.
+  A later word's و or ب is left off where the reading has that letter and then the article.
 - Proved: in an exact or peeled match, and in a message's list, every word of the name is matched
   like that, in order. The text has the name's opening and closing signs, as in .NET, and no line
   break inside it. If the article came off one word, the next has it too, unless that word is let
-  off (see "A sentence isn't a term").
+  off (see "A sentence isn't a term"). Nothing is peeled off the start of a later word but the
+  article, and a و or ب that the name has there.
 - Proved: a match under "After peeling" has a particle peeled off, or a missing article to report. A
   word shaped like التزام keeps its ال unless a root of its entry fits the rest. A word keeps a ++
   after it, and a + or # that ends the text, unless it ends in a digit.

@@ -206,14 +206,20 @@ pub fn term_marks(found: Match) -> List<Mark> {
 
 spec fn is_on(mark: Mark, word: NameWord) -> Bool { mark.span == word.span and mark.tone == :stem }
 
-// The letters that a term marks as shared spell the searched stem, after any article.
+// The letters that a term marks as shared spell the searched stem, after any article, or after a و
+// or ب that the searched word has too.
 pub proof fn shared_mark_spells_the_stem(found: Match, index: Index, passage: Passage, at: Size) {
   require at < passage.words.size and found.is_reached(index, passage, at)
   require found.basis is :shared_word(name, _) and name.kind == :term
   claim every mark in term_marks(found) {
     marked = bare(letters_of(found.entry.term)[mark.span.start..mark.span.end])
-    stem = passage.words[at].readings[found.reading].stem.spelling.map(even)
-    marked.map(even) == stem or (marked.starts_with(['ا', 'ل']) and marked[2..].map(even) == stem)
+    reading = passage.words[at].readings[found.reading]
+    stem = reading.stem.spelling.map(even)
+    marked.map(even) == stem
+      or (marked.starts_with(['ا', 'ل']) and marked[2..].map(even) == stem)
+      or (marked is ['و' | 'ب', ..]
+        and reading.prefixes.any(piece => piece.spelling == marked[..1])
+        and marked[1..].map(even) == stem)
   }
 }
 

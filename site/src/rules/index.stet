@@ -68,7 +68,8 @@ spec fn has_key_at(names: [Name], place: Place, key: Str) -> Bool {
 
 spec fn is_filed(places: Map<Text, List<Place>>, filed: NameWord, name: Int, word: Int) -> Bool {
   is_filed_under(places, filed.key, name, word)
-    and if filed.short_key is some(key) { is_filed_under(places, key, name, word) }
+    and (if filed.short_key is some(key) { is_filed_under(places, key, name, word) })
+    and if filed.inner_key is some(key) { is_filed_under(places, key, name, word) }
 }
 
 spec fn is_filed_under(places: Map<Text, List<Place>>, key: Str, name: Int, word: Int) -> Bool {
@@ -103,6 +104,7 @@ fn places_in(names: [Name]) -> Map<Text, List<Place>> {
       place = Place { name: number, word: position }
       places.get_or_insert(word.key, []).push(place)
       if word.short_key is some(key) { places.get_or_insert(key, []).push(place) }
+      if word.inner_key is some(key) { places.get_or_insert(key, []).push(place) }
     }
   }
 

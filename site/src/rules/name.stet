@@ -7,7 +7,8 @@ import ./reading { Reading }
 import ./signs { closing_signs, opening_signs }
 
 // If the word starts with the article, `short_key` is the key of the rest, so that كلمة مرورك finds
-// a term that was entered as كلمة المرور.
+// a term that was entered as كلمة المرور. If it's a later word that starts with و or ب, `inner_key`
+// is the key of the rest, so that السحب والإفلات finds سحب وإفلات.
 pub type NameWord {
   pub readonly span: Span,
   pub readonly gap_before: List<Char>,
@@ -15,26 +16,56 @@ pub type NameWord {
   pub readonly part: PartOfSpeech,
   pub readonly key: Text,
   pub readonly short_key: Text?,
+  pub readonly inner_key: Text?,
 }
   claim @key.char_list() == @spelling.map(even)
   claim if @short_key is some(key) {
     @spelling.starts_with(['ا', 'ل']) and key.char_list() == @spelling[2..].map(even)
   }
+  claim if @inner_key is some(key) {
+    @spelling is ['و' | 'ب', ..] and key.char_list() == @spelling[1..].map(even)
+  }
 
-// The word is spelled as the text has it at its span, and has a short key only for an article.
+// The word is spelled as the text has it at its span. It has a short key only for an article, and
+// an inner key only after a name's first word.
 pub spec fn NameWord.is_from(self, letters: [Letter], roots: [Text], is_first: Bool) -> Bool {
   @span.end <= letters.size
     and @spelling == bare(letters[@span.start..@span.end])
     and (@short_key is not none)
       == (@part != :verb and starts_with_article(@spelling, roots, is_first))
+    and (@inner_key is not none) == (not is_first and @spelling is ['و' | 'ب', ..])
 }
 
-pub fn NameWord.has_key(self, key: Str) -> Bool { @key == key or @short_key == key }
+pub fn NameWord.has_key(self, key: Str) -> Bool {
+  @key == key or @short_key == key or @inner_key == key
+}
 
-// The reading's stem is this word once both are evened out, with or without the word's article.
+// The reading's stem is this word once both are evened out, with or without the word's article. Or
+// it's what follows the word's own و or ب.
 pub spec fn NameWord.is_stem_of(self, reading: Reading) -> Bool {
   stem = reading.headword().map(even)
-  stem == @spelling.map(even) or (@short_key is not none and stem == @spelling[2..].map(even))
+  stem == @spelling.map(even)
+    or (@short_key is not none and stem == @spelling[2..].map(even))
+    or @is_split_by_article_in(reading)
+}
+
+// The reading is this word's own و or ب, then the article, and then the rest of this word.
+pub spec fn NameWord.is_split_by_article_in(self, reading: Reading) -> Bool {
+  @inner_key is not none
+    and reading.prefixes is [letter, article]
+    and article.role() == :article
+    and letter.spelling == @spelling[..1]
+    and reading.headword().map(even) == @spelling[1..].map(even)
+}
+
+pub fn NameWord.has_article_inside(self, reading: Reading) -> Bool {
+  claim result == @is_split_by_article_in(reading)
+
+  inner_key = @inner_key else return false
+  [letter, article] = reading.prefixes else return false
+  key = reading.key()
+  proof same_letters_same_text(key, inner_key)
+  letter.spelling == @spelling[..1] and article.role() == :article and key == inner_key
 }
 
 pub spec fn NameWord.is_all_of(self, reading: Reading) -> Bool {
@@ -66,7 +97,7 @@ pub fn NameWord.accepts(self, reading: Reading) -> Bool {
   is_put_back = reading.stem.seam is :dropped_alef | :dropped_ya and reading.peeled_count() > 0
   if is_put_back and reading.stem.spelling.last() != @spelling.last() { return false }
 
-  @has_key(key) and @part.takes(reading)
+  (@key == key or @short_key == key or @has_article_inside(reading)) and @part.takes(reading)
 }
 
 // Any words after the first are nouns.
@@ -86,7 +117,10 @@ pub fn words_of(text: Str, roots: [Text] = [], first: PartOfSpeech = :noun) -> L
     part = if words.is_empty() { first } else { PartOfSpeech.noun }
     has_article = part != :verb and starts_with_article(spelling, roots, words.is_empty())
     short_key = if has_article { some(key_of(spelling[2..])) } else { none }
-    words.push(NameWord { span, gap_before, spelling, part, key: key_of(spelling), short_key })
+    is_joined = not words.is_empty() and spelling is ['و' | 'ب', ..]
+    inner_key = if is_joined { some(key_of(spelling[1..])) } else { none }
+    key = key_of(spelling)
+    words.push(NameWord { span, gap_before, spelling, part, key, short_key, inner_key })
   }
 
   words

@@ -79,9 +79,12 @@ pub fn Occurrence.missing_articles(self) -> List<Text> {
   found
 }
 
-// "And" or "with" can come before a term, but not in the middle of it.
+// "And" or "with" can come before a term, but not in the middle of it, unless the term has it too.
 fn fits(reading: Reading, word: NameWord, is_first: Bool) -> Bool {
-  word.accepts(reading) and (is_first or reading.prefixes.all(piece => piece.role() == :article))
+  word.accepts(reading)
+    and (is_first
+      or reading.prefixes.all(piece => piece.role() == :article)
+      or word.has_article_inside(reading))
 }
 
 // The article is either peeled off, or left on because the glossary has it too.
@@ -346,6 +349,19 @@ pub proof fn no_term_spans_two_lines(found: Occurrence, passage: Passage, word: 
   claim not bare(passage.gap(word)).has('\n')
 }
 
+// As in الاسم والمستخدم. Apart from the article, all that's before a later word's stem is the
+// name's own letter, which makes the name's word together with that stem.
+pub proof fn no_term_runs_over_a_particle(found: Occurrence, passage: Passage, i: Size) {
+  require found.is_in(passage) and 0 < i < found.size()
+  claim every piece in found.readings[i].prefixes {
+    word = found.name.words[i].spelling
+    piece.role() == :article
+      or (word is ['و' | 'ب', ..]
+        and piece.spelling == word[..1]
+        and found.readings[i].headword().map(even) == word[1..].map(even))
+  }
+}
+
 // As in الاسم مستخدم, where a noun that could have the article lacks it.
 pub proof fn no_term_is_a_sentence(found: Occurrence, passage: Passage, i: Size) {
   require found.is_in(passage) and 0 < i < found.size()
@@ -353,5 +369,12 @@ pub proof fn no_term_is_a_sentence(found: Occurrence, passage: Passage, i: Size)
       and found.readings[i - 1].prefixes.any(it => it.particle == some(:al)) {
     found.readings[i].prefixes.any(it => it.particle == some(:al))
       or found.readings[i].stem.spelling.map(even).starts_with([even('ا'), even('ل')])
+  }
+
+  (reading, word) = (found.readings[i], found.name.words[i])
+  prove agrees(found.readings[i - 1], reading, found.name, i)
+  if not reading.has_article() and is_written_with_article(reading, word) {
+    prove reading.prefixes.is_empty()
+    prove reading.stem.spelling.map(even) == word.spelling.map(even)
   }
 }

@@ -90,6 +90,28 @@ test "a word isn't taken for part of a term that the text doesn't use" {
   expect look_up("نظامي تشغيل", at: each(0, 1)).reached(:peeled) == ["operating system"]
 }
 
+test "the article goes inside only a later word, and its و or ب can't be left off" {
+  index = Index.of([
+    Entry { term: "سحب وإفلات", english: "drag and drop", subject: "Words" },
+    Entry { term: "بحث نصي", english: "text search", subject: "Words" },
+  ])
+
+  expect search(index, Passage.of(each("إفلات", "الإفلات", "بالإفلات", "بالحث النصي")), 0).matches
+    .is_empty()
+  expect search(index, Passage.of("السحب\nوالإفلات"), 1).reached(:partial) == ["drag and drop"]
+  expect mentions(index, Passage.of(each("السحب الإفلات", "السحب وبالإفلات", "السحب فالإفلات")))
+    .is_empty()
+}
+
+test "a word whose و or ب is its own letter may have the article after it too" {
+  expect look_up("قاعدة باليانات", at: each(0, 1)).reached(:peeled) == ["database"]
+  expect look_up("قاعدة بالبيانات", at: each(0, 1)).reached(:partial) == ["database"]
+}
+
+test "a verb's later word may have the article after its ب" {
+  expect mentions(index_of_verb("اتصل بخادم"), Passage.of("واتصلت بالخادم")).size == 1
+}
+
 table Joiner | text: Str {
   nothing    | ""
   wa         | "و"
