@@ -222,3 +222,9 @@ test "a message lists the same terms whether any word of any name ends in ي or 
     }
   }
 }
+
+test "a ھ is a ه, in a stem and in a pronoun" {
+  ha = each("ه", "\u{6be}")
+  expect mentioned(starter, "جدّد الش{ha}ادة قبل انت{ha}اء صلاحيت{ha}ا")
+    == ["certificate", "permission / validity"]
+}

@@ -52,6 +52,13 @@ test "a final ى that's the term's own is still exact" {
   expect search_for("محتوى").texts(css(".tier-exact .english")) == ["content"]
 }
 
+test "a PDF's ھ is read as ه, and is shown as a look-alike" {
+  tab = search_for("\u{627}\u{fedf}\u{fea0}\u{fbad}\u{fe8e}\u{632}")
+  expect tab.texts(css(".tier-peeled .english")) == ["device"]
+  expect tab.texts(css(".offered .difference"))
+    == ["ج\u{6be}از → جهاز A look-alike letter is read as the usual Arabic one."]
+}
+
 test "a conjugated verb is peeled, and says which verb it is" {
   (word, english, verb, pieces) = each(
     ("حُذفت", "deletion", "حذف", "حذف+ت"),
