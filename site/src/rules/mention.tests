@@ -1,7 +1,9 @@
+import json
 import unicode
 import ./entry { Entry }
+import ./glossary { Glossary }
 import ./letters { unshaped }
-import ./sheet { starter }
+import ./sheet { read, starter, write }
 
 fn mentioned(entries: [Entry], text: Str) -> List<Text> {
   mentions(Index.of(entries), Passage.of(text)).map(mention => {
@@ -227,4 +229,40 @@ test "a ھ is a ه, in a stem and in a pronoun" {
   ha = each("ه", "\u{6be}")
   expect mentioned(starter, "جدّد الش{ha}ادة قبل انت{ha}اء صلاحيت{ha}ا")
     == ["certificate", "permission / validity"]
+}
+
+// Each letter that has another code, with that code and then its shapes.
+const look_alikes: List<(Text, Text)> = [
+  ("ه", "\u{6be}\u{fbaa}\u{fbab}\u{fbac}\u{fbad}"),
+  ("ك", "\u{6a9}\u{fb8e}\u{fb8f}\u{fb90}\u{fb91}"),
+  ("ي", "\u{6cc}\u{fbfc}\u{fbfd}\u{fbfe}\u{fbff}"),
+  ("ا", "\u{671}\u{fb50}\u{fb51}"),
+]
+
+test "a message lists the same terms with any look-alike letter, in any of its shapes" {
+  (letter, others) = look_alikes[each(0..4)]
+  for entry in starter {
+    expected = listed(entry.example)
+    for other in others.chars {
+      text = entry.example.replace(letter, "{other}")
+      expect (text, listed(text)) == (text, expected)
+    }
+  }
+}
+
+test "a glossary with look-alike letters is the same glossary, whether it's imported or saved" {
+  (letter, others) = look_alikes[each(0..4)]
+  codes = others.char_list()
+  entries = if each(true, false) {
+    read(write(starter).replace(letter, "{codes[1]}"))
+  } else {
+    json.decode<Glossary>(json.encode(starter).replace(letter, "{codes[0]}")).entries
+  }
+
+  index = Index.of(entries)
+  for at, entry in starter {
+    expect entries[at].is_twin_of(entry) and entries[at].roots == entry.roots
+    expect mentions(index, Passage.of(entry.example)).map(it => it.entries())
+      == listed(entry.example).map(it => it.1)
+  }
 }
