@@ -84,7 +84,8 @@ A word may have a conjunction, a preposition or the future س, and the article b
 an ending and a pronoun after it. That holds for a Latin stem too, as in بالـAPI. Vowel marks, the
 stretching line, direction marks and Latin case are ignored. These letters count as one: ا أ إ آ,
 then ء ؤ ئ, then ي ى, then ه ة. A word that ends in ى has every reading that it has with ي, so
-نظامى is both "my system" and "two systems of".
+نظامى is both "my system" and "two systems of". The look-alikes ھ ک ی ٱ, in any shape, are read as
+ه ك ي ا, in a text and in the glossary.
 
 | Results come in this order | The entry has |
 |-|-|
@@ -276,6 +277,7 @@ is one way to cut a word into a stem and particles. REVIEWS.md has the known bug
 - Proved: joining look-alikes loses no entry, and adds none. Each keeps its roots, forms, verbs and
   adjectives, apart from spacing and other differences that can't be seen. It keeps its avoided
   words too, unless they've become its own words.
+- Proved: before that, a root's look-alike letters are made the usual ones, and no root is lost.
 - Only tested: reading the saved text into entries, that look-alikes keep their definitions and
   examples, the order of what's joined, that nothing is there twice, which differences can't be
   seen, which words are an entry's own, that the export can be imported again, and downloading an

@@ -1,6 +1,7 @@
 // The entries, and the changes that can be made to them.
 import json { Json }
 import ./entry { Entry, Identity, Problem }
+import ./letters { standard, text_of }
 import ./twins { combined, has_words_of }
 
 // No entry is in it twice, so an entry needs no id. It's known by its term and its English name.
@@ -15,8 +16,24 @@ pub Glossary is Json
 pub Glossary is StandIn {
   fn stand_in(self) -> List<Entry> { copy @entries }
 
-  fn from_stand_in(take entries: List<Entry>) -> Glossary? { Glossary.of(entries.map(importable)) }
+  fn from_stand_in(take entries: List<Entry>) -> Glossary? {
+    Glossary.of(entries.map(entry => importable(with_standard_roots(entry))))
+  }
 }
+
+// Roots are compared just as they're stored, and an earlier version of the page could save one with
+// a look-alike letter. Any other entry is left as it is.
+fn with_standard_roots(entry: Entry) -> Entry {
+  claim result == Entry { ..entry, roots: result.roots }
+  claim every root in entry.roots { result.roots.has(standard_root(root)) }
+
+  if entry.roots.all(root => standard_root(root) == root) { return entry }
+  var roots = List<Text>()
+  for root in entry.roots { roots.push_unique(standard_root(root)) }
+  Entry { ..entry, roots }
+}
+
+fn standard_root(root: Str) -> Text { text_of(root.char_list().map(standard)) }
 
 // An earlier version of the page tidied less, and could save an entry that an import would now
 // refuse for avoiding itself.

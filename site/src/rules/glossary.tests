@@ -38,6 +38,19 @@ test "an entry with no twin only stops avoiding a word if an import would refuse
   expect sheet.read(sheet.write(opened.entries)) == opened.entries
 }
 
+test "entries that were saved with both ه and ھ open as one, and can be shared" {
+  plain = Entry { term: "جهاز", english: "device", subject: "System", roots: ["جهز"] }
+  saved: List<Entry> = [
+    Entry { ..plain, roots: ["ج\u{6be}ز", "جهز"], avoid: ["ج\u{6be}از", "ديفايس"] },
+    Entry { ..plain, term: "ج\u{6be}از", note: "Hardware." },
+  ]
+
+  count = each(1, 2)
+  opened = json.decode<Glossary>(json.encode(saved[..count].list()))
+  expect opened.entries == [Entry { ..plain, avoid: ["ديفايس"], note: saved[count - 1].note }]
+  expect sheet.read(sheet.write(opened.entries)) == opened.entries
+}
+
 test "a merge replaces twins, and adds the rest" {
   var glossary = Glossary.of([file, server])
   incoming = Glossary.of([Entry { ..file, english: "document" }, Entry { ..file, term: "مِلف" }])

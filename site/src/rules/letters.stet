@@ -91,9 +91,10 @@ pub proof fn same_letters_same_text(one: Str, other: Str) {
   utf8_back(one, other)
 }
 
-// Persian keyboards and Quranic fonts have their own codes for letters that Arabic already has.
+// Persian keyboards, PDFs and Quranic fonts have their own codes for letters that Arabic has.
 pub table standard(c: Char) -> Char {
   '\u{6a9}' => 'ك'
+  '\u{6be}' => 'ه'
   '\u{6cc}' => 'ي'
   '\u{671}' => 'ا'
   else      => c
