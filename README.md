@@ -36,6 +36,20 @@ and it has only been tried in Chromium.
    either in any such word, so قاعدة باليانات, which isn't Arabic, finds قاعدة بيانات. At least two
    letters have to follow that article. It isn't found after ل or ك, or after two particles, so
    an entry قابل لتنفيذ has to list قابل للتنفيذ among its other forms.
+9. **An adjective doesn't follow its noun into the plural.** A plural such as ملفات مؤقتة has to be
+   listed among the other forms of ملف مؤقت.
+10. **Deleting an entry ends the warning about an unreadable glossary,** just as saving or importing
+    does. Press "Download what was saved" first.
+
+These bugs are known, and REVIEWS.md has their inputs.
+
+- Some terms are taken for sentences, though their second word can't take the article. So المرسل
+  إليه misses مرسل إليه, and الويب سايت misses ويب سايت (bug 3).
+- English from a PDF finds nothing if it has a ligature, as in ﬁle, and café isn't found if its
+  accent is a separate mark (bug 5).
+- An import drops the opening quote of a hand-written cell such as '-f' or '007' (bug 8).
+- A notice can cover the form's buttons. On a phone, its Undo can be just where Save is (bug 9).
+- A name that starts with #, such as #include, isn't found right after و or بـ (bug 10).
 
 ## Using it
 
@@ -65,8 +79,8 @@ A glossary that was saved before there were verbs and adjectives opens with none
 starter's.
 
 If the saved glossary can't be read, the page warns of that and shows the starter one. "Download
-what was saved" gives the saved text just as it is. Press it before you save or import anything,
-since that starts a new glossary, and the warning goes.
+what was saved" gives the saved text just as it is. Press it before you save, delete or import
+anything, since that starts a new glossary, and the warning goes.
 
 Two entries are the same if their terms match once they're evened out as below, and their English
 names match apart from ASCII case. No invisible character (one that Unicode calls default ignorable)
@@ -168,7 +182,7 @@ don't rule out a crash or a hang. The rules below also rest on three things that
 - which characters are marks, and which letters count as one
 
 Below, a *name* is an entry's term, English name, form, verb, adjective or avoided word. A *reading*
-is one way to cut a word into a stem and particles. REVIEWS.md has the known bugs.
+is one way to cut a word into a stem and particles.
 
 **The pieces of every reading join back into the searched word, apart from the differences shown.**
 - Proved: a reading's pieces, as typed, are exactly the word. A piece's spelling differs from what
@@ -220,8 +234,10 @@ is one way to cut a word into a stem and particles. REVIEWS.md has the known bug
   each of its word's roots, that a term is found from its later words, and that a shorter name then
   only shares a word. One test attaches particles to every one-word starter term, by code of its
   own, and expects to find each. Another draws names with و and ب inside, and gives each word the
-  article. Guessing roots, what each facet lets through and counts, and the
-  rest of the order within a tier are only tested too.
+  article. Guessing roots, what each facet lets through and counts, and the rest of the order within
+  a tier are only tested too.
+- Only tested: that a message lists the same terms whether a word ends in ي or ى, and whether it has
+  ه or ھ. Tests respell drawn words, and the starter's names and examples.
 
 **An entry is reached only by a reading of what was typed.**
 - Proved: every result is an entry of the glossary. A relative has the root that it's listed for.

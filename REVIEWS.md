@@ -1,5 +1,8 @@
 # Reviews
 
+Bugs 1, 2, 4, 6 and 7 have since been fixed. The owner has chosen to leave everything else below as
+it is, which answers the questions. README.md lists the remaining bugs among its limits.
+
 ## 2027-01-09, at 1d760b0
 
 I drove the released site in Chromium. I tried about 400 searches (particles, verbs, hamzas, English

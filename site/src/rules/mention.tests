@@ -167,6 +167,16 @@ test "a term that was entered with the article is found without it" {
   expect mentioned(entries, each("كلمة المرور", "بكلمة مرورك", "كلمات المرور")) == ["password"]
 }
 
+test "a plural with its adjective, or an article after ل, is found only once it's listed" {
+  (term, form, text) = each(
+    ("ملف مؤقت", "ملفات مؤقتة", "الملفات المؤقتة"),
+    ("قابل لتنفيذ", "قابل للتنفيذ", "القابل للتنفيذ"),
+  )
+
+  expect mentioned([named(term, "it")], text).is_empty()
+  expect mentioned([Entry { ..named(term, "it"), forms: [form] }], text) == ["it"]
+}
+
 test "every example in the starter glossary uses its own term" {
   for entry in starter {
     expect (entry.example, mentioned([entry], entry.example).is_empty()) == (entry.example, false)

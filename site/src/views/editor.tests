@@ -319,3 +319,13 @@ test "a damaged glossary is reported" {
   tab.reload()
   expect tab.is_visible("Your saved glossary couldn't be read, so this is the starter one.")
 }
+
+test "deleting an entry ends the warning about a damaged glossary" {
+  tab = search_for("server")
+  tab.store(:local, "glossary", "[1")
+  tab.reload()
+  expect tab.is_visible("Download what was saved")
+  tab.click("Edit server")
+  tab.click("Delete")
+  expect not tab.is_visible("Download what was saved") and saved_entries(tab).size == 126
+}
