@@ -26,6 +26,9 @@ pub Glossary is StandIn {
 fn with_standard_roots(entry: Entry) -> Entry {
   claim result == Entry { ..entry, roots: result.roots }
   claim every root in entry.roots { result.roots.has(standard_root(root)) }
+  claim every kept in result.roots {
+    any root in entry.roots { kept == standard_root(root) }
+  }
 
   if entry.roots.all(root => standard_root(root) == root) { return entry }
   var roots = List<Text>()
