@@ -128,7 +128,10 @@ fn senses_of(word: Str) -> List<(List<Particle?>, Text)> {
   readings(letters_of(word)).map(it => (it.pieces().map(piece => piece.particle), it.key()))
 }
 
-test "a word has the same readings whether it ends in ي or ى" (scraps: List<Scrap>) {
+// That's enough for a stem with every kind of particle on it.
+type Scraps = List<Scrap> where it.size <= 12
+
+test "a word has the same readings whether it ends in ي or ى" (scraps: Scraps) {
   start = scraps.map(scrap => "{scrap.text}").join("")
   for inner in ["", "ت", "ن", "ي", "أ", "ات"] {
     for mark in ["", "\u{652}"] {
