@@ -1,5 +1,5 @@
 import test_tabs { css, open_tab }
-import ./helpers { results, search_for, search_verb_sheet }
+import ./helpers { results, search_for, search_sheet, verb_sheet }
 
 with test_tabs
 
@@ -31,7 +31,7 @@ test "an adjective is exact as it's listed, and is otherwise peeled" {
     ("وبالمشفرات", "peeled"),
   )
 
-  tab = search_verb_sheet(word)
+  tab = search_sheet(verb_sheet, word)
   expect tab.texts(css(".tier-{tier} .english")) == ["encryption"]
   expect tab.texts(css(".reason")) == ["Found by its adjective مشفّر."]
 }
@@ -99,23 +99,27 @@ test "a root finds its family when it's copied from a dictionary" {
   expect results(search_for(each("و ج هـ", "و-ج-ه", "و ج ه\n"))) == ["interface", "API"]
 }
 
-test "a glossary that can't be read can be downloaded just as it was saved" {
+const unreadable_warning = "Your saved glossary couldn't be read, so this is the starter one."
+
+test "a glossary that can't be read is reported, and can be downloaded just as it was saved" {
   saved = each(
     `[{"term":"طابعة","english":"printer","subject":"X"},{"term":`,
     "\u{feff} [\u{200f}1,\r\n\u{0}😀\n",
     `[{"term":"طابعة"}]`,
+    "[1",
   )
 
   tab = open_tab("/")
   expect not tab.is_visible("Download what was saved")
   tab.store(:local, "glossary", saved)
   tab.reload()
+  expect tab.is_visible(unreadable_warning)
   tab.click("Download what was saved")
   expect tab.downloads().size == 1 and tab.downloads()[0].body == saved.bytes
   expect tab.stored(:local, "glossary") == saved
 
   tab.reload()
-  expect tab.is_visible("Your saved glossary couldn't be read, so this is the starter one.")
+  expect tab.is_visible(unreadable_warning)
   expect tab.is_visible("Download what was saved")
 }
 

@@ -28,6 +28,20 @@ pub fn choose_file(tab: BrowserTab, contents: [u8]) {
   tab.type(css("input[type=file]"), "terms.csv")
 }
 
+// Imports the sheet into an empty glossary.
+pub fn open_sheet(sheet: Str) -> BrowserTab {
+  tab = open_glossary("[]")
+  choose_file(tab, sheet.bytes)
+  tab
+}
+
+pub fn search_sheet(sheet: Str, query: Str) -> BrowserTab {
+  tab = open_sheet(sheet)
+  tab.visit("/")
+  tab.paste("Word or message", query)
+  tab
+}
+
 pub const verb_sheet = """
   term,english,roots,avoid,verbs,adjectives
   حذف,deletion,ح ذ ف,,حذف، يحذف,محذوف
@@ -40,17 +54,3 @@ pub const verb_sheet = """
   جدول,table,ج د و ل,,,
   ملف,file,ل ف ف,فايل,,
   """
-
-// Imports that sheet into an empty glossary.
-pub fn open_verb_sheet() -> BrowserTab {
-  tab = open_glossary("[]")
-  choose_file(tab, verb_sheet.bytes)
-  tab
-}
-
-pub fn search_verb_sheet(query: Str) -> BrowserTab {
-  tab = open_verb_sheet()
-  tab.visit("/")
-  tab.paste("Word or message", query)
-  tab
-}

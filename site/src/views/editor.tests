@@ -1,6 +1,6 @@
 import json
 import test_tabs { BrowserTab, css, open_tab, role }
-import ../helpers { open_glossary, open_verb_sheet, results, search_for, two_terms }
+import ../helpers { open_glossary, open_sheet, results, search_for, two_terms, verb_sheet }
 import ../rules/entry { Entry }
 
 with test_tabs
@@ -12,6 +12,10 @@ fn start_adding_container() -> BrowserTab {
 }
 
 fn is_editing(tab: BrowserTab) -> Bool { tab.count(css("dialog.editor")) == 1 }
+
+const alert = "dialog [role=alert]"
+
+fn alerts(tab: BrowserTab) -> List<Text> { tab.texts(css(alert)) }
 
 test "a stem can be added, and is then found in any form, even after a reload" {
   tab = start_adding_container()
@@ -53,12 +57,12 @@ test "the term's hint, if it's followed, avoids a wrong guess about the article"
 test "a mistake is explained, and what was typed is kept" {
   tab = start_adding_container()
   tab.click("Save")
-  expect tab.texts(css("dialog [role=alert]")) == ["Give the term's English name."]
+  expect alerts(tab) == ["Give the term's English name."]
   tab.type("English", "container")
-  expect tab.count(css("dialog [role=alert]")) == 0
+  expect alerts(tab).is_empty()
   tab.type("Roots", "حو")
   tab.click("Save")
-  expect tab.has_text(css("dialog [role=alert]"), "isn't a root")
+  expect tab.has_text(css(alert), "isn't a root")
   expect tab.value("English") == "container"
 }
 
@@ -68,12 +72,12 @@ test "the form refuses an adjective of several words, and avoiding the entry's o
     ("deletion", "Words to avoid", "يحذف", "is this entry's own term, form, verb or adjective"),
   )
 
-  tab = open_verb_sheet()
+  tab = open_sheet(verb_sheet)
   before = tab.stored(:local, "glossary")
   tab.click("Edit {english}")
   tab.type(field, text)
   tab.click("Save")
-  expect tab.has_text(css("dialog [role=alert]"), "“{text}” {reason}")
+  expect tab.has_text(css(alert), "“{text}” {reason}")
   expect tab.stored(:local, "glossary") == before
 }
 
@@ -98,7 +102,7 @@ test "an edit can't turn an entry into a copy of another" {
   tab.type("Agreed term", "خادم")
   tab.type("English", "Server")
   tab.click("Save")
-  expect tab.has_text(css("dialog [role=alert]"), "already has this term")
+  expect tab.has_text(css(alert), "already has this term")
 }
 
 test "a direction mark doesn't make a new term of one that's there" {
@@ -107,8 +111,7 @@ test "a direction mark doesn't make a new term of one that's there" {
   tab.type("Agreed term", "\u{200f}ملف")
   tab.type("English", "fi\u{200e}le")
   tab.click("Save")
-  expect tab.texts(css("dialog [role=alert]"))
-    == ["The glossary already has this term with this English name."]
+  expect alerts(tab) == ["The glossary already has this term with this English name."]
 }
 
 test "changing the agreed term changes the advice" {
@@ -189,7 +192,7 @@ test "two tabs that edit one entry keep both changes" {
   one.click("Save")
   other.click("Save")
   expect one.texts(css(".entry .note")) == ["From one tab."]
-  expect other.has_text(css("dialog [role=alert]"), "Another tab has changed this entry")
+  expect other.has_text(css(alert), "Another tab has changed this entry")
 
   other.click("Save")
   expect one.texts(css(".entry .note")) == ["From one tab."]
@@ -213,8 +216,6 @@ test "a field that both tabs changed keeps what was typed, and is only saved whe
 }
 
 const gone_warning = "This entry was renamed or deleted elsewhere. Saving now adds a new one."
-
-fn alerts(tab: BrowserTab) -> List<Text> { tab.texts(css("dialog [role=alert]")) }
 
 fn saved_entries(tab: BrowserTab) -> List<Entry> {
   json.decode<List<Entry>>(tab.stored(:local, "glossary") else panic("something was saved"))
@@ -255,7 +256,7 @@ test "the warning stays while the form is corrected, and the usual rules for add
   other.click("Save")
   one.type("English", "host server")
   one.click("Save")
-  expect alerts(one) == [gone_warning] and one.is_focused(css("dialog [role=alert]"))
+  expect alerts(one) == [gone_warning] and one.is_focused(css(alert))
   one.click("Save")
   expect alerts(one) == [gone_warning, "The glossary already has this term with this English name."]
   one.type("English", "web server")
@@ -311,13 +312,6 @@ test "the page doesn't say Saved when the browser wouldn't save" {
   tab.click("Save")
   expect tab.is_visible("Saved “file”.") == not is_full
   expect tab.screen().contains("couldn't be saved") == is_full
-}
-
-test "a damaged glossary is reported" {
-  tab = open_tab("/")
-  tab.store(:local, "glossary", "[1")
-  tab.reload()
-  expect tab.is_visible("Your saved glossary couldn't be read, so this is the starter one.")
 }
 
 test "deleting an entry ends the warning about a damaged glossary" {

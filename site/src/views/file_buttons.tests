@@ -1,5 +1,5 @@
 import test_tabs { BrowserTab, css, open_tab }
-import ../helpers { choose_file, open_glossary, open_verb_sheet, results, two_terms }
+import ../helpers { choose_file, open_glossary, open_sheet, results, two_terms, verb_sheet }
 
 with test_tabs
 
@@ -21,7 +21,7 @@ test "an exported glossary can be imported into an empty one" {
 }
 
 test "verbs and adjectives are exported last, and a file without them keeps them" {
-  tab = open_verb_sheet()
+  tab = open_sheet(verb_sheet)
   tab.click("Export CSV")
   exported = tab.downloads()[0]
   lines = exported.text().trim_prefix("\u{feff}").lines()
@@ -78,8 +78,7 @@ fn sheet_of(columns: [(Text, Text)]) -> Text {
 test "an import changes just the columns that its file has" {
   (from, size) = (each(0..8), each(1, 7))
   given = List.filled_by(size, i => cells[(from + i) % 8])
-  tab = open_glossary("[]")
-  choose_file(tab, sheet_of(cells.map(((name, kept, _)) => (name, kept))).bytes)
+  tab = open_sheet(sheet_of(cells.map(((name, kept, _)) => (name, kept))))
   choose_file(tab, sheet_of(given.map(((name, _, new)) => (name, new))).bytes)
   tab.click("Replace")
   tab.click("Export CSV")
@@ -120,16 +119,14 @@ test "a file with text in a column that can't be read is refused" {
     ("term,english,\nمجلد,folder,فولدر", "Column 3 has text but no heading."),
   )
 
-  tab = open_glossary("[]")
-  choose_file(tab, text.bytes)
+  tab = open_sheet(text)
   expect tab.stored(:local, "glossary") == "[]"
   expect tab.is_visible("Nothing was imported. {reason} {usable_headings}")
 }
 
 test "an empty column is ignored, and a heading may have capitals, spaces or a direction mark" {
   mark = each("", "\u{200f}")
-  tab = open_glossary("[]")
-  choose_file(tab, "Term, English ,{mark}AVOID,reviewer,\nمجلد,folder,فولدر,,".bytes)
+  tab = open_sheet("Term, English ,{mark}AVOID,reviewer,\nمجلد,folder,فولدر,,")
   expect tab.is_visible("Added 1 term, and replaced 0.")
   expect tab.texts(css("td .muted")).join("") == "فولدر"
 }

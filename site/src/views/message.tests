@@ -1,6 +1,6 @@
 import json
 import test_tabs { BrowserTab, css }
-import ../helpers { choose_file, open_glossary, results, search_for, search_verb_sheet }
+import ../helpers { results, search_for, search_sheet, verb_sheet }
 import ../rules/entry { Entry }
 import ../rules/name { NameKind }
 
@@ -30,11 +30,11 @@ test "a verb of several words is listed only where the rest of it follows" {
     ("سجلت والدخول", ""),
   )
 
-  expect search_verb_sheet(text).texts(css(".gloss")).join(", ") == listed
+  expect search_sheet(verb_sheet, text).texts(css(".gloss")).join(", ") == listed
 }
 
 test "verbs and adjectives are listed and highlighted like any term" {
-  tab = search_verb_sheet("حُذفت فايلاتك المشفرة")
+  tab = search_sheet(verb_sheet, "حُذفت فايلاتك المشفرة")
   expect tab.texts(css(".gloss")) == ["deletion", "file", "encryption"]
   expect tab.texts(css(".instead")) == ["not فايل"]
   expect tab.texts(css(".text mark.tone-stem")) == ["حُذف", "فايل", "مشفر"]
@@ -57,11 +57,7 @@ const plural_sheet = """
   """
 
 test "a word that looks plural is taken for one, unless it's in capitals or has an entry" {
-  tab = open_glossary("[]")
-  choose_file(tab, plural_sheet.bytes)
-  tab.visit("/")
-
-  tab.type("Word or message", "HTTPS")
+  tab = search_sheet(plural_sheet, "HTTPS")
   expect tab.is_visible("Nothing in the glossary matches this word.")
   tab.type("Word or message", "https")
   expect tab.texts(css(".tier-peeled .english")) == ["HTTP"]
@@ -78,18 +74,10 @@ const joined_sheet = """
   اسم مستخدم,username
   """
 
-fn search_joined_sheet(query: Str) -> BrowserTab {
-  tab = open_glossary("[]")
-  choose_file(tab, joined_sheet.bytes)
-  tab.visit("/")
-  tab.type("Word or message", query)
-  tab
-}
-
 test "a term may have the article after its own و, whichever word is picked" {
   (text, first, particles) =
     each(("استخدم السحب والإفلات", "السحب", "ال وال"), ("بالسحب والإفلات", "بالسحب", "بال وال"))
-  tab = search_joined_sheet(text)
+  tab = search_sheet(joined_sheet, text)
   expect tab.texts(css(".gloss")) == ["drag and drop"]
   expect tab.texts(css(".text mark.tone-stem")) == ["سحب", "إفلات"]
   expect tab.texts(css(".text mark.tone-particle")).join(" ") == particles
@@ -101,13 +89,15 @@ test "a term may have the article after its own و, whichever word is picked" {
 }
 
 test "a term may have the article after its own ب, and is still exact without it" {
-  expect search_joined_sheet("تعذر الاتصال بالخادم").texts(css(".gloss")) == ["server connection"]
-  expect search_joined_sheet("سحب وإفلات").texts(css(".tier-exact .english")) == ["drag and drop"]
+  expect search_sheet(joined_sheet, "تعذر الاتصال بالخادم").texts(css(".gloss"))
+    == ["server connection"]
+  expect search_sheet(joined_sheet, "سحب وإفلات").texts(css(".tier-exact .english"))
+    == ["drag and drop"]
 }
 
 test "a و or ب that a term lacks still ends it" {
   text = each("الاسم والمستخدم", "السحب بالإفلات", "الاسم مستخدم")
-  tab = search_joined_sheet(text)
+  tab = search_sheet(joined_sheet, text)
   expect tab.texts(css(".message .text")) == [text] and tab.count(css(".gloss")) == 0
 }
 
@@ -229,10 +219,10 @@ test "a verb or an adjective gives way to another kind of name, and not to its o
 }
 
 test "a word that's both a term and a verb is the term first" {
-  expect search_verb_sheet("حدث خطأ").texts(css(".gloss")) == ["event"]
-  expect search_verb_sheet("حدث").texts(css(".tier-exact .english")) == ["event", "update"]
+  expect search_sheet(verb_sheet, "حدث خطأ").texts(css(".gloss")) == ["event"]
+  expect search_sheet(verb_sheet, "حدث").texts(css(".tier-exact .english")) == ["event", "update"]
 
-  tab = search_verb_sheet("حدثت")
+  tab = search_sheet(verb_sheet, "حدثت")
   expect tab.texts(css(".tier-peeled .english")) == ["update"]
   expect tab.texts(css(".tier-relative .english")) == ["event"]
 }

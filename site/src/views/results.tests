@@ -1,5 +1,5 @@
 import test_tabs { BrowserTab, css }
-import ../helpers { results, search_for, search_verb_sheet }
+import ../helpers { results, search_for, search_sheet, verb_sheet }
 
 with test_tabs
 
@@ -17,14 +17,14 @@ test "a reading shows its pieces and what each means" {
 test "the feminine ending is a piece, and says so if it's typed without its dots" {
   (word, differences) =
     each(("المشفرة", ""), ("المشفره", "ه → ة A final ة is often written without its dots."))
-  tab = search_verb_sheet(word)
+  tab = search_sheet(verb_sheet, word)
   expect tab.texts(css(".offered .piece")) == ["ال", "مشفر", "ة"]
   expect tab.texts(css(".offered .meaning")) == ["the", "encryption", "feminine"]
   expect tab.texts(css(".offered .difference")).join("") == differences
 }
 
 test "a noun with the feminine ending is only a relative, and that reading isn't listed" {
-  tab = search_verb_sheet("جدولة")
+  tab = search_sheet(verb_sheet, "جدولة")
   expect results(tab) == ["table"] and tab.texts(css(".tiers h3")) == ["Relatives by root"]
   expect tab.texts(css(".offered .piece")) == ["جدولة"] and tab.count(css("summary")) == 0
 }
@@ -73,7 +73,7 @@ test "a conjugated verb is peeled, and says which verb it is" {
     ("ألغاها", "cancellation", "ألغى", "ألغى+ها"),
   )
 
-  tab = search_verb_sheet(word)
+  tab = search_sheet(verb_sheet, word)
   expect tab.texts(css(".tier-peeled .english")) == [english]
   expect tab.texts(css(".reason"))[0] == "Found by its verb {verb}."
   expect offered(tab)[0] == pieces
@@ -88,13 +88,13 @@ test "a present's first letter is a piece of its own, except in an exact match" 
     ("يسجل", "partial", "ي+سجل", "Found in يسجّل دخول"),
   )
 
-  tab = search_verb_sheet(text)
+  tab = search_sheet(verb_sheet, text)
   expect tab.texts(css(".tier-{tier} .reason")) == [verb]
   expect offered(tab) == [pieces]
 }
 
 test "each of a verb's pieces says what it means" {
-  expect search_verb_sheet("وسيحذفونها").texts(css(".offered .meaning"))
+  expect search_sheet(verb_sheet, "وسيحذفونها").texts(css(".offered .meaning"))
     == ["and", "will", "he, it, they", "deletion", "plural", "its, her, their"]
 }
 
@@ -106,18 +106,18 @@ test "a letter that a verb gains or loses is shown as a difference" {
     ("يلغون", "لغ → لغي A final ي drops before a verb's ending."),
   )
 
-  expect search_verb_sheet(word).texts(css(".offered .difference")).has(difference)
+  expect search_sheet(verb_sheet, word).texts(css(".offered .difference")).has(difference)
 }
 
 test "a verb's pieces don't go on a noun, a noun's on a verb, or a past's on a present" {
   word = each("جدولة", "تجدول", "ملفت", "اليحذف", "كيحذف", "سحذفت", "يحذفت", "نحذفون")
-  tab = search_verb_sheet(word)
+  tab = search_sheet(verb_sheet, word)
   expect tab.texts(css(".results h2")) == [word]
   expect tab.count(css(".tier-exact, .tier-peeled")) == 0
 }
 
 test "a verb that only shares a word isn't offered as a term to add" {
-  tab = search_verb_sheet("سجلت")
+  tab = search_sheet(verb_sheet, "سجلت")
   expect tab.texts(css(".tier-partial .reason")) == ["Found in سجّل دخول"]
   expect offered(tab) == ["سجل+ت"] and tab.count(css(".additions button")) == 0
 }
