@@ -99,6 +99,11 @@ test "a root finds its family when it's copied from a dictionary" {
   expect results(search_for(each("و ج هـ", "و-ج-ه", "و ج ه\n"))) == ["interface", "API"]
 }
 
+test "a root may be typed with ھ, but the Urdu ہ isn't read as ه" {
+  expect search_for("ج \u{6be} ز").texts(css(".tier-relative .english")) == ["device"]
+  expect search_for("الج\u{6c1}از").is_visible("Nothing in the glossary matches this word.")
+}
+
 const unreadable_warning = "Your saved glossary couldn't be read, so this is the starter one."
 
 test "a glossary that can't be read is reported, and can be downloaded just as it was saved" {

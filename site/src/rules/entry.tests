@@ -30,6 +30,13 @@ test "a draft that couldn't be found, or that contradicts itself, is refused" {
   expect Draft { ..server, avoid: "خادِم" }.entry() fails Problem.avoids_itself("خادِم")
 }
 
+test "a mark inside a word doesn't let an entry avoid it, but one before it does" {
+  file = Draft { term: "ملف", english: "file" }
+  expect Draft { ..file, avoid: "مِلف" }.entry() fails Problem.avoids_itself("مِلف")
+  expect Draft { ..file, avoid: "مل\u{2060}ف" }.entry() fails Problem.avoids_itself("ملف")
+  expect Draft { ..file, avoid: "\u{200f}ملف" }.entry().avoid == ["\u{200f}ملف"]
+}
+
 test "verbs and adjectives are tidied as forms are, and can't be avoided" {
   draft = Draft { ..server, verbs: " خدم, يخدم؛ خدم، قدّم  خدمة", adjectives: "مخدوم، ،" }
   expect draft.entry()

@@ -38,6 +38,13 @@ test "an entry with no twin only stops avoiding a word if an import would refuse
   expect sheet.read(sheet.write(opened.entries)) == opened.entries
 }
 
+test "an entry that avoids itself stops avoiding look-alikes too, unless it lacks a name" {
+  avoid: List<Text> = ["\u{200f}ملف", "ملف", "فايل"]
+  (english, kept) = each(("file", avoid[2..].list()), ("?", avoid))
+  opened = json.decode<Glossary>(json.encode([Entry { ..file, english, avoid }].list()))
+  expect opened.entries[0].avoid == kept
+}
+
 test "entries that were saved with both ه and ھ open as one, and can be shared" {
   plain = Entry { term: "جهاز", english: "device", subject: "System", roots: ["جهز"] }
   saved: List<Entry> = [

@@ -56,6 +56,22 @@ test "a list's cell that has only signs is refused" {
     == "Row 2 has no word in its “{column}” cell. Write a word there, or leave it empty."
 }
 
+test "of two mistakes, a refusal gives the column's, the earlier row's, or the cell's" {
+  expect refusal_of("term,english,roots,owner\nمجلد,folder,جل,\nقرص,disk,,Mona")
+    == "Column 4, “owner”, has an unknown heading. The headings that can be used, once each, are "
+      + "term, english, subject, roots, forms, avoid, note, example, verbs, adjectives."
+  expect refusal_of("term,english,roots\nمجلد,folder,جل\nقرص,disk,,Mona")
+    == "Row 2: {Problem.bad_root("جل").sentence()}"
+  expect refusal_of("term,english,avoid\nمجلد,folder,\nمجلد,Folder,-")
+    == "Row 3 has no word in its “avoid” cell. Write a word there, or leave it empty."
+}
+
+test "a row of spaces is skipped, but one with a direction mark is refused" {
+  expect read("term,english\nمجلد,folder\n , \nقرص,disk").size == 2
+  expect refusal_of("term,english\nمجلد,folder\n\u{200f},\nقرص,disk")
+    == "Row 3: The term needs at least one word."
+}
+
 test "a sheet that can't be read says why" {
   expect read("term,english\nملف,file\n\nخادم,\n") fails Unreadable {
     reason: "Row 4: Give the term's English name.",

@@ -34,6 +34,13 @@ test "a stem can be added, and is then found in any form, even after a reload" {
   expect tab.texts(css(".entry .subject")) == ["System", "Data"]
 }
 
+test "a term's roots are suggested from what follows its ال" {
+  tab = open_tab("/?tab=glossary")
+  tab.click("Add a term")
+  tab.type("Agreed term", "الاتصال")
+  expect tab.texts(css(".suggestions button")) == ["و ص ل", "ت ص ل"]
+}
+
 test "the term's hint, if it's followed, avoids a wrong guess about the article" {
   (term, query, is_found) = each(
     ("الكاش", "للكاش", false),

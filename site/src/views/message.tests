@@ -21,6 +21,12 @@ test "a message is shown unchanged, with its terms listed in order" {
     == ["تعذّر", "اتصال", "قاعدة", "بيانات", "سيرفر", "connection"]
 }
 
+test "the message in README.md lists five terms, and warns of one" {
+  tab = search_for("فشل الاتصال بقاعدة البيانات على السيرفر (timeout)")
+  expect tab.texts(css(".terms :is(.gloss, .instead)"))
+    == ["failure", "connection", "database", "server", "not سيرفر", "timeout"]
+}
+
 test "a verb of several words is listed only where the rest of it follows" {
   (text, listed) = each(
     ("سجّل الدخول", "sign-in"),
@@ -93,6 +99,15 @@ test "a term may have the article after its own ب, and is still exact without i
     == ["server connection"]
   expect search_sheet(joined_sheet, "سحب وإفلات").texts(css(".tier-exact .english"))
     == ["drag and drop"]
+}
+
+test "a term's own و is part of the stem, unless the article comes after it" {
+  tab = search_sheet(joined_sheet, "والإفلات")
+  expect tab.texts(css(".tier-partial .english")) == ["drag and drop"]
+  expect tab.texts(css(".offered .piece")) == ["و", "ال", "إفلات"]
+  tab.type("Word or message", "سحبك وإفلاتك")
+  expect tab.texts(css(".gloss")) == ["drag and drop"]
+  expect tab.texts(css(".text mark.tone-stem")) == ["سحب", "وإفلات"]
 }
 
 test "a و or ب that a term lacks still ends it" {

@@ -93,6 +93,35 @@ test "a present's first letter is a piece of its own, except in an exact match" 
   expect offered(tab) == [pieces]
 }
 
+const connect_sheet = "term,english,verbs\nربط,connect,يتصل بخادم"
+
+test "a present isn't left whole once the article is inside its later word" {
+  (text, tier, pieces) = each(
+    ("يتصل بخادم", "exact", "يتصل"),
+    ("يتصل بالخادم", "peeled", "ي+تصل"),
+    ("وسيتصلون بالخادم", "peeled", "و+س+ي+تصل+ون"),
+    ("وسيتصلون بالخوادم", "partial", "و+س+ي+تصل+ون"),
+  )
+
+  tab = search_sheet(connect_sheet, text)
+  expect tab.texts(css(".tier-{tier} .english")) == ["connect"] and offered(tab) == [pieces]
+  expect tab.count(css(".gloss")) == Int(tier != "partial")
+}
+
+test "a present that's written as it stands is peeled if it gives way to a longer name" {
+  tab = search_sheet("{connect_sheet}\nوصل,link,يتصل", "يتصل بخادم")
+  expect tab.texts(css(".tier-exact .english")) == ["connect"]
+  expect tab.texts(css(".tier-partial .english")) == ["link"]
+  expect offered(tab) == ["يتصل", "ي+تصل"]
+}
+
+test "a present that's listed as a form takes the future, but isn't conjugated" {
+  tab = search_sheet("term,english,forms\nعجز,inability,يتعذر", "سيتعذر")
+  expect tab.texts(css(".tier-peeled .english")) == ["inability"] and offered(tab) == ["س+يتعذر"]
+  tab.type("Word or message", each("تتعذر", "ستتعذر"))
+  expect tab.is_visible("Nothing in the glossary matches this word.")
+}
+
 test "each of a verb's pieces says what it means" {
   expect search_sheet(verb_sheet, "وسيحذفونها").texts(css(".offered .meaning"))
     == ["and", "will", "he, it, they", "deletion", "plural", "its, her, their"]
