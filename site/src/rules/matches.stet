@@ -2,7 +2,7 @@
 import ./entry { Entry }
 import ./grammar { has_only_pieces_of }
 import ./index { Index, is_name_of }
-import ./letters { same_letters_same_text }
+import ./lead { Lead, leads }
 import ./name { Name }
 import ./occurrence { Occurrence, is_written_as_it_stands, occurrence_around, spells_out }
 import ./passage { Passage, Word }
@@ -107,13 +107,7 @@ pub fn spelled_matches(index: Index, passage: Passage, at: Int) -> List<Match> {
   claim misses_no_name(result, index, passage, at)
   claim every found in result { found.tier != :relative }
 
-  var found = List<Match>()
-  for number in 0..passage.words[at].readings.size {
-    invariant number == 0 or has_all_exact(found, index, passage, at)
-
-    found.append(matches_by_reading(index, passage, at, number))
-  }
-
+  found = leads(index, passage, at).filter_map(lead => match_for(lead, index, passage, at))
   longest = found.max_by(length_matched) else return []
   placed = found.map(one => demoted_if_shorter(one, length_matched(longest), at))
   placed.filter(one => not is_spare(one, passage.words[at].readings[one.reading], placed))
@@ -135,47 +129,15 @@ fn is_spare(found: Match, reading: Reading, all: [Match]) -> Bool {
   }
 }
 
-spec fn has_all_exact(matches: [Match], index: Index, passage: Passage, at: Int) -> Bool {
-  every name in index.names {
-    if spells_out(passage, at, name) {
-      any found in matches { is_exact_for(found, name) }
-    }
-  }
-}
-
-fn matches_by_reading(index: Index, passage: Passage, at: Int, number: Size) -> List<Match> {
-  claim every found in result { found.is_reached(index, passage, at) }
-  claim every found in result { found.tier != :relative }
-  claim if number == 0 { has_all_exact(result, index, passage, at) }
-
-  reading = passage.words[at].readings[number]
-  key = reading.key()
-  places = index.places_of(key)
-  prove every name in index.names {
-    if number == 0 and spells_out(passage, at, name) { name.words[0].has_key(key) }
-  } by {
-    same_letters_same_text(key, name.words[0].key)
+fn match_for(lead: Lead, index: Index, passage: Passage, at: Int) -> Match? {
+  (name, reading) = (index.names[lead.name], passage.words[at].readings[lead.reading])
+  if not name.words[lead.word].accepts(reading) { return none }
+  basis: Basis = match occurrence_around(passage, at, reading, name, lead.word) {
+    some(occurrence) => :whole(occurrence)
+    none => :shared_word(name, lead.word)
   }
 
-  var found = List<Match>()
-  for tried, place in places {
-    invariant every done in places[..tried] {
-      if done.word == 0 and number == 0 and spells_out(passage, at, index.names[done.name]) {
-        any one in found { is_exact_for(one, index.names[done.name]) }
-      }
-    }
-
-    name = index.names[place.name]
-    if not name.words[place.word].accepts(reading) { continue }
-    basis: Basis = match occurrence_around(passage, at, reading, name, place.word) {
-      some(occurrence) => :whole(occurrence)
-      none => :shared_word(name, place.word)
-    }
-
-    found.push(Match(index.entries[name.entry], name.entry, number, basis))
-  }
-
-  found
+  Match(index.entries[name.entry], name.entry, lead.reading, basis)
 }
 
 fn demoted_if_shorter(found: Match, longest: (Int, Int), at: Int) -> Match {

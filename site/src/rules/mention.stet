@@ -1,7 +1,8 @@
 // Chooses the terms that a message is said to use.
 import ./index { Index }
+import ./lead { leads }
 import ./name { Name }
-import ./occurrence { Occurrence, is_written_as_it_stands, occurrences_from, spells_out }
+import ./occurrence { Occurrence, is_written_as_it_stands, occurrence_around, spells_out }
 import ./passage { Passage }
 
 // A stretch of a message that uses a term. It has several `names` if they fit it equally well, and
@@ -108,6 +109,24 @@ fn mention_from(index: Index, passage: Passage, at: Int) -> Mention? {
   }
 
   closest(occurrences_from(index, passage, at))
+}
+
+fn occurrences_from(index: Index, passage: Passage, at: Int) -> List<Occurrence> {
+  claim every found in result {
+    found.first_word == at and found.is_in(passage) and index.names.has(found.name)
+  }
+
+  claim every name in index.names {
+    if spells_out(passage, at, name) {
+      any found in result { found.name == name and is_written_as_it_stands(found) }
+    }
+  }
+
+  leads(index, passage, at).filter_map(lead => {
+    if lead.word > 0 { return none }
+    reading = passage.words[at].readings[lead.reading]
+    occurrence_around(passage, at, reading, index.names[lead.name], 0)
+  })
 }
 
 fn closest(candidates: [Occurrence]) -> Mention? {

@@ -1,7 +1,6 @@
 // Finds the places where a text uses one of the glossary's names, in whole.
 import ./grammar { has_only_pieces_of }
-import ./index { Index }
-import ./letters { Span, bare, even, is_arabic, same_letters_same_text, text_of }
+import ./letters { Span, bare, even, is_arabic, text_of }
 import ./name { Name, NameWord }
 import ./passage { Passage }
 import ./reading { Reading }
@@ -250,74 +249,6 @@ fn next_reading(
 
   // نظامي is "my system" or "two systems of", and only the second lets any word follow.
   fitting.min_by(reading => (reading.peeled_count(), reading.has_pronoun()))
-}
-
-pub fn occurrences_from(index: Index, passage: Passage, at: Int) -> List<Occurrence> {
-  claim every found in result {
-    found.first_word == at and found.is_in(passage) and index.names.has(found.name)
-  }
-
-  claim has_all_spelled_out(result, index, passage, at)
-
-  var found = List<Occurrence>()
-  for number, reading in passage.words[at].readings {
-    invariant number == 0 or has_all_spelled_out(found, index, passage, at)
-
-    found.append(occurrences_read_as(index, passage, at, reading))
-  }
-
-  found
-}
-
-spec fn has_all_spelled_out(found: [Occurrence], index: Index, passage: Passage, at: Int) -> Bool {
-  every name in index.names {
-    if spells_out(passage, at, name) {
-      any one in found { one.name == name and is_written_as_it_stands(one) }
-    }
-  }
-}
-
-fn occurrences_read_as(
-  index: Index,
-  passage: Passage,
-  at: Int,
-  reading: Reading,
-) -> List<Occurrence> {
-  proved require 0 <= at < passage.words.size and passage.words[at].readings.has(reading)
-  claim every found in result {
-    found.first_word == at and found.is_in(passage) and index.names.has(found.name)
-  }
-
-  claim if reading.peeled_count() == 0 { has_all_spelled_out(result, index, passage, at) }
-
-  key = reading.key()
-  places = index.places_of(key)
-  prove every name in index.names {
-    if reading.peeled_count() == 0 and spells_out(passage, at, name) { name.words[0].has_key(key) }
-  } by {
-    same_letters_same_text(key, name.words[0].key)
-  }
-
-  var found = List<Occurrence>()
-  for number, place in places {
-    invariant every done in places[..number] {
-      if done.word == 0
-          and reading.peeled_count() == 0
-          and spells_out(passage, at, index.names[done.name]) {
-        any one in found {
-          one.name == index.names[done.name] and is_written_as_it_stands(one)
-        }
-      }
-    }
-
-    if place.word == 0
-        and occurrence_around(passage, at, reading, index.names[place.name], 0)
-          is some(occurrence) {
-      found.push(occurrence)
-    }
-  }
-
-  found
 }
 
 // What's called exact is the name letter for letter, with all of its signs.
