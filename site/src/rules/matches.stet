@@ -6,7 +6,6 @@ import ./lead { Lead, leads }
 import ./name { Name }
 import ./occurrence { Occurrence, is_written_as_it_stands, occurrence_around, spells_out }
 import ./passage { Passage, Word }
-import ./reading { Reading }
 
 // The closest come first.
 pub type Tier = exact | peeled | partial | relative
@@ -107,48 +106,40 @@ pub fn spelled_matches(index: Index, passage: Passage, at: Int) -> List<Match> {
   claim misses_no_name(result, index, passage, at)
   claim every found in result { found.tier != :relative }
 
-  found = leads(index, passage, at).filter_map(lead => match_for(lead, index, passage, at))
-  longest = found.max_by(length_matched) else return []
-  placed = found.map(one => demoted_if_shorter(one, length_matched(longest), at))
-  placed.filter(one => not is_spare(one, passage.words[at].readings[one.reading], placed))
+  attempts = leads(index, passage, at).filter_map(lead => attempt(lead, index, passage, at))
+  longest = attempts.map(it => it.length()).max() else return []
+  exact_names = Set.of(attempts.filter_map(it => it.exact_name()))
+  attempts.filter_map(tried => {
+    (lead, name) = (tried.lead, index.names[tried.lead.name])
+    basis = tried.basis(name, longest)
+    is_exact = basis is :whole(_) and exact_names.has(lead.name)
+    if not name.allows_cut(lead.word, passage.words[at].readings[lead.reading], is_exact) {
+      return none
+    }
+
+    Match(index.entries[name.entry], name.entry, lead.reading, basis)
+  })
 }
 
-// يحذف is read both whole and as ي + حذف. An exact match keeps just the first of those, and any
-// other match just the second.
-fn is_spare(found: Match, reading: Reading, all: [Match]) -> Bool {
-  match found.basis {
-    :whole(occurrence) => reading.has_person()
-      and found.tier != :exact
-      and all.any(
-        other => other.tier == :exact
-          and other.basis is :whole(exact)
-          and exact.name == occurrence.name
-      )
-    :shared_word(name, word) => name.is_present_verb() and word == 0 and reading.peeled_count() == 0
-    :shared_root(_) => false
+// A lead whose word takes its reading. It has an `occurrence` if the rest of the name is there too.
+data Attempt { lead: Lead, occurrence: Occurrence? }
+
+fn attempt(lead: Lead, index: Index, passage: Passage, at: Int) -> Attempt? {
+  name = index.names[lead.name]
+  if not name.words[lead.word].accepts(passage.words[at].readings[lead.reading]) { return none }
+  Attempt { lead, occurrence: occurrence_around(passage, at, lead.reading, name, lead.word) }
+}
+
+fn Attempt.length(self) -> (Int, Int) { @occurrence?.name.length() else (0, 0) }
+
+fn Attempt.exact_name(self) -> Size? {
+  if @occurrence is some(found) and found.is_exact() { @lead.name } else { none }
+}
+
+// A name that's shorter than the longest one there only shares a word.
+fn Attempt.basis(self, name: Name, longest: (Int, Int)) -> Basis {
+  match @occurrence {
+    some(found) if name.length() == longest => :whole(found)
+    else => :shared_word(name, @lead.word)
   }
-}
-
-fn match_for(lead: Lead, index: Index, passage: Passage, at: Int) -> Match? {
-  (name, reading) = (index.names[lead.name], passage.words[at].readings[lead.reading])
-  if not name.words[lead.word].accepts(reading) { return none }
-  basis: Basis = match occurrence_around(passage, at, reading, name, lead.word) {
-    some(occurrence) => :whole(occurrence)
-    none => :shared_word(name, lead.word)
-  }
-
-  Match(index.entries[name.entry], name.entry, lead.reading, basis)
-}
-
-fn demoted_if_shorter(found: Match, longest: (Int, Int), at: Int) -> Match {
-  if found.basis is :whole(occurrence) and occurrence.name.length() < longest {
-    basis = Basis.shared_word(occurrence.name, at - occurrence.first_word)
-    return Match(found.entry, found.position, found.reading, basis)
-  }
-
-  found
-}
-
-fn length_matched(found: Match) -> (Int, Int) {
-  if found.basis is :whole(occurrence) { occurrence.name.length() } else { (0, 0) }
 }

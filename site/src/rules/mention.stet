@@ -124,8 +124,7 @@ fn occurrences_from(index: Index, passage: Passage, at: Int) -> List<Occurrence>
 
   leads(index, passage, at).filter_map(lead => {
     if lead.word > 0 { return none }
-    reading = passage.words[at].readings[lead.reading]
-    occurrence_around(passage, at, reading, index.names[lead.name], 0)
+    occurrence_around(passage, at, lead.reading, index.names[lead.name], 0)
   })
 }
 

@@ -168,6 +168,12 @@ pub fn Name.is_present_verb(self) -> Bool {
   @kind == :verb and @words.first() is some(verb) and is_present(verb.spelling)
 }
 
+// A present verb's first letter is a piece of its own, except in an exact match. So though يحذف is
+// read both whole and as ي + حذف, any one match allows just one of those.
+pub fn Name.allows_cut(self, position: Int, reading: Reading, is_exact: Bool) -> Bool {
+  position > 0 or not @is_present_verb() or (reading.peeled_count() == 0) == is_exact
+}
+
 // How much of a text the name accounts for: its words, and then the signs around them.
 pub fn Name.length(self) -> (Int, Int) { (@words.size, @opening.size + @closing.size) }
 

@@ -140,22 +140,22 @@ pub spec fn spells_out(passage: Passage, first_word: Int, name: Name) -> Bool {
   }
 }
 
-// Tries the name with its word number `position` at the passage's word `at`, which is read as
-// `given`.
+// Tries the name with its word number `position` at the passage's word `at`, which is read by its
+// reading number `given`. The first of a word's readings leaves it whole.
 pub fn occurrence_around(
   passage: Passage,
   at: Int,
-  given: Reading,
+  given: Size,
   name: Name,
   position: Int,
 ) -> Occurrence? {
   proved require 0 <= at < passage.words.size and 0 <= position < name.words.size
-  proved require passage.words[at].readings.has(given)
+  proved require given < passage.words[at].readings.size
   claim if result is some(found) {
     found.is_in(passage)
       and found.name == name
       and found.first_word == at - position
-      and found.readings[position] == given
+      and found.readings[position] == passage.words[at].readings[given]
   }
 
   // A present verb is left whole only in an exact match.
@@ -166,85 +166,75 @@ pub fn occurrence_around(
   }
 
   // A name that's written as it stands is never missed.
-  claim if spells_out(passage, at - position, name) and given.peeled_count() == 0 {
+  claim if spells_out(passage, at - position, name) and given == 0 {
     result is some(found) and is_written_as_it_stands(found)
   }
 
   first_word = at - position
-  if first_word < 0 or first_word + name.words.size > passage.words.size { return none }
-  if not passage.has_signs_before(first_word, name.opening) { return none }
-  if not passage.has_signs_after(first_word + name.words.size - 1, name.closing) { return none }
+  if not has_room(passage, first_word, name) { return none }
+  if given == 0 and exact_occurrence(passage, first_word, name) is some(exact) { return exact }
 
-  spec is_as_listed = given.peeled_count() == 0 and every i in 0..name.words.size {
-    passage.evened_word(first_word + i) == name.words[i].spelling.map(even)
-  }
-
-  // A present verb's first letter is a piece of its own, except in an exact match.
-  must_peel_first = name.is_present_verb()
-    and not (given.peeled_count() == 0 and has_words_as_they_stand(passage, first_word, name))
-
-  only_given: List<Reading> = [given]
   var readings = List<Reading>()
-  for i, word in name.words {
-    invariant readings.size == i and (i <= position or readings[position] == given)
+  for i in 0..name.words.size {
+    invariant readings.size == i
+    invariant i <= position or readings[position] == passage.words[at].readings[given]
     invariant every done in 0..i { is_read_from(passage, first_word, name, readings, done) }
-    invariant if is_as_listed {
-      every done in 0..i { name.words[done].is_all_of(readings[done]) }
-    }
+    invariant i == 0 or name.allows_cut(0, readings[0], is_exact: false)
 
-    invariant i == 0 or not must_peel_first or readings[0].peeled_count() > 0
-
-    if i > 0 and not passage.runs_on_after(first_word + i - 1, word.gap_before) { return none }
-    candidates = if i == position { only_given } else { passage.words[first_word + i].readings }
-    readings.push(try next_reading(candidates, name, readings, i == 0 and must_peel_first))
+    all = passage.words[first_word + i].readings
+    candidates = if i == position { all[given..given + 1] } else { all[..] }
+    readings.push(try next_reading(candidates, name, readings))
   }
 
   Occurrence { name, first_word, readings }
 }
 
-fn has_words_as_they_stand(passage: Passage, first_word: Int, name: Name) -> Bool {
-  proved require 0 <= first_word and first_word + name.words.size <= passage.words.size
-  claim result == every i in 0..name.words.size {
-    passage.evened_word(first_word + i) == name.words[i].spelling.map(even)
+// The passage has enough words for the name, with its signs around them and nothing between them
+// that would end it.
+fn has_room(passage: Passage, first_word: Int, name: Name) -> Bool {
+  proved require not name.words.is_empty()
+  claim result == has_room_for(passage, first_word, name)
+
+  if first_word < 0 or first_word + name.words.size > passage.words.size { return false }
+  for i in 1..name.words.size {
+    if not passage.runs_on_after(first_word + i - 1, name.words[i].gap_before) { return false }
   }
 
-  for i, word in name.words {
-    if not word.equals_stem_of(passage.words[first_word + i].readings[0]) { return false }
-  }
-
-  true
+  passage.has_signs_before(first_word, name.opening)
+    and passage.has_signs_after(first_word + name.words.size - 1, name.closing)
 }
 
-// Chooses how to read the name's next word, after the `earlier` ones.
-fn next_reading(
-  candidates: [Reading],
-  name: Name,
-  earlier: [Reading],
-  must_peel: Bool,
-) -> Reading? {
+// Leaves every word whole, if each is then the name's.
+fn exact_occurrence(passage: Passage, first_word: Int, name: Name) -> Occurrence? {
+  proved require has_room_for(passage, first_word, name)
+  claim (result is not none) == spells_out(passage, first_word, name)
+  claim if result is some(found) { found.is_in(passage) and is_written_as_it_stands(found) }
+
+  words = passage.words[first_word..first_word + name.words.size]
+  for i, word in words {
+    if not name.words[i].equals_stem_of(word.readings[0]) { return none }
+  }
+
+  Occurrence { name, first_word, readings: words.map(word => word.readings[0]) }
+}
+
+// Chooses how to read the name's next word, after the `earlier` ones, in a match that isn't exact.
+fn next_reading(candidates: [Reading], name: Name, earlier: [Reading]) -> Reading? {
   proved require earlier.size < name.words.size
   spec next = earlier.size
   claim if result is some(reading) {
     candidates.has(reading)
       and name.words[next].is_stem_of(reading)
       and fits(reading, name.words[next], next == 0)
-      and (not must_peel or reading.peeled_count() > 0)
+      and name.allows_cut(next, reading, is_exact: false)
       and (next == 0 or agrees(earlier[next - 1], reading, name, next))
-  }
-
-  claim every whole in candidates {
-    if not must_peel
-        and name.words[next].is_all_of(whole)
-        and (next == 0 or name.words[next - 1].is_all_of(earlier[next - 1])) {
-      result is some(reading) and reading.peeled_count() == 0
-    }
   }
 
   i = earlier.size
   fitting = candidates.filter(reading => {
     fits(reading, name.words[i], i == 0)
+      and name.allows_cut(i, reading, is_exact: false)
       and (i == 0 or agrees(earlier[i - 1], reading, name, i))
-      and (not must_peel or reading.peeled_count() > 0)
   })
 
   // نظامي is "my system" or "two systems of", and only the second lets any word follow.
