@@ -3,6 +3,10 @@
 import ./letters { key_of, key_of_text }
 import ./roots { Analysis, analyses, analysis_for }
 
+// What follows a word's ال, whether or not that's the article. Code that looks for a root tries a
+// word both ways. It can't ask `starts_with_article`, whose answer depends on the root.
+pub fn after_alef_lam(word: [Char]) -> [Char]? { word.strip_prefix(['ا', 'ل']) }
+
 // Whether a word of a name starts with the article, as المرور does and التزام doesn't.
 pub fn starts_with_article(word: [Char], roots: [Text], is_first: Bool) -> Bool {
   claim if result { word.starts_with(['ا', 'ل']) and word.size >= 4 }
@@ -12,7 +16,7 @@ pub fn starts_with_article(word: [Char], roots: [Text], is_first: Bool) -> Bool 
     roots.any(root => analysis_for(word[2..], root) is not none)
   }
 
-  rest = word.strip_prefix(['ا', 'ل']) else return false
+  rest = after_alef_lam(word) else return false
   if rest.size < 2 { return false }
 
   could_be_own = has_own_shape(rest, is_first)

@@ -1,5 +1,6 @@
 // Cuts a text into runs to be colored. The runs stay in the order that the text is stored in, and
 // it's left to the browser to lay them out from the right or the left.
+import ./article { after_alef_lam }
 import ./entry { Entry }
 import ./index { Index }
 import ./letters { Letter, Span, bare, even, letters_of, typed, typed_text }
@@ -233,6 +234,6 @@ pub fn root_marks(term: Str, root: Str) -> List<Mark> {
 
 fn root_positions(word: [Char], root: Str) -> List<Size> {
   if analysis_for(word, root) is some(analysis) { return analysis.positions }
-  rest = word.strip_prefix(['ا', 'ل']) else return []
+  rest = after_alef_lam(word) else return []
   analysis_for(rest, root)?.positions.map(position => Size(position + 2)) else []
 }

@@ -63,13 +63,11 @@ spec fn has_all_members(families: Map<Text, List<Size>>, entries: [Entry]) -> Bo
 spec fn has_key_at(names: [Name], place: Place, key: Str) -> Bool {
   place.name < names.size
     and place.word < names[place.name].words.size
-    and names[place.name].words[place.word].has_key(key)
+    and names[place.name].words[place.word].keys().has(key)
 }
 
 spec fn is_filed(places: Map<Text, List<Place>>, filed: NameWord, name: Int, word: Int) -> Bool {
-  is_filed_under(places, filed.key, name, word)
-    and (if filed.short_key is some(key) { is_filed_under(places, key, name, word) })
-    and if filed.inner_key is some(key) { is_filed_under(places, key, name, word) }
+  every key in filed.keys() { is_filed_under(places, key, name, word) }
 }
 
 spec fn is_filed_under(places: Map<Text, List<Place>>, key: Str, name: Int, word: Int) -> Bool {
@@ -102,9 +100,7 @@ fn places_in(names: [Name]) -> Map<Text, List<Place>> {
   for number, name in names {
     for position, word in name.words {
       place = Place { name: number, word: position }
-      places.get_or_insert(word.key, []).push(place)
-      if word.short_key is some(key) { places.get_or_insert(key, []).push(place) }
-      if word.inner_key is some(key) { places.get_or_insert(key, []).push(place) }
+      for key in word.keys() { places.get_or_insert(key, []).push(place) }
     }
   }
 
@@ -130,7 +126,7 @@ pub fn Index.places_of(self, key: Str) -> List<Place> {
   claim every place in result { has_key_at(@names, place, key) }
   claim every name in 0..@names.size {
     every word in 0..@names[name].words.size {
-      if @names[name].words[word].has_key(key) {
+      if @names[name].words[word].keys().has(key) {
         any place in result { place.name == name and place.word == word }
       }
     }

@@ -25,7 +25,7 @@ pub fn leads(index: Index, passage: Passage, at: Int) -> List<Lead> {
 
     key = reading.key()
     prove every name in index.names {
-      if number == 0 and spells_out(passage, at, name) { name.words[0].has_key(key) }
+      if number == 0 and spells_out(passage, at, name) { name.words[0].keys().has(key) }
     } by {
       same_letters_same_text(key, name.words[0].key)
     }

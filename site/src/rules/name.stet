@@ -6,38 +6,42 @@ import ./passage { word_spans }
 import ./reading { Reading }
 import ./signs { closing_signs, opening_signs }
 
-// If the word starts with the article, `short_key` is the key of the rest, so that كلمة مرورك finds
-// a term that was entered as كلمة المرور. If it's a later word that starts with و or ب, `inner_key`
-// is the key of the rest, so that السحب والإفلات finds سحب وإفلات.
+// The letters at the start of a name's word that a text's stem may lack.
+pub table Front | size: Size {
+  nothing       | 0
+  article       | 2  // كلمة مرورك finds a term that was entered as كلمة المرور.
+  joiner        | 1  // A later word's و or ب, so that السحب والإفلات finds سحب وإفلات.
+}
+
 pub type NameWord {
   pub readonly span: Span,
   pub readonly gap_before: List<Char>,
   pub readonly spelling: List<Char>,
   pub readonly part: PartOfSpeech,
+  pub readonly front: Front,
   pub readonly key: Text,
-  pub readonly short_key: Text?,
-  pub readonly inner_key: Text?,
+  key_past_front: Text,
 }
+  claim match @front {
+    :nothing => true
+    :article => @spelling.starts_with(['ا', 'ل'])
+    :joiner => @spelling is ['و' | 'ب', ..]
+  }
   claim @key.char_list() == @spelling.map(even)
-  claim if @short_key is some(key) {
-    @spelling.starts_with(['ا', 'ل']) and key.char_list() == @spelling[2..].map(even)
-  }
-  claim if @inner_key is some(key) {
-    @spelling is ['و' | 'ب', ..] and key.char_list() == @spelling[1..].map(even)
-  }
+  claim @key_past_front.char_list() == @spelling[@front.size..].map(even)
 
-// The word is spelled as the text has it at its span. It has a short key only for an article, and
-// an inner key only after a name's first word.
+// The word is spelled as the text has it at its span. Its ال is a front only if it's the article,
+// and its و or ب only after a name's first word.
 pub spec fn NameWord.is_from(self, letters: [Letter], roots: [Text], is_first: Bool) -> Bool {
   @span.end <= letters.size
     and @spelling == bare(letters[@span.start..@span.end])
-    and (@short_key is not none)
-      == (@part != :verb and starts_with_article(@spelling, roots, is_first))
-    and (@inner_key is not none) == (not is_first and @spelling is ['و' | 'ب', ..])
+    and (@front == :article) == (@part != :verb and starts_with_article(@spelling, roots, is_first))
+    and (@front == :joiner) == (not is_first and @spelling is ['و' | 'ب', ..])
 }
 
-pub fn NameWord.has_key(self, key: Str) -> Bool {
-  @key == key or @short_key == key or @inner_key == key
+// What the word is looked up by.
+pub fn NameWord.keys(self) -> List<Text> {
+  if @front == :nothing { [@key] } else { [@key, @key_past_front] }
 }
 
 // The reading's stem is this word once both are evened out, with or without the word's article. Or
@@ -45,27 +49,17 @@ pub fn NameWord.has_key(self, key: Str) -> Bool {
 pub spec fn NameWord.is_stem_of(self, reading: Reading) -> Bool {
   stem = reading.headword().map(even)
   stem == @spelling.map(even)
-    or (@short_key is not none and stem == @spelling[2..].map(even))
+    or (@front == :article and stem == @spelling[2..].map(even))
     or @is_split_by_article_in(reading)
 }
 
 // The reading is this word's own و or ب, then the article, and then the rest of this word.
 pub spec fn NameWord.is_split_by_article_in(self, reading: Reading) -> Bool {
-  @inner_key is not none
+  @front == :joiner
     and reading.prefixes is [letter, article]
     and article.role() == :article
     and letter.spelling == @spelling[..1]
     and reading.headword().map(even) == @spelling[1..].map(even)
-}
-
-pub fn NameWord.has_article_inside(self, reading: Reading) -> Bool {
-  claim result == @is_split_by_article_in(reading)
-
-  inner_key = @inner_key else return false
-  [letter, article] = reading.prefixes else return false
-  key = reading.key()
-  proof same_letters_same_text(key, inner_key)
-  letter.spelling == @spelling[..1] and article.role() == :article and key == inner_key
 }
 
 pub spec fn NameWord.is_all_of(self, reading: Reading) -> Bool {
@@ -86,18 +80,35 @@ pub fn NameWord.accepts(self, reading: Reading) -> Bool {
   claim if @is_all_of(reading) { result }
   claim if result { has_only_pieces_of(@part, reading) }
 
-  key = reading.key()
-  proof same_letters_same_text(key, @key)
+  @left_off_by(reading) is not none
+}
+
+// What the reading's stem lacks of this word, or none if the reading can't stand for it.
+pub fn NameWord.left_off_by(self, reading: Reading) -> Front? {
+  claim if result == some(:joiner) { @is_split_by_article_in(reading) }
 
   // Only a word's last letter can be a ة that's typed as ه, so وجهها isn't from وجهة.
   is_true_ha = not reading.suffixes.is_empty() and reading.stem.spelling.last() == some('ه')
-  if is_true_ha and @spelling.last() == some('ة') { return false }
+  if is_true_ha and @spelling.last() == some('ة') { return none }
 
   // A dropped letter is put back as the glossary has it, so ألغت isn't read with both ى and ي.
   is_put_back = reading.stem.seam is :dropped_alef | :dropped_ya and reading.peeled_count() > 0
-  if is_put_back and reading.stem.spelling.last() != @spelling.last() { return false }
+  if is_put_back and reading.stem.spelling.last() != @spelling.last() { return none }
 
-  (@key == key or @short_key == key or @has_article_inside(reading)) and @part.takes(reading)
+  key = reading.key()
+  proof same_letters_same_text(key, @key)
+  proof same_letters_same_text(key, @key_past_front)
+  if key != @key and not (key == @key_past_front and @may_lose_front_in(reading)) { return none }
+  if not @part.takes(reading) { return none }
+  if key == @key { :nothing } else { @front }
+}
+
+// The article may just be missing, but a joiner has to be there, with the article after it.
+fn NameWord.may_lose_front_in(self, reading: Reading) -> Bool {
+  @front != :joiner
+    or (reading.prefixes is [letter, article]
+      and letter.spelling == @spelling[..1]
+      and article.role() == :article)
 }
 
 // Any words after the first are nouns.
@@ -115,15 +126,18 @@ pub fn words_of(text: Str, roots: [Text] = [], first: PartOfSpeech = :noun) -> L
     gap_before = bare(letters[(words.last()?.span.end else 0)..span.start])
     spelling = bare(letters[span.start..span.end])
     part = if words.is_empty() { first } else { PartOfSpeech.noun }
-    has_article = part != :verb and starts_with_article(spelling, roots, words.is_empty())
-    short_key = if has_article { some(key_of(spelling[2..])) } else { none }
-    is_joined = not words.is_empty() and spelling is ['و' | 'ب', ..]
-    inner_key = if is_joined { some(key_of(spelling[1..])) } else { none }
+    front = front_of(spelling, part, roots, words.is_empty())
     key = key_of(spelling)
-    words.push(NameWord { span, gap_before, spelling, part, key, short_key, inner_key })
+    key_past_front = if front == :nothing { key } else { key_of(spelling[front.size..]) }
+    words.push(NameWord { span, gap_before, spelling, part, front, key, key_past_front })
   }
 
   words
+}
+
+fn front_of(spelling: [Char], part: PartOfSpeech, roots: [Text], is_first: Bool) -> Front {
+  if part != :verb and starts_with_article(spelling, roots, is_first) { return :article }
+  if not is_first and spelling is ['و' | 'ب', ..] { :joiner } else { :nothing }
 }
 
 // The `part` is that of a name's first word.
@@ -187,6 +201,6 @@ pub spec fn Name.is_longer_than(self, other: Name) -> Bool {
 pub fn Name.must_agree_at(self, position: Int) -> Bool {
   (before, word) = (@words[position - 1], @words[position])
   if before.key == "غير" { return false }  // الغير صالح is a common way to write غير الصالح.
-  if word.short_key is not none { return true }
-  before.short_key is none and takes_article(word.spelling, @roots)
+  if word.front == :article { return true }
+  before.front != :article and takes_article(word.spelling, @roots)
 }

@@ -80,15 +80,13 @@ pub fn Occurrence.missing_articles(self) -> List<Text> {
 
 // "And" or "with" can come before a term, but not in the middle of it, unless the term has it too.
 fn fits(reading: Reading, word: NameWord, is_first: Bool) -> Bool {
-  word.accepts(reading)
-    and (is_first
-      or reading.prefixes.all(piece => piece.role() == :article)
-      or word.has_article_inside(reading))
+  left_off = word.left_off_by(reading) else return false
+  is_first or left_off == :joiner or reading.prefixes.all(piece => piece.role() == :article)
 }
 
 // The article is either peeled off, or left on because the glossary has it too.
 fn is_written_with_article(reading: Reading, word: NameWord) -> Bool {
-  reading.has_article() or (word.short_key is not none and word.equals_stem_of(reading))
+  reading.has_article() or (word.front == :article and word.equals_stem_of(reading))
 }
 
 fn is_definite(reading: Reading, word: NameWord) -> Bool {

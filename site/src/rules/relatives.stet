@@ -1,4 +1,5 @@
 // Finds the entries that share a root with the searched word.
+import ./article { after_alef_lam }
 import ./grammar { PartOfSpeech, has_only_pieces_of }
 import ./index { Index }
 import ./letters { key_of_text }
@@ -115,7 +116,7 @@ pub fn relatives(index: Index, kinships: [Kinship]) -> List<Match> {
 pub fn suggested_roots(index: Index, term: Str) -> List<Text> {
   var suggested = List<Text>()
   for word in words_of(term) {
-    stem = word.spelling.strip_prefix(['ا', 'ل']) else word.spelling
+    stem = after_alef_lam(word.spelling) else word.spelling
     likeliest = (analyses(stem) + analyses(word.spelling)).sorted_by(
       analysis => (not index.families.has(analysis.root), analysis.strain)
     )
