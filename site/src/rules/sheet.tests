@@ -213,7 +213,7 @@ test "an import keeps the text of every cell, or says which it can't" (drawn: Co
   for at, column in drawn {
     for row, filling in [column.upper, column.lower] {
       if filling == :nothing { continue }
-      place = columns.find("{column.heading.text}") else panic("there's no stray column")
+      place = export_headings.find("{column.heading.text}") else panic("there's no stray column")
       expect visible(exported[row + 1][place]) == filling.text(at)
     }
   }
