@@ -47,34 +47,57 @@ spec fn look_alike(one: Str, other: Str) -> Bool {
 
 spec fn evened(text: Str) -> [Char] { bare(letters_of(text)).map(even) }
 
+// An entry can't avoid its own word, and this says how alike the two have to be.
+pub type Likeness =
+  | same_key          // For a draft, whose words have been tidied.
+  | same_key_or_look  // For what was saved, which may be untidy or have invisible characters.
+
+// A key keeps a direction mark that comes before a word's first letter, and its look doesn't.
+fn Likeness.keys_of(self, word: Str) -> List<Text> {
+  match self {
+    :same_key => [key_of_text(word)]
+    :same_key_or_look => [key_of_text(visible(word)), key_of_text(tidy(word))]
+  }
+}
+
 // Whether the word is the entry's term, or one of its forms, verbs or adjectives.
-pub spec fn is_own_word(word: Str, entry: Entry) -> Bool {
+pub spec fn is_own_word(word: Str, entry: Entry, likeness: Likeness) -> Bool {
   opaque
 
-  any key in word_keys(word) {
-    word_keys(entry.term).has(key)
-      or (any form in entry.forms { word_keys(form).has(key) })
-      or (any verb in entry.verbs { word_keys(verb).has(key) })
-      or (any adjective in entry.adjectives { word_keys(adjective).has(key) })
+  any key in likeness.keys_of(word) {
+    likeness.keys_of(entry.term).has(key)
+      or (any form in entry.forms { likeness.keys_of(form).has(key) })
+      or (any verb in entry.verbs { likeness.keys_of(verb).has(key) })
+      or (any adjective in entry.adjectives { likeness.keys_of(adjective).has(key) })
   }
+}
+
+pub fn Entry.own_words_avoided(self, likeness: Likeness) -> List<Text> {
+  claim every word in @avoid { result.has(word) == is_own_word(word, self, likeness) }
+
+  if @avoid.is_empty() { return [] }
+  others = @forms + @verbs + @adjectives
+  agreed = likeness.keys_of(@term) + others.flat_map(other => likeness.keys_of(other))
+  prove every other in others {
+    every key in likeness.keys_of(other) { agreed.has(key) }
+  }
+
+  @avoid.filter(word => likeness.keys_of(word).any(key => agreed.has(key)))
 }
 
 pub fn Entry.without_avoiding_itself(self) -> Entry {
   claim result == Entry { ..self, avoid: result.avoid }
-  claim every word in @avoid { result.avoid.has(word) or is_own_word(word, self) }
-  claim every word in result.avoid { @avoid.has(word) and not is_own_word(word, self) }
-
-  others = @forms + @verbs + @adjectives
-  agreed = word_keys(@term) + others.flat_map(other => word_keys(other))
-  prove every other in others {
-    every key in word_keys(other) { agreed.has(key) }
+  claim every word in @avoid {
+    result.avoid.has(word) or is_own_word(word, self, :same_key_or_look)
   }
 
-  Entry { ..self, avoid: @avoid.filter(word => not word_keys(word).any(key => agreed.has(key))) }
-}
+  claim every word in result.avoid {
+    @avoid.has(word) and not is_own_word(word, self, :same_key_or_look)
+  }
 
-// A word's key by how it looks, and the key by which a draft is refused for avoiding itself.
-fn word_keys(word: Str) -> List<Text> { [key_of_text(visible(word)), key_of_text(tidy(word))] }
+  own = @own_words_avoided(:same_key_or_look)
+  Entry { ..self, avoid: @avoid.filter(word => not own.has(word)) }
+}
 
 pub data Draft {
   term: Text = "",
@@ -156,32 +179,30 @@ pub fn Entry.draft(self) -> Draft {
 }
 
 pub fn Draft.entry(self) -> Entry fails Problem {
-  (term, english, subject) = (tidy(@term), tidy(@english), tidy(@subject))
-  if not has_a_word(term) { fail Problem.no_term }
-  if not has_a_word(english) { fail Problem.no_english }
-
-  (forms, avoid) = (items_of(@forms), items_of(@avoid))
-  (verbs, adjectives) = (items_of(@verbs), items_of(@adjectives))
-  agreed = (forms + verbs + adjectives + [term]).map(form => key_of_text(form))
-  if avoid.first_where(word => agreed.has(key_of_text(word))) is some(word) {
-    fail Problem.avoids_itself(word)
-  }
-
-  if adjectives.first_where(it => word_spans(letters_of(it)).size > 1) is some(words) {
+  entry = @tidied()
+  if not has_a_word(entry.term) { fail Problem.no_term }
+  if not has_a_word(entry.english) { fail Problem.no_english }
+  if entry.own_words_avoided(:same_key).first() is some(word) { fail Problem.avoids_itself(word) }
+  if entry.adjectives.first_where(it => word_spans(letters_of(it)).size > 1) is some(words) {
     fail Problem.long_adjective(words)
   }
 
+  Entry { ..entry, roots: roots_of(@roots) }
+}
+
+// The entry before it's checked. It has no roots yet, since reading those can fail.
+pub fn Draft.tidied(self) -> Entry {
+  subject = tidy(@subject)
   Entry {
-    term,
-    english,
+    term: tidy(@term),
+    english: tidy(@english),
     subject: if subject.is_empty() { "General" } else { subject },
-    roots: roots_of(@roots),
-    forms,
-    avoid,
+    forms: items_of(@forms),
+    avoid: items_of(@avoid),
     note: tidy(@note),
     example: tidy(@example),
-    verbs,
-    adjectives,
+    verbs: items_of(@verbs),
+    adjectives: items_of(@adjectives),
   }
 }
 
@@ -215,4 +236,4 @@ pub fn visible(text: Str) -> Text {
   tidy(text_of(text.char_list().filter(c => not unicode.is_default_ignorable(c))))
 }
 
-fn has_a_word(text: Str) -> Bool { not word_spans(letters_of(text)).is_empty() }
+pub fn has_a_word(text: Str) -> Bool { not word_spans(letters_of(text)).is_empty() }

@@ -1,7 +1,7 @@
 // The entries, and the changes that can be made to them.
 import json { Json }
 import ./entry { Entry, Identity, Problem }
-import ./letters { standard, text_of }
+import ./repairs { repaired }
 import ./twins { combined, has_words_of }
 
 // No entry is in it twice, so an entry needs no id. It's known by its term and its English name.
@@ -17,37 +17,8 @@ pub Glossary is StandIn {
   fn stand_in(self) -> List<Entry> { copy @entries }
 
   fn from_stand_in(take entries: List<Entry>) -> Glossary? {
-    Glossary.of(entries.map(entry => importable(with_standard_roots(entry))))
+    Glossary.of(entries.map(entry => repaired(entry)))
   }
-}
-
-// Roots are compared just as they're stored, and an earlier version of the page could save one with
-// a look-alike letter. Any other entry is left as it is.
-fn with_standard_roots(entry: Entry) -> Entry {
-  claim result == Entry { ..entry, roots: result.roots }
-  claim every root in entry.roots { result.roots.has(standard_root(root)) }
-  claim every kept in result.roots {
-    any root in entry.roots { kept == standard_root(root) }
-  }
-
-  if entry.roots.all(root => standard_root(root) == root) { return entry }
-  var roots = List<Text>()
-  for root in entry.roots { roots.push_unique(standard_root(root)) }
-  Entry { ..entry, roots }
-}
-
-fn standard_root(root: Str) -> Text { text_of(root.char_list().map(standard)) }
-
-// An earlier version of the page tidied less, and could save an entry that an import would now
-// refuse for avoiding itself.
-fn importable(entry: Entry) -> Entry {
-  claim result == Entry { ..entry, avoid: result.avoid } and has_words_of(result, entry)
-
-  _ = entry.draft().entry() catch problem {
-    if problem is :avoids_itself(_) { return entry.without_avoiding_itself() }
-  }
-
-  entry
 }
 
 pub fn Glossary.of(entries: [Entry]) -> Glossary {
@@ -128,7 +99,7 @@ fn Glossary.twin_of(self, entry: Entry) -> read Entry? {
   @entries.first_where(other => other.is_twin_of(entry))
 }
 
-pub fn Glossary.remove(edit self, entry: Entry) {
+fn Glossary.remove(edit self, entry: Entry) {
   claim @entries == (old @entries).filter(other => not other.is_twin_of(entry))
 
   @entries.retain(other => not other.is_twin_of(entry))
@@ -146,7 +117,7 @@ pub fn Glossary.delete(edit self, entry: Entry) -> Entry fails Problem {
 }
 
 // Adds an entry, in place of its twin if it has one.
-pub fn Glossary.put(edit self, entry: Entry) {
+fn Glossary.put(edit self, entry: Entry) {
   claim @entries == (old @entries).filter(other => not other.is_twin_of(entry)) + [entry]
 
   @remove(entry)

@@ -37,7 +37,9 @@ pub fn combined(twins: [Entry]) -> Entry {
   }
 
   prove every twin in twins {
-    every word in twin.avoid { all.avoid.has(word) or is_own_word(word, all) }
+    every word in twin.avoid {
+      all.avoid.has(word) or is_own_word(word, all, :same_key_or_look)
+    }
   }
 
   Entry { ..all, avoid: each_once(all.avoid) }
@@ -52,7 +54,9 @@ pub spec fn has_words_of(entry: Entry, other: Entry) -> Bool {
     and (every form in other.forms { shows(entry.forms, form) })
     and (every verb in other.verbs { shows(entry.verbs, verb) })
     and (every adjective in other.adjectives { shows(entry.adjectives, adjective) })
-    and (every word in other.avoid { shows(entry.avoid, word) or is_own_word(word, entry) })
+    and (every word in other.avoid {
+      shows(entry.avoid, word) or is_own_word(word, entry, :same_key_or_look)
+    })
 }
 
 spec fn shows(texts: [Text], text: Str) -> Bool {
