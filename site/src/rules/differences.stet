@@ -1,5 +1,5 @@
 // Says how each piece of a reading differs from what was typed, so that nothing changes silently.
-import ./letters { bare, is_invisible, standard, tatweel, typed }
+import ./letters { bare, is_layout_mark, standard, tatweel, typed }
 import ./particles { Seam }
 import ./reading { Piece, Reading }
 
@@ -33,7 +33,7 @@ pub fn reasons(piece: Piece) -> List<Reason> {
 
 fn reason_for_mark(mark: Char) -> Reason {
   if mark == tatweel { return :stretched }
-  if is_invisible(mark) { :invisible_marks } else { :vowel_marks }
+  if is_layout_mark(mark) { :invisible_marks } else { :vowel_marks }
 }
 
 // The pieces whose differences the page has to show.

@@ -26,14 +26,14 @@ pub Entry is Json
 pub data Identity { term: Text, english: Text }
 
 pub fn Entry.identity(self) -> Identity {
-  Identity { term: key_of_text(visible(@term)), english: visible(@english).lower_ascii() }
+  Identity { term: key_of_text(look_of(@term)), english: look_of(@english).lower_ascii() }
 }
 
 pub fn Entry.is_twin_of(self, other: Entry) -> Bool {
   claim if look_alike(@term, other.term) and look_alike(@english, other.english) { result }
   claim if result {
-    visible(@english).lower_ascii() == visible(other.english).lower_ascii()
-      and evened(visible(@term)) == evened(visible(other.term))
+    look_of(@english).lower_ascii() == look_of(other.english).lower_ascii()
+      and evened(look_of(@term)) == evened(look_of(other.term))
   }
 
   @identity() == other.identity()
@@ -56,7 +56,7 @@ pub type Likeness =
 fn Likeness.keys_of(self, word: Str) -> List<Text> {
   match self {
     :same_key => [key_of_text(word)]
-    :same_key_or_look => [key_of_text(visible(word)), key_of_text(tidy(word))]
+    :same_key_or_look => [key_of_text(look_of(word)), key_of_text(tidy(word))]
   }
 }
 
@@ -230,9 +230,9 @@ fn tidy(text: Str) -> Text {
   unicode.words(unshaped(text.replace("\u{feff}", ""))).map(word => "{word}").join(" ")
 }
 
-// A text as it's compared with others. It's tidied afterward, since an invisible character may
-// have stood between two spaces, or between a hamza and its seat.
-pub fn visible(text: Str) -> Text {
+// A text without any of the characters that Unicode says can't be seen. It's tidied afterward,
+// since one may have stood between two spaces, or between a hamza and its seat.
+pub fn look_of(text: Str) -> Text {
   tidy(text_of(text.char_list().filter(c => not unicode.is_default_ignorable(c))))
 }
 

@@ -1,4 +1,4 @@
-import ./letters { is_invisible }
+import ./letters { is_layout_mark }
 
 const server = Draft { term: "خادم", english: "server" }
 
@@ -74,7 +74,7 @@ test "no invisible character tells two entries apart, wherever it stands" {
   draft = Draft { term: "مسو\u{654}ول نظام", english: "system admin" }
   for code in 0..0x10000 {
     c = Char.of(u32(code)) else continue
-    if not (is_invisible(c) or unicode.is_default_ignorable(c)) { continue }
+    if not (is_layout_mark(c) or unicode.is_default_ignorable(c)) { continue }
 
     // One that stands alone mustn't leave a space behind.
     for term in with_anywhere(draft.term, c) + ["{c} مسؤول {c} نظام {c}{c}"] {

@@ -17,13 +17,14 @@ pub fn is_vowel_mark(c: Char) -> Bool {
   c is '\u{64b}'..='\u{65f}' | '\u{670}' | '\u{610}'..='\u{61a}' | '\u{300}'..='\u{36f}'
 }
 
-// Translated messages are full of these, which steer the direction and the joining of text.
-pub fn is_invisible(c: Char) -> Bool {
+// Translated messages are full of these, which steer the direction and the joining of text. They're
+// just the invisible characters that a word can carry: a space with no width, for one, ends it.
+pub fn is_layout_mark(c: Char) -> Bool {
   c is '\u{200c}'..='\u{200f}' | '\u{202a}'..='\u{202e}' | '\u{2066}'..='\u{2069}' | '\u{61c}'
     or c is '\u{ad}' | '\u{feff}'
 }
 
-pub fn is_mark(c: Char) -> Bool { is_vowel_mark(c) or c == tatweel or is_invisible(c) }
+pub fn is_mark(c: Char) -> Bool { is_vowel_mark(c) or c == tatweel or is_layout_mark(c) }
 
 pub fn is_arabic(c: Char) -> Bool {
   c is '\u{621}'..='\u{63f}' | '\u{641}'..='\u{64a}' | '\u{671}'..='\u{6d3}'
@@ -141,7 +142,7 @@ pub fn unshaped(text: Str) -> Text {
 
 // These are the Quran's signs, and invisible controls such as the word joiner.
 fn is_rare_mark(c: Char) -> Bool {
-  if c is '\u{2060}'..='\u{206f}' { return not is_invisible(c) }
+  if c is '\u{2060}'..='\u{206f}' { return not is_layout_mark(c) }
   c is '\u{6d6}'..='\u{6ed}' | '\u{870}'..='\u{8ff}' and unicode.mark_category(c) is not none
 }
 

@@ -1,6 +1,6 @@
 // Reads and writes the glossary as CSV, so that a team can share it or edit it in a spreadsheet.
 import csv
-import ./entry { Draft, Entry, Identity, Problem, visible }
+import ./entry { Draft, Entry, Identity, Problem, look_of }
 import ./glossary { Glossary }
 
 pub data Unreadable { reason: Text }
@@ -111,10 +111,10 @@ spec fn is_read(headings: [Text], at: Int) -> Bool {
     and every earlier in 0..at { field_for(headings[earlier]) != field_for(headings[at]) }
 }
 
-fn field_for(heading: Str) -> Field? { Field.from_name(visible(heading).lower_ascii()) }
+fn field_for(heading: Str) -> Field? { Field.from_name(look_of(heading).lower_ascii()) }
 
 // A cell with nothing to see is empty, since nobody could find what to take out of it.
-fn has_text(cell: Str) -> Bool { not cell.is_blank() and not visible(cell).is_empty() }
+fn has_text(cell: Str) -> Bool { not cell.is_blank() and not look_of(cell).is_empty() }
 
 // Such a row is skipped. This is stricter than having no text, since a row that isn't skipped can't
 // be lost: one with just a direction mark is read, and refused by its number for having no term.
@@ -174,9 +174,9 @@ fn why_stray(at: Size, heading: Str) -> Text {
   fault = if not has_text(heading) {
     " has text but no heading"
   } else if field_for(heading) is not none {
-    ", “{visible(heading)}”, repeats an earlier heading"
+    ", “{look_of(heading)}”, repeats an earlier heading"
   } else {
-    ", “{visible(heading)}”, has an unknown heading"
+    ", “{look_of(heading)}”, has an unknown heading"
   }
 
   usable = export_headings.join(", ")

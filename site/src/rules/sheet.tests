@@ -214,7 +214,7 @@ test "an import keeps the text of every cell, or says which it can't" (drawn: Co
     for row, filling in [column.upper, column.lower] {
       if filling == :nothing { continue }
       place = export_headings.find("{column.heading.text}") else panic("there's no stray column")
-      expect visible(exported[row + 1][place]) == filling.text(at)
+      expect look_of(exported[row + 1][place]) == filling.text(at)
     }
   }
 }

@@ -1,5 +1,5 @@
 // Makes one entry of several that were saved with the same term and English name.
-import ./entry { Entry, is_own_word, visible }
+import ./entry { Entry, is_own_word, look_of }
 
 pub fn combined(twins: [Entry]) -> Entry {
   require not twins.is_empty()
@@ -60,11 +60,11 @@ pub spec fn has_words_of(entry: Entry, other: Entry) -> Bool {
 }
 
 spec fn shows(texts: [Text], text: Str) -> Bool {
-  any kept in texts { visible(kept) == visible(text) }
+  any kept in texts { look_of(kept) == look_of(text) }
 }
 
 fn joined(texts: [Text]) -> Text {
-  each_once(texts).filter(text => not visible(text).is_empty()).join(" / ")
+  each_once(texts).filter(text => not look_of(text).is_empty()).join(" / ")
 }
 
 // Of texts that look the same, the first is kept.
@@ -74,10 +74,10 @@ fn each_once(texts: [Text]) -> List<Text> {
   var kept = List<Text>(), seen = Set<Text>()
   for text in texts {
     invariant every look in seen {
-      any it in kept { visible(it) == look }
+      any it in kept { look_of(it) == look }
     }
 
-    if seen.add(visible(text)) { kept.push(text) }
+    if seen.add(look_of(text)) { kept.push(text) }
   }
 
   kept
