@@ -1,8 +1,10 @@
 // Finds every way of peeling a word that Arabic allows, and adds those with an English plural.
-import ./letters { Letter, bare, even, tatweel }
+import ./attachment { is_valid_attachment, opens_ta }
+import ./conjugation { has_verb_piece, is_valid_conjugation, suits_a_verb }
+import ./letters { Letter, bare }
 import ./particles { Particle, Role, Seam, stem_seams, verb_seams }
 import ./plural { english_plurals, has_no_english_ending, keeps_english_ending_in_place }
-import ./reading { Piece, Reading, joined, shortest_stem }
+import ./reading { Reading, joined }
 
 // Every word of a term, a form, an English name or an avoided word counts as a noun.
 pub type PartOfSpeech = noun | adjective | verb
@@ -13,9 +15,9 @@ pub fn PartOfSpeech.takes(self, reading: Reading) -> Bool {
   claim if reading.peeled_count() == 0 { result }
 
   match self {
-    :noun => not has_verb_piece(reading) and not has(reading, :feminine)
-    :adjective => not has_verb_piece(reading) and not has(reading, :english_ending)
-    :verb => reading.peeled_count() == 0 or is_conjugated(reading)
+    :noun => not has_verb_piece(reading) and not reading.has(:feminine)
+    :adjective => not has_verb_piece(reading) and not reading.has(:english_ending)
+    :verb => reading.peeled_count() == 0 or suits_a_verb(reading)
   }
 }
 
@@ -77,7 +79,7 @@ pub fn readings(word: [Letter]) -> List<Reading> {
 
   if not word.any(letter => letter.base == 's') { return found }
   plurals = found.filter(has_room_for_ending).flat_map(english_plurals)
-  prove every cut in plurals { not (cut.has_article() and cut.has_pronoun()) }
+  prove every cut in plurals { not (cut.has(:article) and cut.has(:pronoun)) }
   prove every cut in plurals { lacks_article_or_pronoun(cut) } by { article_or_pronoun(cut) }
   prove every cut in plurals { keeps_english_ending_in_place(cut) }
   found + plurals
@@ -89,11 +91,11 @@ spec fn lacks_article_or_pronoun(reading: Reading) -> Bool {
 }
 
 proof fn article_or_pronoun(reading: Reading) {
-  claim lacks_article_or_pronoun(reading) or (reading.has_article() and reading.has_pronoun())
+  claim lacks_article_or_pronoun(reading) or (reading.has(:article) and reading.has(:pronoun))
 }
 
 fn has_room_for_ending(reading: Reading) -> Bool {
-  PartOfSpeech.noun.takes(reading) and not has(reading, :ending)
+  PartOfSpeech.noun.takes(reading) and not reading.has(:ending)
 }
 
 // The readings with no English ending, which alone decide where a word begins and ends.
@@ -108,18 +110,21 @@ pub fn arabic_readings(word: [Letter]) -> List<Reading> {
     }
   }
 
-  claim every reading in result { not (reading.has_article() and reading.has_pronoun()) }
+  claim every reading in result { not (reading.has(:article) and reading.has(:pronoun)) }
   claim every reading in result { has_no_english_ending(reading) }
 
-  nouns = cuts(word, [:conjunction, :preposition, :future, :article, :pronoun, :ending, :feminine])
+  unconjugated =
+    cuts(word, [:conjunction, :preposition, :future, :article, :pronoun, :ending, :feminine])
 
-  // A past with no ending is cut just as a noun is, so it's among those.
-  verbs = cuts(word, [:conjunction, :future, :purpose, :person, :pronoun, :verb_ending])
+  // A past with no ending has none of a verb's own pieces, so it's among those above.
+  conjugated = cuts(word, [:conjunction, :future, :purpose, :person, :pronoun, :verb_ending])
     .filter(has_verb_piece)
 
   [Reading.whole(word)]
-    + with_mended(nouns, stem_seams).filter(is_valid_peeling)
-    + with_mended(verbs, verb_seams).filter(is_valid_verb)
+    + with_mended(unconjugated, stem_seams)
+      .filter(cut => is_valid_attachment(cut) and stem_fits(cut))
+    + with_mended(conjugated, verb_seams)
+      .filter(cut => is_valid_conjugation(cut) and stem_fits(cut))
 }
 
 // Takes off at most one particle for each role, from the outside of the word inward.
@@ -179,133 +184,6 @@ fn with_mended(take found: List<Reading>, seams: [Seam]) -> List<Reading> {
   }
 
   found + mended
-}
-
-fn is_valid_peeling(reading: Reading) -> Bool {
-  reading.peeled_count() > 0
-    and reading.stem.letters.size >= shortest_stem
-    and not (has(reading, :article) and has(reading, :pronoun))
-    and article_fits(reading)
-    and verb_fits(reading)
-    and ending_fits(reading)
-    and feminine_fits(reading)
-    and stem_fits(reading)
-}
-
-fn is_valid_verb(reading: Reading) -> Bool {
-  reading.stem.letters.size >= shortest_stem
-    and is_conjugated(reading)
-    and verb_ending_fits(reading)
-    and stem_fits(reading)
-}
-
-fn has_verb_piece(reading: Reading) -> Bool {
-  reading.prefixes.any(piece => piece.role().marks_a_verb())
-    or reading.suffixes.any(piece => piece.role().marks_a_verb())
-}
-
-fn piece_for(reading: Reading, role: Role) -> read Piece? {
-  side = if role.is_suffix() { reading.suffixes } else { reading.prefixes }
-  side.first_where(piece => piece.role() == role)
-}
-
-fn has(reading: Reading, role: Role) -> Bool { piece_for(reading, role) is not none }
-
-fn particle_for(reading: Reading, role: Role) -> Particle? { piece_for(reading, role)?.particle }
-
-// The article is shortened after ل, and nowhere else.
-fn article_fits(reading: Reading) -> Bool {
-  article = piece_for(reading, :article) else return true
-  if particle_for(reading, :preposition) != some(:li) { return article.seam == :unchanged }
-
-  match article.seam {
-    :short_article => true
-    :silent_article => reading.stem.spelling.starts_with(['ل'])
-    // A template such as "لـ%s" puts a whole word after the ل.
-    else => reading.prefixes.any(piece => piece.letters.any(letter => letter.marks.has(tatweel)))
-  }
-}
-
-// A present-tense verb starts with a letter that says who does it.
-fn could_be_present_verb(reading: Reading) -> Bool {
-  stem = reading.stem.spelling
-  stem.size >= 3 and stem[0] is 'ي' | 'ت' | 'ن' | 'أ' | 'ا' and not has(reading, :feminine)
-}
-
-// Only a verb takes "will" or "me", and a verb takes nothing that belongs to a noun.
-fn verb_fits(reading: Reading) -> Bool {
-  is_future = has(reading, :future)
-  if not is_future and particle_for(reading, :pronoun) != some(:me) { return true }
-
-  (not is_future or could_be_present_verb(reading))
-    and not has(reading, :preposition)
-    and not has(reading, :article)
-    and not has(reading, :feminine)
-    and particle_for(reading, :ending) is not some(:aat | :an)
-    and particle_for(reading, :pronoun) != some(:my)
-    and reading.stem.seam != :opened_ta
-}
-
-// A verb that's listed with ي is a present, which has its first letter peeled off. Any other verb
-// is a past.
-fn is_conjugated(reading: Reading) -> Bool {
-  if has_noun_piece(reading) { return false }
-  if has(reading, :person) {
-    return not (has(reading, :future) and has(reading, :purpose))
-  }
-
-  not has(reading, :future) and not has(reading, :purpose) and not is_present(reading.stem.spelling)
-}
-
-pub fn is_present(verb: [Char]) -> Bool { verb.first() is some(letter) and even(letter) == 'ي' }
-
-fn has_noun_piece(reading: Reading) -> Bool {
-  reading.stem.seam is :opened_ta | :dropped_ta | :madda_for_ta or reading.pieces().any(piece => {
-    piece.role() is :preposition | :article | :feminine | :ending | :english_ending
-      or piece.particle == some(:my)
-  })
-}
-
-fn verb_ending_fits(reading: Reading) -> Bool {
-  ending = piece_for(reading, :verb_ending) else return true
-  is_respelled = has(reading, :pronoun) and ending.particle is some(:verb_uu | :past_tum)
-  if is_respelled != (ending.seam is :bare_waw | :added_waw) { return false }
-
-  person = particle_for(reading, :person)
-  match ending.particle {
-    some(:verb_uu) => person is none | some(:he | :she)
-    some(:present_uun | :present_aan) => person is some(:he | :she)
-    some(:present_iin) => person == some(:she)
-    else => person is none
-  }
-}
-
-fn ending_fits(reading: Reading) -> Bool {
-  ending = piece_for(reading, :ending) else return true
-
-  // After a preposition, a noun takes ين in place of these.
-  if has(reading, :preposition) and ending.particle is some(:uun | :aan | :an) { return false }
-
-  match ending.particle {
-    some(:aat) => true
-    some(:an) => not has(reading, :article) and not has(reading, :pronoun)
-    _ if ending.seam == :dropped_nun => not has(reading, :article)
-    // Only a word's last letter goes without its dots.
-    _ if ending.seam == :dotless_iin => not has(reading, :article) and not has(reading, :pronoun)
-    // A noun drops its ن before a pronoun, but a verb keeps it.
-    else => not has(reading, :pronoun) or could_be_present_verb(reading)
-  }
-}
-
-// The ة is a ت before a dual ending or a pronoun, and nothing else can follow it.
-fn feminine_fits(reading: Reading) -> Bool {
-  feminine = piece_for(reading, :feminine) else return true
-  next = reading.suffixes.get(1) else return feminine.seam != :opened_ta
-  feminine.seam == :opened_ta and opens_ta(next) and next.seam != :short_dual
-}
-
-fn opens_ta(next: Piece) -> Bool {
-  next.role() == :pronoun or next.particle is some(:aan | :iin)
 }
 
 // Each change to the end of a stem is caused by the suffix that follows it.

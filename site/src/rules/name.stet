@@ -1,6 +1,7 @@
 // A name that an entry goes by, and the readings that can stand for each of its words.
 import ./article { starts_with_article, takes_article }
-import ./grammar { PartOfSpeech, has_only_pieces_of, is_present }
+import ./conjugation { is_present }
+import ./grammar { PartOfSpeech, has_only_pieces_of }
 import ./letters { Letter, Span, bare, even, key_of, letters_of, same_letters_same_text }
 import ./passage { word_spans }
 import ./reading { Reading }

@@ -70,7 +70,7 @@ pub fn Occurrence.missing_articles(self) -> List<Text> {
   var found = List<Text>()
   for i, reading in @readings {
     word = @name.words[i]
-    if not word.equals_stem_of(reading) and not reading.has_article() {
+    if not word.equals_stem_of(reading) and not reading.has(:article) {
       found.push(text_of(word.spelling))
     }
   }
@@ -86,11 +86,11 @@ fn fits(reading: Reading, word: NameWord, is_first: Bool) -> Bool {
 
 // The article is either peeled off, or left on because the glossary has it too.
 fn is_written_with_article(reading: Reading, word: NameWord) -> Bool {
-  reading.has_article() or (word.front == :article and word.equals_stem_of(reading))
+  reading.has(:article) or (word.front == :article and word.equals_stem_of(reading))
 }
 
 fn is_definite(reading: Reading, word: NameWord) -> Bool {
-  reading.has_pronoun() or is_written_with_article(reading, word)
+  reading.has(:pronoun) or is_written_with_article(reading, word)
 }
 
 // Whether the name's word number `i` can be read this way, given how the one before it was.
@@ -236,7 +236,7 @@ fn next_reading(candidates: [Reading], name: Name, earlier: [Reading]) -> Readin
   })
 
   // نظامي is "my system" or "two systems of", and only the second lets any word follow.
-  fitting.min_by(reading => (reading.peeled_count(), reading.has_pronoun()))
+  fitting.min_by(reading => (reading.peeled_count(), reading.has(:pronoun)))
 }
 
 // What's called exact is the name letter for letter, with all of its signs.
@@ -292,7 +292,7 @@ pub proof fn no_term_is_a_sentence(found: Occurrence, passage: Passage, i: Size)
 
   (reading, word) = (found.readings[i], found.name.words[i])
   prove agrees(found.readings[i - 1], reading, found.name, i)
-  if not reading.has_article() and is_written_with_article(reading, word) {
+  if not reading.has(:article) and is_written_with_article(reading, word) {
     prove reading.prefixes.is_empty()
     prove reading.stem.spelling.map(even) == word.spelling.map(even)
   }

@@ -52,8 +52,8 @@ spec fn is_plural_cut_of(cut: Reading, reading: Reading) -> Bool {
   cut.word == reading.word
     and cut.peeled_count() > 0
     and cut.stem.letters.size >= 2
-    and cut.has_article() == reading.has_article()
-    and cut.has_pronoun() == reading.has_pronoun()
+    and cut.has(:article) == reading.has(:article)
+    and cut.has(:pronoun) == reading.has(:pronoun)
     and if has_no_english_ending(reading) { keeps_english_ending_in_place(cut) }
 }
 

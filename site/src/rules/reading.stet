@@ -86,15 +86,18 @@ pub fn Reading.pieces(self) -> List<Piece> {
 
 pub fn Reading.peeled_count(self) -> Int { @prefixes.size + @suffixes.size }
 
-pub fn Reading.has_article(self) -> Bool { @prefixes.any(piece => piece.role() == :article) }
+pub fn Reading.piece_for(self, role: Role) -> read Piece? {
+  side = if role.is_suffix() { @suffixes } else { @prefixes }
+  side.first_where(piece => piece.role() == role)
+}
 
-pub fn Reading.has_pronoun(self) -> Bool { @suffixes.any(piece => piece.role() == :pronoun) }
+pub fn Reading.particle_for(self, role: Role) -> Particle? { @piece_for(role)?.particle }
 
-pub fn Reading.has_person(self) -> Bool { @prefixes.any(piece => piece.role() == :person) }
+pub fn Reading.has(self, role: Role) -> Bool { @piece_for(role) is not none }
 
 // The stem as a glossary would list it. That's as for "he", if it's a present verb's.
 pub fn Reading.headword(self) -> List<Char> {
-  if @has_person() { ['ي'] + @stem.spelling } else { @stem.spelling }
+  if @has(:person) { ['ي'] + @stem.spelling } else { @stem.spelling }
 }
 
 // What the glossary is searched for.
