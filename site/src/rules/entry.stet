@@ -82,6 +82,10 @@ pub fn Entry.own_words_avoided(self, likeness: Likeness) -> List<Text> {
     every key in likeness.keys_of(other) { agreed.has(key) }
   }
 
+  prove every key in agreed {
+    likeness.keys_of(@term).has(key) or any other in others { likeness.keys_of(other).has(key) }
+  }
+
   @avoid.filter(word => likeness.keys_of(word).any(key => agreed.has(key)))
 }
 

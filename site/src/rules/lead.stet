@@ -9,7 +9,8 @@ import ./passage { Passage }
 pub data Lead { reading: Size, name: Size, word: Size }
 
 pub spec fn Lead.is_within(self, index: Index, passage: Passage, at: Int) -> Bool {
-  @reading < passage.words[at].readings.size
+  0 <= at < passage.words.size
+    and @reading < passage.words[at].readings.size
     and @name < index.names.size
     and @word < index.names[@name].words.size
 }

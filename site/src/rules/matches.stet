@@ -106,28 +106,114 @@ pub fn spelled_matches(index: Index, passage: Passage, at: Int) -> List<Match> {
   claim misses_no_name(result, index, passage, at)
   claim every found in result { found.tier != :relative }
 
-  attempts = leads(index, passage, at).filter_map(lead => attempt(lead, index, passage, at))
+  attempts = attempts_at(index, passage, at)
   longest = attempts.map(it => it.length()).max() else return []
+  found = allowed_matches(attempts, longest, index, passage, at)
+  prove any tried in attempts { tried.length() == longest }
+  prove every tried in attempts { tried.length() <= longest }
+  found
+}
+
+fn allowed_matches(
+  attempts: [Attempt],
+  longest: (Int, Int),
+  index: Index,
+  passage: Passage,
+  at: Int,
+) -> List<Match> {
+  proved require every tried in attempts { tried.is_true_of(index, passage, at) }
+  claim every found in result {
+    found.is_reached(index, passage, at) and found.tier != :relative
+  }
+
+  // Each of the longest names is matched, and exactly if it can be.
+  claim every tried in attempts {
+    if tried.occurrence is some(occurrence) and occurrence.name.length() == longest {
+      any found in result {
+        found.basis is :whole(kept)
+          and kept.name == occurrence.name
+          and (is_exact_for(found, kept.name) or not is_written_as_it_stands(occurrence))
+      }
+    }
+  }
+
   exact_names = Set.of(attempts.filter_map(it => it.exact_name()))
-  attempts.filter_map(tried => {
-    (lead, name) = (tried.lead, index.names[tried.lead.name])
-    basis = tried.basis(name, longest)
-    is_exact = basis is :whole(_) and exact_names.has(lead.name)
-    if not name.allows_cut(lead.word, passage.words[at].readings[lead.reading], is_exact) {
-      return none
+  prove every tried in attempts {
+    if tried.occurrence is some(occurrence) and is_written_as_it_stands(occurrence) {
+      exact_names.has(tried.lead.name)
+    }
+  }
+
+  prove every name in exact_names { has_exact(attempts, index.names[name]) }
+  var found = List<Match>()
+  for number, tried in attempts {
+    invariant every one in found { one.is_reached(index, passage, at) and one.tier != :relative }
+    invariant every done in attempts[..number] {
+      if done.occurrence is some(occurrence)
+          and occurrence.name.length() == longest
+          and (is_written_as_it_stands(occurrence) or not exact_names.has(done.lead.name)) {
+        any one in found {
+          one.basis == :whole(occurrence) and one.position == occurrence.name.entry
+        }
+      }
     }
 
-    Match(index.entries[name.entry], name.entry, lead.reading, basis)
-  })
+    one = tried.as_match(index, longest)
+    (lead, reading) = (tried.lead, passage.words[at].readings[one.reading])
+    is_exact = one.basis is :whole(_) and exact_names.has(lead.name)
+    if index.names[lead.name].allows_cut(lead.word, reading, is_exact) { found.push(one) }
+  }
+
+  found
 }
 
 // A lead whose word takes its reading. It has an `occurrence` if the rest of the name is there too.
 data Attempt { lead: Lead, occurrence: Occurrence? }
 
-fn attempt(lead: Lead, index: Index, passage: Passage, at: Int) -> Attempt? {
-  name = index.names[lead.name]
-  if not name.words[lead.word].accepts(passage.words[at].readings[lead.reading]) { return none }
-  Attempt { lead, occurrence: occurrence_around(passage, at, lead.reading, name, lead.word) }
+spec fn Attempt.is_true_of(self, index: Index, passage: Passage, at: Int) -> Bool {
+  if not @lead.is_within(index, passage, at) { return false }
+  (name, reading) = (index.names[@lead.name], passage.words[at].readings[@lead.reading])
+  name.words[@lead.word].accepts(reading)
+    and if @occurrence is some(found) {
+      found.is_in(passage)
+        and found.name == name
+        and found.first_word == at - @lead.word
+        and found.readings[@lead.word] == reading
+        and (name.allows_cut(0, found.readings[0], is_exact: false)
+          or is_written_as_it_stands(found))
+    }
+}
+
+spec fn has_exact(attempts: [Attempt], name: Name) -> Bool {
+  any tried in attempts {
+    tried.occurrence is some(found) and found.name == name and is_written_as_it_stands(found)
+  }
+}
+
+fn attempts_at(index: Index, passage: Passage, at: Int) -> List<Attempt> {
+  claim every tried in result { tried.is_true_of(index, passage, at) }
+  claim every name in index.names {
+    if spells_out(passage, at, name) { has_exact(result, name) }
+  }
+
+  all = leads(index, passage, at)
+  var attempts = List<Attempt>()
+  for number, lead in all {
+    invariant every tried in attempts { tried.is_true_of(index, passage, at) }
+    invariant every done in all[..number] {
+      if done.reading == 0 and done.word == 0 and spells_out(passage, at, index.names[done.name]) {
+        has_exact(attempts, index.names[done.name])
+      }
+    }
+
+    name = index.names[lead.name]
+    if name.words[lead.word].accepts(passage.words[at].readings[lead.reading]) {
+      occurrence = occurrence_around(passage, at, lead.reading, name, lead.word)
+      attempts.push(Attempt { lead, occurrence })
+    }
+  }
+
+  attempts
 }
 
 fn Attempt.length(self) -> (Int, Int) { @occurrence?.name.length() else (0, 0) }
@@ -137,9 +223,19 @@ fn Attempt.exact_name(self) -> Size? {
 }
 
 // A name that's shorter than the longest one there only shares a word.
-fn Attempt.basis(self, name: Name, longest: (Int, Int)) -> Basis {
-  match @occurrence {
+fn Attempt.as_match(self, index: Index, longest: (Int, Int)) -> Match {
+  claim result.tier != :relative
+  claim every passage: Passage {
+    every at: Int {
+      if @is_true_of(index, passage, at) { result.is_reached(index, passage, at) }
+    }
+  }
+
+  name = index.names[@lead.name]
+  basis: Basis = match @occurrence {
     some(found) if name.length() == longest => :whole(found)
     else => :shared_word(name, @lead.word)
   }
+
+  Match(index.entries[name.entry], name.entry, @lead.reading, basis)
 }

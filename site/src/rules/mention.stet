@@ -122,10 +122,29 @@ fn occurrences_from(index: Index, passage: Passage, at: Int) -> List<Occurrence>
     }
   }
 
-  leads(index, passage, at).filter_map(lead => {
-    if lead.word > 0 { return none }
-    occurrence_around(passage, at, lead.reading, index.names[lead.name], 0)
-  })
+  all = leads(index, passage, at)
+  var found = List<Occurrence>()
+  for number, lead in all {
+    invariant every one in found {
+      one.first_word == at and one.is_in(passage) and index.names.has(one.name)
+    }
+
+    invariant every done in all[..number] {
+      if done.reading == 0 and done.word == 0 and spells_out(passage, at, index.names[done.name]) {
+        any one in found {
+          one.name == index.names[done.name] and is_written_as_it_stands(one)
+        }
+      }
+    }
+
+    if lead.word == 0
+        and occurrence_around(passage, at, lead.reading, index.names[lead.name], 0)
+          is some(occurrence) {
+      found.push(occurrence)
+    }
+  }
+
+  found
 }
 
 fn closest(candidates: [Occurrence]) -> Mention? {
