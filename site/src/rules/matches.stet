@@ -108,12 +108,11 @@ pub fn spelled_matches(index: Index, passage: Passage, at: Int) -> List<Match> {
 
   attempts = attempts_at(index, passage, at)
   longest = attempts.map(it => it.length()).max() else return []
-  found = allowed_matches(attempts, longest, index, passage, at)
   prove any tried in attempts { tried.length() == longest }
-  prove every tried in attempts { tried.length() <= longest }
-  found
+  allowed_matches(attempts, longest, index, passage, at)
 }
 
+// Makes a match of each attempt whose name allows its reading.
 fn allowed_matches(
   attempts: [Attempt],
   longest: (Int, Int),

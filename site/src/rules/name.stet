@@ -98,7 +98,6 @@ pub fn NameWord.left_off_by(self, reading: Reading) -> Front? {
 
   key = reading.key()
   proof same_letters_same_text(key, @key)
-  proof same_letters_same_text(key, @key_past_front)
   if key != @key and not (key == @key_past_front and @may_lose_front_in(reading)) { return none }
   if not @part.takes(reading) { return none }
   if key == @key { :nothing } else { @front }

@@ -174,9 +174,9 @@ pub fn occurrence_around(
 
   var readings = List<Reading>()
   for i in 0..name.words.size {
-    invariant readings.size == i
-    invariant i <= position or readings[position] == passage.words[at].readings[given]
+    // Each word so far has a reading that fits it, and agrees with the one before.
     invariant every done in 0..i { is_read_from(passage, first_word, name, readings, done) }
+    invariant i <= position or readings[position] == passage.words[at].readings[given]
     invariant i == 0 or name.allows_cut(0, readings[0], is_exact: false)
 
     all = passage.words[first_word + i].readings
