@@ -211,8 +211,8 @@ fn entry_of(row: [Text], fields: [Field?], known: Map<Identity, Entry>) -> Entry
 }
 
 fn filled_in(take draft: Draft, row: [Text], fields: [Field?]) -> Draft {
-  for field in Field.all {
-    if cell_for(field, row, fields) is some(text) { text_in(edit draft, field) = text }
+  for at, cell in row {
+    if fields[at] is some(field) { text_in(edit draft, field) = csv.unescape_formula(cell) }
   }
 
   draft
@@ -220,13 +220,13 @@ fn filled_in(take draft: Draft, row: [Text], fields: [Field?]) -> Draft {
 
 // A list keeps only the items that have a word, so a cell such as "?" would leave nothing behind.
 fn wordless_field(row: [Text], fields: [Field?], kept: Draft) -> Field? {
-  Field.all.first_where(field => {
-    text_in(kept, field).is_empty()
-      and cell_for(field, row, fields) is some(text)
-      and has_text(text)
-  })
-}
+  var wordless = List<Field>()
+  for at, cell in row {
+    field = fields[at] else continue
+    if text_in(kept, field).is_empty() and has_text(csv.unescape_formula(cell)) {
+      wordless.push(field)
+    }
+  }
 
-fn cell_for(field: Field, row: [Text], fields: [Field?]) -> Text? {
-  csv.unescape_formula(try row.get(try fields.find(some(field))))
+  wordless.min_by(field => Int(field))
 }
