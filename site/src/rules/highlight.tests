@@ -1,3 +1,4 @@
+import ./helpers { starter_index }
 import ./letters { text_of }
 import ./ranking { Filter, rank }
 import ./search { search }
@@ -17,7 +18,7 @@ fn drawn(text: Str, marks: [Mark]) -> Text {
 
 fn drawn_message(text: Str) -> Text {
   passage = Passage.of(text)
-  drawn(text, mention_marks(passage, mentions(Index.of(starter), passage)))
+  drawn(text, mention_marks(passage, mentions(starter_index, passage)))
 }
 
 test "a stem and its particles are marked apart" {
@@ -61,7 +62,7 @@ test "an example marks its own term, and no other" {
 
 // The term of the entry with this English name, as it's drawn when word `at` is looked up.
 fn drawn_term(text: Str, at: Int, english: Str) -> Text? {
-  ranked = rank(search(Index.of(starter), Passage.of(text), at).matches, Filter {})
+  ranked = rank(search(starter_index, Passage.of(text), at).matches, Filter {})
   found = try ranked.first_where(it => it.entry.english == english)
   drawn(found.entry.term, term_marks(found))
 }
@@ -123,8 +124,6 @@ table Break | text: Str {
 }
 
 type Clauses = List<(Clause, Break)> where it.size <= 6
-
-const starter_index = Index.of(starter)
 
 test "a clause is drawn the same, whatever comes around it" (clauses: Clauses) {
   drawing = clauses.map(((clause, after)) => "{clause.drawing}{after.text}").join("")

@@ -2,6 +2,7 @@ import json
 import unicode
 import ./entry { Entry }
 import ./glossary { Glossary }
+import ./helpers { starter_index }
 import ./letters { unshaped }
 import ./sheet { read, starter, write }
 
@@ -214,8 +215,6 @@ test "a dual or a plural starts a longer term, with or without the dots of its �
   expect mentioned(starter, "لا يمكن دمج قاعدت{ya} بيانات") == ["merge", "database"]
   expect mentioned(starter, "كلمت{ya} مرور") == ["password"]
 }
-
-const starter_index = Index.of(starter)
 
 // Where each of a message's terms starts, and the starter entries that are listed for it.
 fn listed(text: Str) -> List<(Size, List<Size>)> {

@@ -1,7 +1,9 @@
 import ./entry { Entry }
+import ./helpers { look_up }
 import ./index { Index }
 import ./passage { Passage }
 import ./search { search }
+import ./sheet { starter }
 
 // These are in the worst order, so that keeping it would be noticed.
 const entries: List<Entry> = [
@@ -64,4 +66,20 @@ test "facets narrow together, and each counts what the others let through" {
   expect subject_choices(matches, filter).map(it => (it.value, it.count))
     == [("Files", 1), ("Help", 0), ("Code", 0)]
   expect root_choices(matches, filter).map(it => (it.value, it.count)) == [("كتب", 2), ("سرع", 1)]
+}
+
+test "a facet's count is the number of results that choosing it leaves" (term: u8, subject: u8) {
+  matches = look_up("و{starter[Int(term) % starter.size].term}ه").matches
+  chosen = Filter { subject: subject_choices(matches, Filter {}).get(subject % 4)?.value }
+  for choice in reading_choices(matches, chosen) {
+    expect choice.count == rank(matches, Filter { ..chosen, reading: choice.value }).size
+  }
+
+  for choice in root_choices(matches, chosen) {
+    expect choice.count == rank(matches, Filter { ..chosen, root: choice.value }).size
+  }
+
+  for choice in subject_choices(matches, chosen) {
+    expect choice.count == rank(matches, Filter { subject: choice.value }).size
+  }
 }

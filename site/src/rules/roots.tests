@@ -1,3 +1,6 @@
+import ./passage { Passage }
+import ./sheet { starter }
+
 test "a regular word's likeliest root and pattern are the ones in a dictionary" {
   (word, root, pattern) = each(
     ("مكتوب", "كتب", "مفعول"),
@@ -43,6 +46,21 @@ test "a word that's built from a pattern has its root where it was put" {
     found = analysis_for(word, text_of(root))?.positions.map(at => Int(at))
     expect (text_of(word), found) == (text_of(word), some(positions.map(at => Int(at))))
   }
+}
+
+test "the patterns explain every root in the starter glossary" {
+  var unexplained = List<Text>()
+  for entry in starter {
+    passage = Passage.of(entry.term)
+    words = passage.words.map(word => bare(passage.letters[word.span.start..word.span.end]))
+    for root in entry.roots {
+      if not words.any(word => analysis_for(word, root) is not none) {
+        unexplained.push(entry.term)
+      }
+    }
+  }
+
+  expect unexplained == []
 }
 
 test "having a root's letters in order isn't enough" {

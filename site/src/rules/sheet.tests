@@ -1,7 +1,3 @@
-import ./letters { bare }
-import ./passage { Passage }
-import ./roots { analysis_for }
-
 test "the starter glossary survives a trip through a file" {
   expect Glossary.of(starter).entries.size == starter_sheet.lines().size - 1
   expect read(write(starter)) == starter
@@ -217,19 +213,4 @@ test "an import keeps the text of every cell, or says which it can't" (drawn: Co
       expect look_of(exported[row + 1][place]) == filling.text(at)
     }
   }
-}
-
-test "the patterns explain every root in the starter glossary" {
-  var unexplained = List<Text>()
-  for entry in starter {
-    passage = Passage.of(entry.term)
-    words = passage.words.map(word => bare(passage.letters[word.span.start..word.span.end]))
-    for root in entry.roots {
-      if not words.any(word => analysis_for(word, root) is not none) {
-        unexplained.push(entry.term)
-      }
-    }
-  }
-
-  expect unexplained == []
 }
