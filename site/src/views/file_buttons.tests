@@ -5,6 +5,15 @@ with test_tabs
 
 fn subjects(tab: BrowserTab) -> List<Text> { tab.texts(css("td .badge")) }
 
+test "the file in README.md adds two terms to the starter" {
+  tab = open_tab("/?tab=glossary")
+  rows = ["term,english,roots,avoid", "طابعة,printer,ط ب ع,برنتر", "حاوية,container,ح و ي,كونتينر"]
+  choose_file(tab, rows.join("\n").bytes)
+  expect tab.is_visible("Added 2 terms, and replaced 0.")
+  tab.visit("/?q=بالبرنتر")
+  expect tab.texts(css(".advice")) == ["Write طابعة in place of برنتر."]
+}
+
 test "an exported glossary can be imported into an empty one" {
   tab = open_glossary(two_terms)
   tab.click("Export CSV")
