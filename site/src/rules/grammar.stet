@@ -48,6 +48,7 @@ pub spec fn has_only_pieces_of(part: PartOfSpeech, reading: Reading) -> Bool {
 // The whole word comes first, and then the readings that peel something off.
 pub fn readings(word: [Letter]) -> List<Reading> {
   claim result.size > 0 and result[0].peeled_count() == 0
+  claim every i in 1..result.size { result[i].peeled_count() > 0 }
   claim every reading in result {
     joined(reading.prefixes) + reading.stem.letters + joined(reading.suffixes) == word
   }
@@ -101,6 +102,7 @@ fn has_room_for_ending(reading: Reading) -> Bool {
 // The readings with no English ending, which alone decide where a word begins and ends.
 pub fn arabic_readings(word: [Letter]) -> List<Reading> {
   claim result.size > 0 and result[0].peeled_count() == 0
+  claim every i in 1..result.size { result[i].peeled_count() > 0 }
   claim every reading in result { reading.word == word }
   claim every reading in result {
     if reading.peeled_count() == 0 {
@@ -120,6 +122,7 @@ pub fn arabic_readings(word: [Letter]) -> List<Reading> {
   conjugated = cuts(word, [:conjunction, :future, :purpose, :person, :pronoun, :verb_ending])
     .filter(has_verb_piece)
 
+  prove every cut in conjugated { cut.peeled_count() > 0 }
   [Reading.whole(word)]
     + with_mended(unconjugated, stem_seams)
       .filter(cut => is_valid_attachment(cut) and stem_fits(cut))
@@ -173,7 +176,9 @@ fn peel(cut: Reading, role: Role) -> List<Reading> {
 fn with_mended(take found: List<Reading>, seams: [Seam]) -> List<Reading> {
   claim every reading in result {
     any cut in found {
-      reading.word == cut.word and reading.suffixes == cut.suffixes
+      reading.word == cut.word
+        and reading.prefixes == cut.prefixes
+        and reading.suffixes == cut.suffixes
     }
   }
 

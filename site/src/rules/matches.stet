@@ -159,6 +159,8 @@ fn allowed_matches(
 
     one = tried.as_match(index, longest)
     (lead, reading) = (tried.lead, passage.words[at].readings[one.reading])
+
+    // It's the name that's exact, so this is true of ي + حذف too, where the text has يحذف.
     is_exact = one.basis is :whole(_) and exact_names.has(lead.name)
     if index.names[lead.name].allows_cut(lead.word, reading, is_exact) { found.push(one) }
   }

@@ -42,6 +42,9 @@ pub spec fn NameWord.is_from(self, letters: [Letter], roots: [Text], is_first: B
 
 // What the word is looked up by.
 pub fn NameWord.keys(self) -> List<Text> {
+  claim result.has(@key) and (@front == :nothing or result.has(@key_past_front))
+  claim every key in result { key == @key or key == @key_past_front }
+
   if @front == :nothing { [@key] } else { [@key, @key_past_front] }
 }
 
@@ -105,6 +108,10 @@ pub fn NameWord.left_off_by(self, reading: Reading) -> Front? {
 
 // The article may just be missing, but a joiner has to be there, with the article after it.
 fn NameWord.may_lose_front_in(self, reading: Reading) -> Bool {
+  claim @is_split_by_article_in(reading)
+    == (@front == :joiner and result and reading.key() == @key_past_front)
+
+  proof same_letters_same_text(reading.key(), @key_past_front)
   @front != :joiner
     or (reading.prefixes is [letter, article]
       and letter.spelling == @spelling[..1]

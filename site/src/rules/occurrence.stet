@@ -139,7 +139,7 @@ pub spec fn spells_out(passage: Passage, first_word: Int, name: Name) -> Bool {
 }
 
 // Tries the name with its word number `position` at the passage's word `at`, which is read by its
-// reading number `given`. The first of a word's readings leaves it whole.
+// reading number `given`. Only the first of a word's readings leaves it whole.
 pub fn occurrence_around(
   passage: Passage,
   at: Int,
@@ -164,7 +164,8 @@ pub fn occurrence_around(
   }
 
   // A name that's written as it stands is never missed.
-  claim if spells_out(passage, at - position, name) and given == 0 {
+  claim if spells_out(passage, at - position, name)
+      and passage.words[at].readings[given].peeled_count() == 0 {
     result is some(found) and is_written_as_it_stands(found)
   }
 

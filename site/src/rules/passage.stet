@@ -16,9 +16,12 @@ pub type Passage { pub readonly letters: List<Letter>, pub readonly words: List<
   claim every word in @words {
     word.readings == readings(@letters[word.span.start..word.span.end])
   }
-  // Each of those is a way to cut its letters, and the first leaves them whole.
+  // Each of those is a way to cut its letters, and only the first leaves them whole.
   claim every word in @words {
     word.readings.size > 0 and word.readings[0].peeled_count() == 0
+  }
+  claim every word in @words {
+    every i in 1..word.readings.size { word.readings[i].peeled_count() > 0 }
   }
   claim every word in @words {
     every reading in word.readings {
