@@ -226,7 +226,7 @@ pub proof fn shared_mark_spells_the_stem(found: Match, index: Index, passage: Pa
 
 // Marks a root's own letters in a term. If no pattern explains where they are, none is marked.
 pub fn root_marks(term: Str, root: Str) -> List<Mark> {
-  words_of(term).flat_map(word => root_positions(word.spelling, root).map(position => {
+  words_of(letters_of(term)).flat_map(word => root_positions(word.spelling, root).map(position => {
     start = word.span.start + position
     Mark { span: Span { start, end: start + 1 }, tone: :root }
   }))

@@ -119,15 +119,18 @@ fn NameWord.may_lose_front_in(self, reading: Reading) -> Bool {
 }
 
 // Any words after the first are nouns.
-pub fn words_of(text: Str, roots: [Text] = [], first: PartOfSpeech = :noun) -> List<NameWord> {
-  claim every i in 0..result.size { result[i].is_from(letters_of(text), roots, i == 0) }
+pub fn words_of(
+  letters: [Letter],
+  roots: [Text] = [],
+  first: PartOfSpeech = :noun,
+) -> List<NameWord> {
+  claim every i in 0..result.size { result[i].is_from(letters, roots, i == 0) }
   claim every i in 0..result.size {
     result[i].part == if i == 0 { first } else { :noun }
   }
 
-  claim result.map(word => word.span) == word_spans(letters_of(text))
+  claim result.map(word => word.span) == word_spans(letters)
 
-  letters = letters_of(text)
   var words = List<NameWord>()
   for span in word_spans(letters) {
     gap_before = bare(letters[(words.last()?.span.end else 0)..span.start])
@@ -172,9 +175,10 @@ pub type Name {
   }
 
 pub fn Name.new(entry: Size, kind: NameKind, text: Str, roots: [Text]) -> Name {
-  words = words_of(text, roots: roots, first: kind.part)
+  letters = letters_of(text)
+  words = words_of(letters, roots: roots, first: kind.part)
   opening = opening_signs(words.first()?.gap_before else [])
-  closing = closing_signs(bare(letters_of(text)[(words.last()?.span.end else 0)..]))
+  closing = closing_signs(bare(letters[(words.last()?.span.end else 0)..]))
   Name { entry, kind, text, roots, opening, words, closing }
 }
 

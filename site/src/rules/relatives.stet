@@ -2,7 +2,7 @@
 import ./article { after_alef_lam }
 import ./grammar { PartOfSpeech, has_only_pieces_of }
 import ./index { Index }
-import ./letters { key_of_text }
+import ./letters { key_of_text, letters_of }
 import ./matches { Match }
 import ./name { words_of }
 import ./reading { Reading }
@@ -41,7 +41,7 @@ spec fn is_noun_reading(readings: [Reading], number: Int) -> Bool {
 
 // A term of several words has several roots, and only the searched word's own root counts.
 fn roots_behind(direct: Match, reading: Reading) -> List<Text> {
-  if direct.basis is :whole(_) and words_of(direct.entry.term).size == 1 {
+  if direct.basis is :whole(_) and words_of(letters_of(direct.entry.term)).size == 1 {
     return direct.entry.roots
   }
 
@@ -115,7 +115,7 @@ pub fn relatives(index: Index, kinships: [Kinship]) -> List<Match> {
 // first.
 pub fn suggested_roots(index: Index, term: Str) -> List<Text> {
   var suggested = List<Text>()
-  for word in words_of(term) {
+  for word in words_of(letters_of(term)) {
     stem = after_alef_lam(word.spelling) else word.spelling
     likeliest = (analyses(stem) + analyses(word.spelling)).sorted_by(
       analysis => (not index.families.has(analysis.root), analysis.strain)

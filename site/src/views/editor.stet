@@ -5,6 +5,7 @@ import text_search
 import widgets/combobox
 import widgets/dialog
 import ../rules/entry { Draft, Entry, Problem, items_of }
+import ../rules/letters { letters_of }
 import ../rules/name { words_of }
 import ../rules/passage { direction_of }
 import ../rules/relatives { suggested_roots }
@@ -172,7 +173,7 @@ view RootSuggestions(term: Str, edit roots: Text) {
     .filter(root => not @given.has(root))
 
   // A word has just one root.
-  if @given.size >= words_of(term).size { return }
+  if @given.size >= words_of(letters_of(term)).size { return }
   <p class="suggestions">
     if not @suggestions.is_empty() { <small>"Perhaps"</small> }
     for root in @suggestions {
